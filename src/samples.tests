@@ -1,0 +1,28 @@
+// Short ways to build rhythms in tests.
+import ./rhythm { Bar, Item, Meter, Note, Ratio, Tuplet, ticks_per_whole }
+
+pub fn meter(count: Int, denominator: Int) -> Meter {
+  Meter { count, unit: ticks_per_whole / denominator }
+}
+
+pub fn onset(numerator: Int, denominator: Int) -> Item {
+  :note(Note { length: numerator * ticks_per_whole / denominator, is_onset: true })
+}
+
+pub fn held(numerator: Int, denominator: Int) -> Item {
+  :note(Note { length: numerator * ticks_per_whole / denominator, is_onset: false })
+}
+
+pub fn tuplet(count: Int, in_time_of: Int, items: [Item]) -> Item {
+  unit = items.sum(item => item.length()) / count
+  :tuplet(Tuplet.new(Ratio { count, in_time_of }, unit, items))
+}
+
+// Two bars with a rest, a dot, a tie across a change of meter, and a nested tuplet.
+pub fn two_bars() -> List<Bar> {
+  quintuplet = tuplet(5, 4, [onset(1, 8), onset(3, 16)])
+  [
+    Bar.new(meter(3, 4), [held(1, 4), onset(3, 8), onset(1, 8)]),
+    Bar.new(meter(2, 4), [held(1, 4), tuplet(3, 2, [held(1, 8), quintuplet])]),
+  ]
+}
