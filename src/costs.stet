@@ -1,0 +1,104 @@
+// What timing errors and complications cost, and the bill for a whole rhythm.
+import ./grid { Grid, Micros }
+import ./rhythm { Bar, Item, Length, Ratio, ticks_per_whole }
+
+pub type Points = Decimal(3)
+pub type Weight = Points where 0 <= it <= 1_000_000, "has to be from 0 to 1000000"
+
+// If timing were free, the rhythm would have nothing to do with the performance.
+pub type ErrorWeight = Points where 0 < it <= 1_000_000, "has to be from 0.001 to 1000000"
+
+// Millionths of a point, in which every cost is a whole number.
+pub type Cost = i128
+
+pub data Weights {
+  error: ErrorWeight,  // for each millisecond
+  tie: Weight,         // for each tied note or rest
+  dot: Weight,
+  beam: Weight,
+  tuplet: Weight,   // times the tuplet's first number
+  nesting: Weight,  // for each bracket around a tuplet
+}
+
+fn price(weight: Points, count: Int) -> Cost { i128(weight.units) * 1000 * count }
+
+pub fn Weights.of_error(self, error: Micros) -> Cost { i128(@error.units) * error.abs() }
+
+pub fn Weights.of_tie(self) -> Cost { price(@tie, 1) }
+
+// The cost of a note's shape, whether or not it's tied.
+pub fn Weights.of_value(self, length: Length) -> Cost {
+  price(@dot, dots(length)) + price(@beam, beams(length))
+}
+
+// The cost of a bracket that lies inside `depth` others.
+pub fn Weights.of_bracket(self, ratio: Ratio, depth: Int) -> Cost {
+  price(@tuplet, ratio.count) + price(@nesting, depth)
+}
+
+fn dots(length: Length) -> Int {
+  if length.is_power_of_two() { 0 } else { 1 }
+}
+
+// An eighth has one beam or flag, dotted or not, a sixteenth has two, and so on.
+fn beams(length: Length) -> Int {
+  max((ticks_per_whole / 4).bit_width() - length.bit_width(), 0)
+}
+
+// How much of each thing that has a cost there is in a rhythm.
+pub data Tally {
+  error: i128 = 0,  // in microseconds
+  ties: Int = 0,
+  dots: Int = 0,
+  beams: Int = 0,
+  tuplets: Int = 0,  // the sum of their first numbers
+  nesting: Int = 0,
+  written_times: List<Micros> = [],  // when each played note starts, as it's written
+}
+
+// Reads `bars` as the rhythm of the notes that were played at `times`.
+pub fn tally(bars: [Bar], times: [Micros], start: Grid) -> Tally {
+  var counts = Tally {}, grid = start
+  for bar in bars {
+    counts.add(bar.items, grid, 0)
+    grid = grid.starting_at(bar.meter.length())
+  }
+
+  for index, played in times { counts.error += (counts.written_times[index] - played).abs() }
+  counts
+}
+
+fn Tally.add(edit self, items: [Item], grid: Grid, depth: Int) {
+  var tick = 0
+  for item in items {
+    match item {
+      :note(note) => {
+        if note.is_onset { @written_times.push(grid.time(tick)) } else { @ties += 1 }
+        @dots += dots(note.length)
+        @beams += beams(note.length)
+      }
+      :tuplet(tuplet) => {
+        @tuplets += tuplet.ratio.count
+        @nesting += depth
+        @add(tuplet.items, grid.inside(tick, tuplet.ratio), depth + 1)
+      }
+    }
+
+    tick += item.length()
+  }
+}
+
+pub data Bill { error: Cost, ties: Cost, dots: Cost, beams: Cost, tuplets: Cost, nesting: Cost }
+
+pub fn Weights.bill(self, counts: Tally) -> Bill {
+  Bill {
+    error: counts.error * @error.units,
+    ties: price(@tie, counts.ties),
+    dots: price(@dot, counts.dots),
+    beams: price(@beam, counts.beams),
+    tuplets: price(@tuplet, counts.tuplets),
+    nesting: price(@nesting, counts.nesting),
+  }
+}
+
+pub fn Bill.total(self) -> Cost { @error + @ties + @dots + @beams + @tuplets + @nesting }

@@ -1,0 +1,29 @@
+import ./samples
+
+const point = 1_000_000
+const weights = Weights { error: 0.5, tie: 10, dot: 100, beam: 1000, tuplet: 2, nesting: 7 }
+
+test "a rhythm is billed for each of its parts" {
+  // At 60, the first note is played 10 ms early, and the third is 20 ms late.
+  times = [990_000, 2_500_000, 4_353_333, 4_600_000]
+  counts = tally(samples.two_bars(), times, Grid.new(60))
+  expect counts == Tally {
+    error: 30_000,
+    ties: 3,
+    dots: 2,
+    beams: 4,
+    tuplets: 8,
+    nesting: 1,
+    written_times: [1_000_000, 2_500_000, 4_333_333, 4_600_000],
+  }
+
+  expect weights.bill(counts).total() == (15 + 30 + 200 + 4000 + 16 + 7) * point
+}
+
+test "a note costs its dot and its beams" {
+  costs = [1024, 384, 256, 192, 128, 96, 32].map(length => weights.of_value(length) / point)
+  expect costs == [0, 100, 0, 1100, 1000, 2100, 3000]
+}
+
+expect weights.of_error(-4000) == 2 * point and weights.of_error(4000) == 2 * point
+expect weights.of_bracket(Ratio { count: 5, in_time_of: 4 }, 2) == (10 + 14) * point
