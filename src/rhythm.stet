@@ -74,3 +74,13 @@ pub fn fraction(length: Length) -> Text {
 }
 
 pub fn Meter.signature(self) -> Text { "{@count}/{ticks_per_whole / @unit}" }
+
+// Counts the played notes that start in the items, at any depth.
+pub spec fn onsets(items: [Item]) -> Int { items.sum(item => onsets_in(item)) }
+
+pub spec fn onsets_in(item: Item) -> Int {
+  match item {
+    :note(note) => if note.is_onset { 1 } else { 0 }
+    :tuplet(tuplet) => tuplet.items.sum(inner => onsets_in(inner))
+  }
+}

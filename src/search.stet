@@ -1,0 +1,211 @@
+// Finds the cheapest rhythm, by dynamic programming from left to right.
+//
+// The cost of what's still to write depends only on the written moment and on how many notes are
+// done, so a Row for each moment is all that has to be kept. Rows pass through bar lines and
+// brackets alike, so no note belongs to a bar in advance.
+//
+// Trying every note at every moment would take quadratic time. So the search solves an easier
+// problem, in which a note is either written within some reach of when it was played, or skipped
+// for a fixed cost. Any real rhythm is an answer to that problem too, at no greater cost: skip the
+// notes that it moves out of reach, and write ties in their places. So if the cheapest answer skips
+// nothing, no real rhythm is cheaper. If it does skip, the search starts over with a higher price
+// and a longer reach.
+import ./costs { Cost, Weights }
+import ./grid { Grid, Micros }
+import ./limits { Limits }
+import ./piece { Piece, meter_of }
+import ./rhythm { Bar, Item, Meter, Note, Plain, Ratio, Tuplet, onsets, total_length }
+import ./row { Row }
+
+// Any first reach gives a cheapest rhythm. This one is long enough for most playing.
+const first_reach = 200_000
+
+// Every meter's pulse has to be as long as the shortest note, or longer.
+pub fn quantize(piece: Piece, limits: Limits, weights: Weights) -> List<Bar> {
+  require piece.sections.all(section => section.meter.unit >= limits.shortest)
+
+  // Every played note starts once, and nothing else does.
+  claim result.sum(bar => onsets(bar.items)) == piece.times.size
+
+  // Each bar has the meter that was given for it.
+  claim every index, bar in result { bar.meter == meter_of(piece.sections, index) }
+
+  var reach = first_reach
+  loop {
+    // A skip and the tie in its place together cost no more than a note that's out of reach.
+    skip_cost = weights.of_error(reach) - weights.of_tie()
+    if skip_cost > 0 {
+      search = Search { piece, limits, weights, reach, skip_cost }
+      if search.write_bars() is some(bars) { return bars }
+    }
+
+    reach += reach / 2
+  }
+}
+
+type Search {
+  piece: read Piece,
+  limits: read Limits,
+  weights: Weights,
+  reach: Micros,
+  skip_cost: Cost,
+}
+
+// A bar, or a tuplet whose notes lie inside `depth` brackets.
+type Group { meter: Meter, grid: Grid, depth: Int }
+
+fn Group.inside(self, tick: Int, ratio: Ratio, unit: Plain) -> Group {
+  Group {
+    meter: Meter { count: ratio.count, unit },
+    grid: @grid.inside(tick, ratio),
+    depth: @depth + 1,
+  }
+}
+
+// Where a bar starts, and the ways to get there.
+type BarLine { grid: Grid, row: Row }
+
+fn Search.bar(self, index: Int, grid: Grid) -> Group {
+  Group { meter: meter_of(@piece.sections, index), grid, depth: 0 }
+}
+
+fn Search.new_row(self, time: Micros) -> Row { Row.new(time, @piece.times, @reach, @skip_cost) }
+
+// Returns the cheapest answer, or none if it skips a note.
+fn Search.write_bars(self) -> List<Bar>? {
+  lines = try @cheapest_bar_lines()
+  var bars = List<Bar>(), done = @piece.times.size
+  for index, line in reverse lines {
+    group = @bar(index, line.grid)
+    (items, done_before) = try @write_items(group, line.row, done)
+    bars.push(Bar.new(group.meter, items))
+    done = done_before
+  }
+
+  if done != 0 { return none }  // These were skipped before the first bar.
+
+  bars.reverse()
+  bars
+}
+
+// Returns the start of each bar of the cheapest answer, or none if it ends by skipping notes that
+// are still out of reach.
+fn Search.cheapest_bar_lines(self) -> List<BarLine>? {
+  var grid = Grid.new(@piece.tempo), row = @new_row(0)
+  row.offer(0, 0, :begin)
+  row.offer_skips()
+
+  var lines = List<BarLine>(), best_cost = @cost_of_ending(row), best_size = 0
+  var notes_in_reach = row.last()
+
+  // No cost is negative, so a later bar can't help once every way to it costs as much as the best.
+  while row.least_cost() is some(least) and least < best_cost {
+    group = @bar(lines.size, grid)
+    next = @last_row(group, row)
+    lines.push(BarLine { grid, row })
+    grid = grid.starting_at(group.meter.length())
+    row = next
+
+    cost = @cost_of_ending(row)
+    if cost < best_cost {
+      best_cost = cost
+      best_size = lines.size
+      notes_in_reach = row.last()
+    }
+  }
+
+  if notes_in_reach < @piece.times.size { return none }
+
+  lines.truncate(best_size)
+  lines
+}
+
+fn Search.cost_of_ending(self, row: Row) -> Cost {
+  cost = row.cost(row.last()) else panic("ties and skips reach every cell of a bar line")
+  cost + (@piece.times.size - row.last()) * @skip_cost
+}
+
+// Returns the group's rows, which are a shortest note apart, starting with `entry`.
+fn Search.fill(self, group: Group, entry: Row) -> List<Row> {
+  spacing = @limits.shortest
+  var rows: List<Row> = [entry]
+  for index in 1..=group.meter.length() / spacing {
+    end = index * spacing
+    var row = @new_row(group.grid.time(end))
+    for symbol in @limits.symbols_ending_at(group.meter, group.depth, end) {
+      start = end - symbol.length()
+      from = rows[start / spacing]
+      match symbol {
+        :note(length) => @offer_notes(from, length, edit row)
+        :tuplet(ratio, unit) => {
+          bracket = @weights.of_bracket(ratio, group.depth)
+          inner = @last_row(group.inside(start, ratio, unit), from)
+          for done in inner.first..=inner.last() {
+            if inner.cost(done) is some(cost) {
+              row.offer(done, cost + bracket, :tuplet(ratio, unit))
+            }
+          }
+        }
+      }
+    }
+
+    row.offer_skips()
+    rows.push(row)
+  }
+
+  rows
+}
+
+fn Search.last_row(self, group: Group, entry: Row) -> Row {
+  var rows = @fill(group, entry)
+  rows.pop() else panic("the entry is a row")
+}
+
+// Offers a note that's written from one row to the other: as the next played note, and as a tie.
+fn Search.offer_notes(self, from: Row, length: Int, edit to: Row) {
+  value = @weights.of_value(length)
+  for done in from.first..=from.last() {
+    before = from.cost(done) else continue
+    to.offer(done, before + value + @weights.of_tie(), :note(Note { length, is_onset: false }))
+    if done < from.last() {
+      error = @weights.of_error(from.time - @piece.times[done])
+      to.offer(done + 1, before + value + error, :note(Note { length, is_onset: true }))
+    }
+  }
+}
+
+// Follows the steps back from the group's end, where `done_after` notes are done. Returns the
+// group's items and how many notes were done before it, or none if a step is a skip.
+//
+// Filling the group again costs less than keeping the rows of every tuplet that was tried.
+fn Search.write_items(self, group: Group, entry: Row, done_after: Int) -> (List<Item>, Int)? {
+  claim if result is some((items, done_before)) {
+    total_length(items) == group.meter.count * group.meter.unit
+      and onsets(items) == done_after - done_before
+  }
+
+  rows = @fill(group, entry)
+  var items = List<Item>(), end: Size = group.meter.length(), done = done_after
+  while end > 0 {
+    cell = rows[end / @limits.shortest].cell(done) else panic("every step starts from a cell")
+    match cell.step {
+      :begin => panic("only the piece's first row begins")
+      :skip => return none
+      :note(note) => {
+        end -= note.length
+        if note.is_onset { done -= 1 }
+        items.push(:note(note))
+      }
+      :tuplet(ratio, unit) => {
+        end -= ratio.in_time_of * unit
+        (inner, done_before) =
+          try @write_items(group.inside(end, ratio, unit), rows[end / @limits.shortest], done)
+        done = done_before
+        items.push(:tuplet(Tuplet.new(ratio, unit, inner)))
+      }
+    }
+  }
+
+  items.reverse()
+  (items, done)
+}

@@ -1,0 +1,63 @@
+import ./notation
+import ./piece { Section }
+import ./samples { meter }
+
+const usual_weights = Weights { error: 1, tie: 15, dot: 5, beam: 10, tuplet: 12, nesting: 20 }
+
+const usual_limits = Limits {
+  max_depth: 2,
+  shortest: 32,
+  ratios: [Ratio { count: 3, in_time_of: 2 }, Ratio { count: 5, in_time_of: 4 }],
+}
+
+// Writes down notes that were played at these milliseconds, with a quarter to each second.
+fn written(
+  times: [Int],
+  meters: [Meter],
+  limits: Limits = usual_limits,
+  weights: Weights = usual_weights,
+) -> Text {
+  sections = meters.map(each_meter => Section { meter: each_meter, bars: 1 })
+  bars = quantize(Piece { times: times.map(ms => ms * 1000), tempo: 60, sections }, limits, weights)
+  notation.write_bars(bars).lines().map(line => line.cut('|').1 else "").join("").trim()
+}
+
+test "uneven playing is written plainly" {
+  expect written([20, 1480, 2030, 2490, 2770, 2980], [meter(4, 4)]) == "3/8 1/8 1/8 1/16 1/16 1/4 |"
+}
+
+test "a slightly early note moves into the next bar" {
+  expect written([0, 1000, 1960], [meter(2, 4)]) == "1/4 1/4 | 1/2 |"
+}
+
+test "it stays in its bar if timing costs more" {
+  exact = Weights { ..usual_weights, error: 10 }
+  expect written([0, 1000, 1880], [meter(2, 4)], weights: exact) == "1/4 1/8 ~3/32 1/32 |"
+}
+
+test "a note is tied across a change of meter, and starts once" {
+  expect written([0, 2000, 4500], [meter(3, 4), meter(5, 8)]) == "1/2 1/4 | ~3/8 1/4 |"
+}
+
+test "tuplets nest as deeply as they may" {
+  times = [0, 667, 1333, 1556, 1778]
+  expect written(times, [meter(2, 4)]) == "3:2[1/4 1/4 3:2[1/8 1/8 1/8]] |"
+  expect written(times, [meter(2, 4)], Limits { ..usual_limits, max_depth: 1 })
+    == "3:2[1/4 1/4 1/16 1/8 1/16] |"
+  expect not written(times, [meter(2, 4)], Limits { ..usual_limits, max_depth: 0 }).contains("[")
+}
+
+test "silence is rests before the first note, and ties after it" {
+  expect written([3000, 8000], [meter(2, 4)]) == "r1/2 | r1/4 1/4 | ~1/2 | ~1/2 | 1/2 |"
+}
+
+test "notes that crowd together spread into the bars on both sides" {
+  quarters = Limits { max_depth: 0, shortest: 256, ratios: [] }
+  expect written([4000; 7], [meter(2, 4)], quarters) == "r1/4 1/4 | 1/4 1/4 | 1/4 1/4 | 1/4 1/4 |"
+}
+
+test "a note from long before the first bar starts it" {
+  expect written([-90_000, 1000], [meter(2, 4)]) == "1/4 1/4 |"
+}
+
+test "no notes need no bars" { expect written([], [meter(4, 4)]) == "" }
