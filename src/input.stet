@@ -1,0 +1,113 @@
+// Reads the times, meters, tuplets and note lengths that the user wrote.
+//
+// The largest numbers are far beyond any music, and keep the exact times of grid.stet in 128 bits.
+import ./grid { Micros }
+import ./piece { Section, Sections }
+import ./rhythm { Meter, Plain, Ratio, ticks_per_whole }
+
+pub type Invalid { pub readonly message: Text }
+
+const max_seconds = 1_000_000
+const max_pulses = 999
+const max_tuplet_number = 32
+
+type Seconds = Decimal(6)
+
+// Reads times in seconds, with spaces or line breaks between them. A # starts a comment.
+pub fn times(text: Str) -> List<Micros> {
+  // The notes are in the order that they were played.
+  claim if succeeds { result.is_sorted() }
+
+  var found = List<Micros>()
+  for index, line in text.trim_prefix("\u{feff}").lines() {
+    for word in line.cut('#').0.words() {
+      time = micros(word) else fail Invalid {
+        message: "line {index + 1}: '{word}' isn't a number of seconds from -{max_seconds} to {max_seconds}",
+      }
+
+      if found.last() is some(previous) and time < previous {
+        fail Invalid { message: "line {index + 1}: {word} is earlier than the note before it" }
+      }
+
+      found.push(time)
+    }
+  }
+
+  found
+}
+
+// Other programs print times such as 0.30000000000000004, so extra digits are rounded off.
+fn micros(word: Str) -> Micros? {
+  seconds = try Seconds.from_float(try word.to_float(), :half_up)
+  if -max_seconds <= seconds <= max_seconds { seconds.units } else { none }
+}
+
+// Reads a list such as "4/4x8,6/8,3/4", where x8 means eight bars.
+pub fn sections(text: Str, shortest: Plain) -> Sections {
+  var found = List<Section>()
+  for part in text.split(',') {
+    word = part.trim()
+    next = section(word) else fail Invalid {
+      message: "--meters: '{word}' isn't a meter such as 3/4, or 6/8x4 for four bars. The upper number is from 1 to {max_pulses}, and the lower is 1, 2, 4, 8 and so on to {ticks_per_whole}",
+    }
+
+    if next.meter.unit < shortest {
+      fail Invalid {
+        message: "--meters: {word} needs --shortest {rhythm.fraction(next.meter.unit)}",
+      }
+    }
+
+    found.push(next)
+  }
+
+  found
+}
+
+fn section(word: Str) -> Section? {
+  (signature, repeats) = word.cut('x')
+  (upper, some(lower)) = signature.cut('/') else return none
+  Section {
+    meter: Meter { count: try number(upper, max_pulses), unit: try note_length(lower) },
+    bars: try number(repeats else "1", Int.max_value()),
+  }
+}
+
+// Reads a list such as "3:2,5:4".
+pub fn ratios(text: Str) -> List<Ratio> {
+  var found = List<Ratio>()
+  for part in text.split(',') {
+    word = part.trim()
+    found.push_unique(ratio(word) else fail Invalid {
+      message: "--tuplets: '{word}' isn't a tuplet such as 3:2. Its numbers differ, go up to {max_tuplet_number}, and each is less than twice the other",
+    })
+  }
+
+  found
+}
+
+// 5:2 is 5:4 written in shorter notes, so every tuplet has a form whose numbers are this close.
+fn ratio(word: Str) -> Ratio? {
+  (left, some(right)) = word.cut(':') else return none
+  count = try number(left, max_tuplet_number)
+  in_time_of = try number(right, max_tuplet_number)
+  if count == in_time_of or count >= 2 * in_time_of or in_time_of >= 2 * count { return none }
+
+  Ratio { count, in_time_of }
+}
+
+// Reads a length such as "1/32".
+pub fn shortest(text: Str) -> Plain {
+  if text.strip_prefix("1/") is some(lower) and note_length(lower) is some(length) { return length }
+
+  fail Invalid { message: "--shortest has to be 1/1, 1/2, 1/4 and so on to 1/{ticks_per_whole}" }
+}
+
+fn note_length(denominator: Str) -> Plain? {
+  per_whole = try number(denominator, ticks_per_whole)
+  if per_whole.is_power_of_two() { ticks_per_whole / per_whole } else { none }
+}
+
+fn number(digits: Str, largest: Int) -> Int? {
+  value = try Int.of(try digits.parse_digits(10))
+  if 1 <= value <= largest { value } else { none }
+}

@@ -1,0 +1,45 @@
+import ./samples { meter }
+
+test "times may share a line, repeat, come before the first bar and have comments" {
+  expect times("\u{feff}# take 2\r\n-0.02\t0.30000000000000004 # late\n\n1 1 1.5e1")
+    == [-20_000, 300_000, 1_000_000, 1_000_000, 15_000_000]
+}
+
+test "a time has to be a number in range" {
+  word = each("soon", "nan", "inf", "1,5", "1000000.1", "-1e7", "1e300")
+  expect times("\n{word}") fails Invalid {
+    message: "line 2: '{word}' isn't a number of seconds from -1000000 to 1000000",
+  }
+}
+
+expect times("1\n0.5") fails Invalid { message: "line 2: 0.5 is earlier than the note before it" }
+
+expect sections("4/4x8, 7/16", 32)
+  == [Section { meter: meter(4, 4), bars: 8 }, Section { meter: meter(7, 16), bars: 1 }]
+
+test "a meter needs two numbers, and a note for its pulse" {
+  text = each("", "4", "4/4,", "0/4", "4/0", "4/3", "-3/4", "1000/4", "4/2048", "4/4x0", "4/4x")
+  expect sections(text, 1) fails Invalid { .. }
+}
+
+expect sections("3/64", 32) fails Invalid { message: "--meters: 3/64 needs --shortest 1/64" }
+
+expect ratios("3:2, 2:3,3:2")
+  == [Ratio { count: 3, in_time_of: 2 }, Ratio { count: 2, in_time_of: 3 }]
+
+test "a tuplet's numbers are different and close" {
+  expect ratios(each("", "3", "3:3", "4:2", "2:4", "0:1", "33:32")) fails Invalid { .. }
+}
+
+expect shortest("1/1") == 1024 and shortest("1/1024") == 1
+
+test "the shortest note is a plain one" {
+  expect shortest(each("32", "1/12", "3/16", "1/0")) fails Invalid { .. }
+}
+
+test "no text makes a reader panic" (text: Text) {
+  _ = times(text) catch _ {}
+  _ = sections(text, 32) catch _ {}
+  _ = ratios(text) catch _ {}
+  _ = shortest(text) catch _ {}
+}
