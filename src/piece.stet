@@ -12,7 +12,9 @@ pub type Sections = List<Section> where it.size > 0
 pub data Piece { times: List<Micros>, tempo: Tempo, sections: Sections } where times.is_sorted()
 
 // Returns the meter of a bar, counting from 0.
-pub fn meter_of(sections: Sections, bar: Int) -> Meter {
+pub fn meter_of(sections: [Section], bar: Int) -> Meter {
+  require sections.size > 0
+
   var left = bar
   for section in sections {
     if left < section.bars { return section.meter }

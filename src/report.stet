@@ -1,0 +1,27 @@
+// The table that says what a rhythm costs.
+import decimal
+import unicode
+import ./costs { Cost, Tally, Weights }
+
+pub fn write_costs(counts: Tally, weights: Weights) -> Text {
+  bill = weights.bill(counts)
+  rows: List<List<Text>> = [
+    ["", "amount", "each", "cost"],
+    cost_row("timing error (ms)", milliseconds(counts.error), weights.error, bill.error),
+    cost_row("ties and rests", "{counts.ties}", weights.tie, bill.ties),
+    cost_row("dots", "{counts.dots}", weights.dot, bill.dots),
+    cost_row("beams", "{counts.beams}", weights.beam, bill.beams),
+    cost_row("tuplet numbers", "{counts.tuplets}", weights.tuplet, bill.tuplets),
+    cost_row("nesting", "{counts.nesting}", weights.nesting, bill.nesting),
+    ["total", "", "", points(bill.total())],
+  ]
+  unicode.format_table(rows, [:left, :right, :right, :right])
+}
+
+fn cost_row(name: Str, amount: Str, weight: costs.Points, cost: Cost) -> List<Text> {
+  [name, amount, weight.text().without_trailing_zeros(), points(cost)]
+}
+
+fn points(cost: Cost) -> Text { decimal.text(cost, 6).without_trailing_zeros() }
+
+fn milliseconds(micros: i128) -> Text { decimal.text(micros, 3).without_trailing_zeros() }
