@@ -71,6 +71,7 @@ test "no allowed rhythm is cheaper than the one that's found" {
       beam: any_weight(edit rng),
       tuplet: any_weight(edit rng),
       nesting: any_weight(edit rng),
+      subdivision: any_weight(edit rng),
     }
 
     bars = search.quantize(piece, chosen.limits, weights)

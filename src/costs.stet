@@ -1,6 +1,6 @@
 // What timing errors and complications cost, and the bill for a whole rhythm.
 import ./grid { Grid, Micros }
-import ./rhythm { Bar, Item, Length, Ratio, ticks_per_whole }
+import ./rhythm { Bar, Item, Length, Plain, Ratio, ticks_per_whole }
 
 pub type Points = Decimal(3)
 pub type Weight = Points where 0 <= it <= 1_000_000, "has to be from 0 to 1000000"
@@ -16,8 +16,9 @@ pub data Weights {
   tie: Weight,         // for each tied note or rest
   dot: Weight,
   beam: Weight,
-  tuplet: Weight,   // times the tuplet's first number
-  nesting: Weight,  // for each bracket around a tuplet
+  tuplet: Weight,       // times the tuplet's first number
+  nesting: Weight,      // for each bracket around a tuplet
+  subdivision: Weight,  // for each item of a tuplet that starts between its pulses
 }
 
 fn price(weight: Points, count: Int) -> Cost { i128(weight.units) * 1000 * count }
@@ -34,6 +35,16 @@ pub fn Weights.of_value(self, length: Length) -> Cost {
 // The cost of a bracket that lies inside `depth` others.
 pub fn Weights.of_bracket(self, ratio: Ratio, depth: Int) -> Cost {
   price(@tuplet, ratio.count) + price(@nesting, depth)
+}
+
+// The cost of starting a note or a bracket at `tick` of a tuplet whose pulse is `unit`. Without it,
+// one bracket over a whole bar would always be cheaper than one for each beat.
+pub fn Weights.of_place_in_tuplet(self, tick: Int, unit: Plain) -> Cost {
+  price(@subdivision, subdivisions(tick, unit))
+}
+
+fn subdivisions(tick: Int, unit: Plain) -> Int {
+  if tick % unit == 0 { 0 } else { 1 }
 }
 
 fn dots(length: Length) -> Int {
@@ -53,6 +64,7 @@ pub data Tally {
   beams: Int = 0,
   tuplets: Int = 0,  // the sum of their first numbers
   nesting: Int = 0,
+  subdivisions: Int = 0,
   written_times: List<Micros> = [],  // when each played note starts, as it's written
 }
 
@@ -60,7 +72,7 @@ pub data Tally {
 pub fn tally(bars: [Bar], times: [Micros], start: Grid) -> Tally {
   var counts = Tally {}, grid = start
   for bar in bars {
-    counts.add(bar.items, grid, 0)
+    counts.add(bar.items, bar.meter.unit, grid, 0)
     grid = grid.starting_at(bar.meter.length())
   }
 
@@ -68,9 +80,10 @@ pub fn tally(bars: [Bar], times: [Micros], start: Grid) -> Tally {
   counts
 }
 
-fn Tally.add(edit self, items: [Item], grid: Grid, depth: Int) {
+fn Tally.add(edit self, items: [Item], unit: Plain, grid: Grid, depth: Int) {
   var tick = 0
   for item in items {
+    if depth > 0 { @subdivisions += subdivisions(tick, unit) }
     match item {
       :note(note) => {
         if note.is_onset { @written_times.push(grid.time(tick)) } else { @ties += 1 }
@@ -80,7 +93,7 @@ fn Tally.add(edit self, items: [Item], grid: Grid, depth: Int) {
       :tuplet(tuplet) => {
         @tuplets += tuplet.ratio.count
         @nesting += depth
-        @add(tuplet.items, grid.inside(tick, tuplet.ratio), depth + 1)
+        @add(tuplet.items, tuplet.unit, grid.inside(tick, tuplet.ratio), depth + 1)
       }
     }
 
@@ -88,7 +101,15 @@ fn Tally.add(edit self, items: [Item], grid: Grid, depth: Int) {
   }
 }
 
-pub data Bill { error: Cost, ties: Cost, dots: Cost, beams: Cost, tuplets: Cost, nesting: Cost }
+pub data Bill {
+  error: Cost,
+  ties: Cost,
+  dots: Cost,
+  beams: Cost,
+  tuplets: Cost,
+  nesting: Cost,
+  subdivisions: Cost,
+}
 
 pub fn Weights.bill(self, counts: Tally) -> Bill {
   Bill {
@@ -98,7 +119,10 @@ pub fn Weights.bill(self, counts: Tally) -> Bill {
     beams: price(@beam, counts.beams),
     tuplets: price(@tuplet, counts.tuplets),
     nesting: price(@nesting, counts.nesting),
+    subdivisions: price(@subdivision, counts.subdivisions),
   }
 }
 
-pub fn Bill.total(self) -> Cost { @error + @ties + @dots + @beams + @tuplets + @nesting }
+pub fn Bill.total(self) -> Cost {
+  @error + @ties + @dots + @beams + @tuplets + @nesting + @subdivisions
+}

@@ -1,7 +1,16 @@
-import ./samples
+import ./samples { held, meter, onset, tuplet }
 
 const point = 1_000_000
-const weights = Weights { error: 0.5, tie: 10, dot: 100, beam: 1000, tuplet: 2, nesting: 7 }
+
+const weights = Weights {
+  error: 0.5,
+  tie: 10,
+  dot: 100,
+  beam: 1000,
+  tuplet: 2,
+  nesting: 7,
+  subdivision: 3,
+}
 
 test "a rhythm is billed for each of its parts" {
   // At 60, the first note is played 10 ms early, and the third is 20 ms late.
@@ -14,10 +23,17 @@ test "a rhythm is billed for each of its parts" {
     beams: 4,
     tuplets: 8,
     nesting: 1,
+    subdivisions: 0,
     written_times: [1_000_000, 2_500_000, 4_333_333, 4_600_000],
   }
 
   expect weights.bill(counts).total() == (15 + 30 + 200 + 4000 + 16 + 7) * point
+}
+
+test "only a tuplet's items pay for starting between pulses" {
+  triplet = tuplet(3, 2, [onset(3, 16), onset(1, 16), onset(1, 16), held(1, 16)])
+  bar = Bar.new(meter(2, 4), [onset(1, 8), onset(1, 8), triplet])
+  expect weights.bill(tally([bar], [], Grid.new(60))).subdivisions == 2 * 3 * point
 }
 
 test "a note costs its dot and its beams" {

@@ -28,6 +28,7 @@ data Options {
   beam_cost: Weight = 10,         // for each beam: one on an eighth, two on a sixteenth and so on
   tuplet_cost: Weight = 12,       // for each tuplet, times its first number
   nesting_cost: Weight = 20,      // for each tuplet, times the number of tuplets around it
+  subdivision_cost: Weight = 25,  // for each note or bracket that starts between a tuplet's pulses
 }
 
 Options is cli.Cli {
@@ -47,6 +48,7 @@ fn Options.weights(self) -> Weights {
     beam: @beam_cost,
     tuplet: @tuplet_cost,
     nesting: @nesting_cost,
+    subdivision: @subdivision_cost,
   }
 }
 

@@ -32,6 +32,7 @@ test "a melody is printed with its costs, from a file or from standard input" wi
       beams                   4    10       40
       tuplet numbers          3    12       36
       nesting                 0    20        0
+      subdivisions            0    25        0
       total                            184.334
 
       """,
@@ -57,9 +58,9 @@ test "each cost reaches its own line of the bill" with scenarios {
   costs =
     "--error-cost 0.5 --tie-cost 2 --dot-cost 3 --beam-cost 4 --tuplet-cost 5 --nesting-cost 6"
   with_tool(() => {
-    lines = run_command("-t 120 {costs}", input: "").stdout.lines()
-    expect lines[1..7].map(line => line[17..].words().get(1) else "")
-      == ["0.5", "2", "3", "4", "5", "6"]
+    lines = run_command("-t 120 {costs} --subdivision-cost 7", input: "").stdout.lines()
+    expect lines[1..8].map(line => line[17..].words().get(1) else "")
+      == ["0.5", "2", "3", "4", "5", "6", "7"]
   })
 }
 

@@ -68,7 +68,9 @@ fn Model.shapes(self, meter: Meter, origin: Int, tick: Int, depth: Int) -> List<
   var ending_at = List.filled(length + 1, List<Shape>())
   ending_at[0].push(Shape { starts: [], cost: 0 })
   for from in 0..length by @limits.shortest {
-    for (size, shape) in @single_items(meter, from, origin + from * tick, tick, depth) {
+    place = if depth > 0 and from % meter.unit != 0 { @weights.subdivision.units * 1000 } else { 0 }
+    for (size, item) in @single_items(meter, from, origin + from * tick, tick, depth) {
+      shape = Shape { ..item, cost: item.cost + place }
       ending_at[from + size].append(ending_at[from].map(before => before.then(shape)))
     }
   }

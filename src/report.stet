@@ -13,6 +13,7 @@ pub fn write_costs(counts: Tally, weights: Weights) -> Text {
     cost_row("beams", "{counts.beams}", weights.beam, bill.beams),
     cost_row("tuplet numbers", "{counts.tuplets}", weights.tuplet, bill.tuplets),
     cost_row("nesting", "{counts.nesting}", weights.nesting, bill.nesting),
+    cost_row("subdivisions", "{counts.subdivisions}", weights.subdivision, bill.subdivisions),
     ["total", "", "", points(bill.total())],
   ]
   unicode.format_table(rows, [:left, :right, :right, :right])

@@ -62,6 +62,10 @@ fn Group.inside(self, tick: Int, ratio: Ratio, unit: Plain) -> Group {
   }
 }
 
+fn Search.cost_of_place(self, group: Group, tick: Int) -> Cost {
+  if group.depth > 0 { @weights.of_place_in_tuplet(tick, group.meter.unit) } else { 0 }
+}
+
 // Where a bar starts, and the ways to get there.
 type BarLine { grid: Grid, row: Row }
 
@@ -135,10 +139,11 @@ fn Search.fill(self, group: Group, entry: Row) -> List<Row> {
     for symbol in @limits.symbols_ending_at(group.meter, group.depth, end) {
       start = end - symbol.length()
       from = rows[start / spacing]
+      place = @cost_of_place(group, start)
       match symbol {
-        :note(length) => @offer_notes(from, length, edit row)
+        :note(length) => @offer_notes(from, length, place, edit row)
         :tuplet(ratio, unit) => {
-          bracket = @weights.of_bracket(ratio, group.depth)
+          bracket = place + @weights.of_bracket(ratio, group.depth)
           inner = @last_row(group.inside(start, ratio, unit), from)
           for done in inner.first..=inner.last() {
             if inner.cost(done) is some(cost) {
@@ -162,8 +167,8 @@ fn Search.last_row(self, group: Group, entry: Row) -> Row {
 }
 
 // Offers a note that's written from one row to the other: as the next played note, and as a tie.
-fn Search.offer_notes(self, from: Row, length: Int, edit to: Row) {
-  value = @weights.of_value(length)
+fn Search.offer_notes(self, from: Row, length: Int, place: Cost, edit to: Row) {
+  value = place + @weights.of_value(length)
   for done in from.first..=from.last() {
     before = from.cost(done) else continue
     to.offer(done, before + value + @weights.of_tie(), :note(Note { length, is_onset: false }))

@@ -2,7 +2,15 @@ import ./notation
 import ./piece { Section }
 import ./samples { meter }
 
-const usual_weights = Weights { error: 1, tie: 15, dot: 5, beam: 10, tuplet: 12, nesting: 20 }
+const usual_weights = Weights {
+  error: 1,
+  tie: 15,
+  dot: 5,
+  beam: 10,
+  tuplet: 12,
+  nesting: 20,
+  subdivision: 25,
+}
 
 const usual_limits = Limits {
   max_depth: 2,
@@ -45,6 +53,10 @@ test "tuplets nest as deeply as they may" {
   expect written(times, [meter(2, 4)], Limits { ..usual_limits, max_depth: 1 })
     == "3:2[1/4 1/4 1/16 1/8 1/16] |"
   expect not written(times, [meter(2, 4)], Limits { ..usual_limits, max_depth: 0 }).contains("[")
+}
+
+test "each beat of triplets gets its own bracket" {
+  expect written([0, 333, 667, 1000, 1667], [meter(2, 4)]) == "3:2[1/8 1/8 1/8] 3:2[1/4 1/8] |"
 }
 
 test "silence is rests before the first note, and ties after it" {
