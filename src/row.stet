@@ -48,7 +48,7 @@ pub fn Row.offer(edit self, done: Int, cost: Cost, step: Step) {
   cell = Cell { cost: total, step: if missed > 0 { :skip } else { step } }
 }
 
-// Adds the ways that skip notes here. Call it once every other way has been offered.
+// Adds the ways that skip notes here, to those that have been offered so far.
 pub fn Row.offer_skips(edit self) {
   for done in @first..@last() {
     if @cost(done) is some(cost) { @offer(done + 1, cost + @skip_cost, :skip) }

@@ -10,6 +10,7 @@
 // notes that it moves out of reach, and write ties in their places. So if the cheapest answer skips
 // nothing, no real rhythm is cheaper. If it does skip, the search starts over with a higher price
 // and a longer reach.
+import ./ceiling { Ceiling }
 import ./costs { Cost, Weights }
 import ./grid { Grid, Micros }
 import ./limits { Limits }
@@ -105,7 +106,7 @@ fn Search.cheapest_bar_lines(self) -> List<BarLine>? {
   // No cost is negative, so a later bar can't help once every way to it costs as much as the best.
   while row.least_cost() is some(least) and least < best_cost {
     group = @bar(lines.size, grid)
-    next = @last_row(group, row)
+    next = @last_row(group, row, none)
     lines.push(BarLine { grid, row })
     grid = grid.starting_at(group.meter.length())
     row = next
@@ -129,41 +130,62 @@ fn Search.cost_of_ending(self, row: Row) -> Cost {
   cost + (@piece.times.size - row.last()) * @skip_cost
 }
 
-// Returns the group's rows, which are a shortest note apart, starting with `entry`.
-fn Search.fill(self, group: Group, entry: Row) -> List<Row> {
+// Returns the group's rows, which are a shortest note apart, starting with `entry`. Ways that can't
+// end the group under `goal` may be left out.
+fn Search.fill(self, group: Group, entry: Row, goal: read Ceiling?) -> List<Row> {
   spacing = @limits.shortest
   var rows: List<Row> = [entry]
   for index in 1..=group.meter.length() / spacing {
     end = index * spacing
+    symbols = @limits.symbols_ending_at(group.meter, group.depth, end)
     var row = @new_row(group.grid.time(end))
-    for symbol in @limits.symbols_ending_at(group.meter, group.depth, end) {
-      start = end - symbol.length()
-      from = rows[start / spacing]
-      place = @cost_of_place(group, start)
-      match symbol {
-        :note(length) => @offer_notes(from, length, place, edit row)
-        :tuplet(ratio, unit) => {
-          bracket = place + @weights.of_bracket(ratio, group.depth)
-          inner = @last_row(group.inside(start, ratio, unit), from)
-          for done in inner.first..=inner.last() {
-            if inner.cost(done) is some(cost) {
-              row.offer(done, cost + bracket, :tuplet(ratio, unit))
-            }
-          }
-        }
-      }
+    for symbol in symbols {
+      :note(length) = symbol else continue
+      @offer_notes(
+        rows[(end - length) / spacing],
+        length,
+        @cost_of_place(group, end - length),
+        edit row,
+      )
     }
 
     row.offer_skips()
+
+    // A tuplet has to beat the plain notes, which is why those come first. Its last row has the
+    // skips of its own ways, so none have to be added after it.
+    outer = goal.map(ceiling => @ceiling_at(row, ceiling))
+    for symbol in symbols {
+      :tuplet(ratio, unit) = symbol else continue
+      start = end - symbol.length()
+      from = rows[start / spacing]
+      bracket = @cost_of_place(group, start) + @weights.of_bracket(ratio, group.depth)
+      to_beat = Ceiling.of(row, outer).less(bracket)
+      if not @ceiling_at(from, to_beat).admits(from) { continue }
+
+      inner = @last_row(group.inside(start, ratio, unit), from, to_beat)
+      for done in inner.first..=inner.last() {
+        if inner.cost(done) is some(cost) { row.offer(done, cost + bracket, :tuplet(ratio, unit)) }
+      }
+    }
+
     rows.push(row)
   }
 
   rows
 }
 
-fn Search.last_row(self, group: Group, entry: Row) -> Row {
-  var rows = @fill(group, entry)
+fn Search.last_row(self, group: Group, entry: Row, goal: read Ceiling?) -> Row {
+  var rows = @fill(group, entry, goal)
   rows.pop() else panic("the entry is a row")
+}
+
+// Returns what a way to `row` has to stay under, if it's to end under `goal`. Each note on the way
+// is skipped, or else costs at least the error of moving it to between the two.
+fn Search.ceiling_at(self, row: Row, goal: Ceiling) -> Ceiling {
+  goal.earlier(row, note => {
+    played = @piece.times[note]
+    min(@weights.of_error(played - played.clamp(row.time, goal.time)), @skip_cost)
+  })
 }
 
 // Offers a note that's written from one row to the other: as the next played note, and as a tie.
@@ -189,7 +211,7 @@ fn Search.write_items(self, group: Group, entry: Row, done_after: Int) -> (List<
       and onsets(items) == done_after - done_before
   }
 
-  rows = @fill(group, entry)
+  rows = @fill(group, entry, none)
   var items = List<Item>(), end: Size = group.meter.length(), done = done_after
   while end > 0 {
     cell = rows[end / @limits.shortest].cell(done) else panic("every step starts from a cell")
