@@ -78,9 +78,18 @@ fn Search.new_row(self, time: Micros) -> Row { Row.new(time, @piece.times, @reac
 
 // Returns the cheapest answer, or none if it skips a note.
 fn Search.write_bars(self) -> List<Bar>? {
+  claim if result is some(bars) { bars.sum(bar => onsets(bar.items)) == @piece.times.size }
+  claim if result is some(bars) {
+    every index, bar in bars { bar.meter == meter_of(@piece.sections, index) }
+  }
+
   lines = try @cheapest_bar_lines()
   var bars = List<Bar>(), done = @piece.times.size
   for index, line in reverse lines {
+    invariant done + bars.sum(bar => onsets(bar.items)) == @piece.times.size
+    invariant bars.size == lines.size - index
+    invariant every back, bar in bars { bar.meter == meter_of(@piece.sections, lines.size - 1 - back) }
+
     group = @bar(index, line.grid)
     (items, done_before) = try @write_items(group, line.row, done)
     bars.push(Bar.new(group.meter, items))
@@ -214,6 +223,9 @@ fn Search.write_items(self, group: Group, entry: Row, done_after: Int) -> (List<
   rows = @fill(group, entry, none)
   var items = List<Item>(), end: Size = group.meter.length(), done = done_after
   while end > 0 {
+    invariant end + total_length(items) == group.meter.count * group.meter.unit
+    invariant done + onsets(items) == done_after
+
     cell = rows[end / @limits.shortest].cell(done) else panic("every step starts from a cell")
     match cell.step {
       :begin => panic("only the piece's first row begins")
