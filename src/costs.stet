@@ -56,6 +56,9 @@ fn beams(length: Length) -> Int {
   max((ticks_per_whole / 4).bit_width() - length.bit_width(), 0)
 }
 
+// Where a played note is written: its bar, counting from 0, and the time that it gets there.
+pub data Onset { bar: Int, time: Micros }
+
 // How much of each thing that has a cost there is in a rhythm.
 pub data Tally {
   error: i128 = 0,  // in microseconds
@@ -65,35 +68,35 @@ pub data Tally {
   tuplets: Int = 0,  // the sum of their first numbers
   nesting: Int = 0,
   subdivisions: Int = 0,
-  written_times: List<Micros> = [],  // when each played note starts, as it's written
+  onsets: List<Onset> = [],
 }
 
 // Reads `bars` as the rhythm of the notes that were played at `times`.
 pub fn tally(bars: [Bar], times: [Micros], start: Grid) -> Tally {
   var counts = Tally {}, grid = start
-  for bar in bars {
-    counts.add(bar.items, bar.meter.unit, grid, 0)
+  for index, bar in bars {
+    counts.add(bar.items, bar.meter.unit, grid, bar: index, depth: 0)
     grid = grid.starting_at(bar.meter.length())
   }
 
-  for index, played in times { counts.error += (counts.written_times[index] - played).abs() }
+  for index, played in times { counts.error += (counts.onsets[index].time - played).abs() }
   counts
 }
 
-fn Tally.add(edit self, items: [Item], unit: Plain, grid: Grid, depth: Int) {
+fn Tally.add(edit self, items: [Item], unit: Plain, grid: Grid, bar: Int, depth: Int) {
   var tick = 0
   for item in items {
     if depth > 0 { @subdivisions += subdivisions(tick, unit) }
     match item {
       :note(note) => {
-        if note.is_onset { @written_times.push(grid.time(tick)) } else { @ties += 1 }
+        if note.is_onset { @onsets.push(Onset { bar, time: grid.time(tick) }) } else { @ties += 1 }
         @dots += dots(note.length)
         @beams += beams(note.length)
       }
       :tuplet(tuplet) => {
         @tuplets += tuplet.ratio.count
         @nesting += depth
-        @add(tuplet.items, tuplet.unit, grid.inside(tick, tuplet.ratio), depth + 1)
+        @add(tuplet.items, tuplet.unit, grid.inside(tick, tuplet.ratio), bar, depth + 1)
       }
     }
 

@@ -24,7 +24,12 @@ test "a rhythm is billed for each of its parts" {
     tuplets: 8,
     nesting: 1,
     subdivisions: 0,
-    written_times: [1_000_000, 2_500_000, 4_333_333, 4_600_000],
+    onsets: [
+      Onset { bar: 0, time: 1_000_000 },
+      Onset { bar: 0, time: 2_500_000 },
+      Onset { bar: 1, time: 4_333_333 },
+      Onset { bar: 1, time: 4_600_000 },
+    ],
   }
 
   expect weights.bill(counts).total() == (15 + 30 + 200 + 4000 + 16 + 7) * point

@@ -29,6 +29,7 @@ data Options {
   tuplet_cost: Weight = 12,       // for each tuplet, times its first number
   nesting_cost: Weight = 20,      // for each tuplet, times the number of tuplets around it
   subdivision_cost: Weight = 25,  // for each note or bracket that starts between a tuplet's pulses
+  notes: Bool,                    // also list each note, with how far it was moved
 }
 
 Options is cli.Cli {
@@ -65,8 +66,11 @@ fn transcribe(options: Options) -> Text {
 
   bars = search.quantize(piece, limits, weights)
   counts = costs.tally(bars, piece.times, Grid.new(piece.tempo))
-  parts: List<Text> = [notation.write_bars(bars), report.write_costs(counts, weights)]
-  parts.filter(part => not part.is_empty()).join("\n")
+  var parts = List<Text>()
+  if not bars.is_empty() { parts.push(notation.write_bars(bars)) }
+  if options.notes { parts.push(report.write_notes(piece.times, counts.onsets)) }
+  parts.push(report.write_costs(counts, weights))
+  parts.join("\n")
 }
 
 fn main() -> u8 {

@@ -44,6 +44,16 @@ test "a melody is printed with its costs, from a file or from standard input" wi
   })
 }
 
+test "--notes shows an early note moving into the next bar" with scenarios {
+  with_tool(() => {
+    expect run_command("-t 120 -m 2/4 --notes", input: "0.01 0.97").stdout.contains("""
+      note  bar  played (s)  written (s)  moved (ms)
+         1    1    0.010000     0.000000     -10.000
+         2    2    0.970000     1.000000      30.000
+      """)
+  })
+}
+
 test "each limit changes what may be written" with scenarios {
   nested = "0 0.667 1.333 1.556 1.778"
   with_tool(() => {

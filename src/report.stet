@@ -1,7 +1,24 @@
-// The table that says what a rhythm costs.
+// The tables that say what a rhythm costs, and how far it moves each note.
 import decimal
 import unicode
-import ./costs { Cost, Tally, Weights }
+import ./costs { Cost, Onset, Tally, Weights }
+import ./grid { Micros }
+
+pub fn write_notes(times: [Micros], onsets: [Onset]) -> Text {
+  var rows: List<List<Text>> = [["note", "bar", "played (s)", "written (s)", "moved (ms)"]]
+  for index, onset in onsets {
+    played = times[index]
+    rows.push([
+      "{index + 1}",
+      "{onset.bar + 1}",
+      decimal.text(played, 6),
+      decimal.text(onset.time, 6),
+      decimal.text(onset.time - played, 3),
+    ])
+  }
+
+  unicode.format_table(rows, [:right; 5])
+}
 
 pub fn write_costs(counts: Tally, weights: Weights) -> Text {
   bill = weights.bill(counts)

@@ -88,7 +88,9 @@ fn Search.write_bars(self) -> List<Bar>? {
   for index, line in reverse lines {
     invariant done + bars.sum(bar => onsets(bar.items)) == @piece.times.size
     invariant bars.size == lines.size - index
-    invariant every back, bar in bars { bar.meter == meter_of(@piece.sections, lines.size - 1 - back) }
+    invariant every back, bar in bars {
+      bar.meter == meter_of(@piece.sections, lines.size - 1 - back)
+    }
 
     group = @bar(index, line.grid)
     (items, done_before) = try @write_items(group, line.row, done)
