@@ -31,12 +31,16 @@ pub fn quantize(piece: Piece, limits: Limits, weights: Weights) -> List<Bar> {
   // Each bar has the meter that was given for it.
   claim every index, bar in result { bar.meter == meter_of(piece.sections, index) }
 
+  // A note from before the first bar has to move as far as the bar in any rhythm, so only the rest
+  // of its move is searched. Otherwise it would lengthen the reach for the whole piece.
+  from_first_bar = Piece { ..piece, times: piece.times.map(time => max(time, 0)) }
+
   var reach = first_reach
   loop {
     // A skip and the tie in its place together cost no more than a note that's out of reach.
     skip_cost = weights.of_error(reach) - weights.of_tie()
     if skip_cost > 0 {
-      search = Search { piece, limits, weights, reach, skip_cost }
+      search = Search { piece: from_first_bar, limits, weights, reach, skip_cost }
       if search.write_bars() is some(bars) { return bars }
     }
 
@@ -136,9 +140,13 @@ fn Search.cheapest_bar_lines(self) -> List<BarLine>? {
   lines
 }
 
+// Ending here skips the notes that are still out of reach. The last of them pays for its whole
+// distance, as it would in a real rhythm, or else a skip would be a cheap way past a long silence.
 fn Search.cost_of_ending(self, row: Row) -> Cost {
   cost = row.cost(row.last()) else panic("ties and skips reach every cell of a bar line")
-  cost + (@piece.times.size - row.last()) * @skip_cost
+  [.., final_time] = @piece.times[row.last()..] else return cost
+  skipped = @piece.times.size - row.last()
+  cost + skipped * @skip_cost + @weights.of_error(final_time - row.time - @reach)
 }
 
 // Returns the group's rows, which are a shortest note apart, starting with `entry`. Ways that can't
