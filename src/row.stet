@@ -2,6 +2,7 @@
 // then, the cheapest way to get there.
 import ./costs { Cost }
 import ./grid { Micros }
+import ./limits { Limits }
 import ./rhythm { Note, Plain, Ratio }
 
 // The last step of such a way.
@@ -27,6 +28,17 @@ pub fn Row.new(time: Micros, times: [Micros], reach: Micros, skip_cost: Cost) ->
   first = times.partition_point(played => played < time - reach)
   last = times.partition_point(played => played <= time + reach)
   Row { time, first, skip_cost, cells: List<Cell?>.filled(last - first + 1, none) }
+}
+
+// Whether the last step of every way to this row keeps the limits.
+pub spec fn Row.keeps(self, limits: Limits, depth: Int) -> Bool {
+  every cell in @cells {
+    match cell?.step {
+      some(:note(note)) => limits.allows_symbol(:note(note.length), depth)
+      some(:tuplet(ratio, unit)) => limits.allows_symbol(:tuplet(ratio, unit), depth)
+      some(:begin | :skip) | none => true
+    }
+  }
 }
 
 pub fn Row.last(self) -> Int { @first + @cells.size - 1 }

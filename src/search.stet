@@ -31,6 +31,11 @@ pub fn quantize(piece: Piece, limits: Limits, weights: Weights) -> List<Bar> {
   // Each bar has the meter that was given for it.
   claim every index, bar in result { bar.meter == meter_of(piece.sections, index) }
 
+  // No tuplet is too deep or unlisted, and no note is too short.
+  claim every bar in result {
+    every item in bar.items { limits.allows(item, 0) }
+  }
+
   // A note from before the first bar has to move as far as the bar in any rhythm, so only the rest
   // of its move is searched. Otherwise it would lengthen the reach for the whole piece.
   from_first_bar = Piece { ..piece, times: piece.times.map(time => max(time, 0)) }
@@ -87,10 +92,20 @@ fn Search.write_bars(self) -> List<Bar>? {
     every index, bar in bars { bar.meter == meter_of(@piece.sections, index) }
   }
 
+  claim if result is some(bars) {
+    every bar in bars {
+      every item in bar.items { @limits.allows(item, 0) }
+    }
+  }
+
   lines = try @cheapest_bar_lines()
   var bars = List<Bar>(), done = @piece.times.size
   for index, line in reverse lines {
     invariant done + bars.sum(bar => onsets(bar.items)) == @piece.times.size
+    invariant every bar in bars {
+      every item in bar.items { @limits.allows(item, 0) }
+    }
+
     invariant bars.size == lines.size - index
     invariant every back, bar in bars {
       bar.meter == meter_of(@piece.sections, lines.size - 1 - back)
@@ -152,13 +167,19 @@ fn Search.cost_of_ending(self, row: Row) -> Cost {
 // Returns the group's rows, which are a shortest note apart, starting with `entry`. Ways that can't
 // end the group under `goal` may be left out.
 fn Search.fill(self, group: Group, entry: Row, goal: read Ceiling?) -> List<Row> {
+  claim every index in 1..result.size { result[index].keeps(@limits, group.depth) }
+
   spacing = @limits.shortest
   var rows: List<Row> = [entry]
   for index in 1..=group.meter.length() / spacing {
+    invariant every at in 1..rows.size { rows[at].keeps(@limits, group.depth) }
+
     end = index * spacing
     symbols = @limits.symbols_ending_at(group.meter, group.depth, end)
     var row = @new_row(group.grid.time(end))
     for symbol in symbols {
+      invariant row.keeps(@limits, group.depth)
+
       :note(length) = symbol else continue
       @offer_notes(
         rows[(end - length) / spacing],
@@ -174,6 +195,8 @@ fn Search.fill(self, group: Group, entry: Row, goal: read Ceiling?) -> List<Row>
     // skips of its own ways, so none have to be added after it.
     outer = goal.map(ceiling => @ceiling_at(row, ceiling))
     for symbol in symbols {
+      invariant row.keeps(@limits, group.depth)
+
       :tuplet(ratio, unit) = symbol else continue
       start = end - symbol.length()
       from = rows[start / spacing]
@@ -183,6 +206,8 @@ fn Search.fill(self, group: Group, entry: Row, goal: read Ceiling?) -> List<Row>
 
       inner = @last_row(group.inside(start, ratio, unit), from, to_beat)
       for done in inner.first..=inner.last() {
+        invariant row.keeps(@limits, group.depth)
+
         if inner.cost(done) is some(cost) { row.offer(done, cost + bracket, :tuplet(ratio, unit)) }
       }
     }
@@ -228,6 +253,7 @@ fn Search.write_items(self, group: Group, entry: Row, done_after: Int) -> (List<
   claim if result is some((items, done_before)) {
     total_length(items) == group.meter.count * group.meter.unit
       and onsets(items) == done_after - done_before
+      and every item in items { @limits.allows(item, group.depth) }
   }
 
   rows = @fill(group, entry, none)
@@ -235,7 +261,9 @@ fn Search.write_items(self, group: Group, entry: Row, done_after: Int) -> (List<
   while end > 0 {
     invariant end + total_length(items) == group.meter.count * group.meter.unit
     invariant done + onsets(items) == done_after
+    invariant every item in items { @limits.allows(item, group.depth) }
 
+    if end < @limits.shortest { panic("every length is a multiple of the shortest note") }
     cell = rows[end / @limits.shortest].cell(done) else panic("every step starts from a cell")
     match cell.step {
       :begin => panic("only the piece's first row begins")
