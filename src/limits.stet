@@ -48,8 +48,6 @@ pub fn Limits.symbols_ending_at(self, meter: Meter, depth: Int, end: Int) -> Lis
 
   var symbols = List<Symbol>()
   for plain in values {
-    invariant every symbol in symbols { @allows_symbol(symbol, depth) }
-
     if plain > @shortest { symbols.push(:note(plain + plain / 2)) }
     symbols.push(:note(plain))
   }
@@ -58,11 +56,7 @@ pub fn Limits.symbols_ending_at(self, meter: Meter, depth: Int, end: Int) -> Lis
     for ratio in @ratios {
       invariant every symbol in symbols { @allows_symbol(symbol, depth) }
 
-      for unit in values {
-        invariant every symbol in symbols { @allows_symbol(symbol, depth) }
-
-        symbols.push(:tuplet(ratio, unit))
-      }
+      for unit in values { symbols.push(:tuplet(ratio, unit)) }
     }
   }
 
