@@ -19,3 +19,19 @@
 4. I never get a tuplet that's nested deeper than I allowed, a tuplet that I didn't list, or a note
    that's shorter than I allowed.
 5. The cost that's printed is the cost of the rhythm that's printed.
+
+## Other rules
+- Played and written times are rounded to the microsecond before they're compared. Positions in a
+  bar are never rounded.
+- A time may be negative. That note is written in the first bar or later.
+- A time that's earlier than the one before it is refused, with its line number.
+- The piece ends with the bar in which its last note starts. No notes give no bars, and a cost of 0.
+- If several rhythms cost the same, one of them is printed, and always the same one.
+- `--error-cost` can't be 0, since the rhythm would then ignore the performance. Other costs can.
+- A meter whose pulse is shorter than `--shortest` is refused.
+- A note is only dotted if its dot is as long as `--shortest`, and never has two dots.
+- A tuplet's pulse is a plain note that's as long as `--shortest`, or longer. Its two numbers differ
+  and each is less than twice the other, so 5:2 is given as 5:4.
+- To keep the arithmetic exact, numbers have ranges: times within a million seconds of 0, a tempo
+  from 1 to 10,000, costs up to a million, 999 pulses in a bar, tuplet numbers up to 32, and notes
+  down to 1/1024. Tempos and costs have up to three decimal places.
