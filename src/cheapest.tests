@@ -1,10 +1,12 @@
-// Compares the search with the model, on pieces that are small enough to try every rhythm.
+// Compares the search with two models: one that tries every rhythm, on pieces that are small
+// enough, and a plain search with no shortcuts, at the limits that people use.
 import random
 import ./costs { Weights }
 import ./grid { Grid }
 import ./limits { Limits }
 import ./model
 import ./piece { Piece, Section }
+import ./plain_search
 import ./rhythm { Meter, Ratio }
 import ./samples { meter }
 import ./search
@@ -53,30 +55,124 @@ fn any_times(edit rng: random.Rng) -> List<Int> {
   times
 }
 
+fn any_weights(edit rng: random.Rng) -> Weights {
+  Weights {
+    error: costs.Points.units(pick(edit rng, [100, 1000, 1000, 7000])),
+    tie: any_weight(edit rng),
+    dot: any_weight(edit rng),
+    beam: any_weight(edit rng),
+    tuplet: any_weight(edit rng),
+    nesting: any_weight(edit rng),
+    subdivision: any_weight(edit rng),
+  }
+}
+
+fn any_piece(edit rng: random.Rng, meters: [Meter]) -> Piece {
+  sections = List.filled_by(3, _ => {
+    Section { meter: meters[rng.below(meters.size)], bars: 1 + rng.below(2) }
+  })
+
+  tempo = grid.Rate.units(pick(edit rng, [60_000, 97_500, 144_000]))
+  Piece { times: any_times(edit rng), tempo, sections }
+}
+
+// Returns the cost of the rhythm that's found, and how many bars it has.
+fn found(piece: Piece, limits: Limits, weights: Weights) -> (costs.Cost, Int) {
+  bars = search.quantize(piece, limits, weights)
+  (weights.bill(costs.tally(bars, piece.times, Grid.new(piece.tempo))).total(), bars.size)
+}
+
 test "no allowed rhythm is cheaper than the one that's found" {
   set_time_limit(120s)
   chosen = worlds()[each(0..7)]
   for seed in 0..150 {
     var rng = random.new(u64(seed))
-    sections = List.filled_by(3, _ => {
-      Section { meter: chosen.meters[rng.below(chosen.meters.size)], bars: 1 + rng.below(2) }
-    })
+    piece = any_piece(edit rng, chosen.meters)
+    weights = any_weights(edit rng)
+    (cost, bar_count) = found(piece, chosen.limits, weights)
+    least = i128(model.least_cost(piece, chosen.limits, weights, bar_count + 4))
+    expect (seed, cost) == (seed, least)
 
-    tempo = grid.Rate.units(pick(edit rng, [60_000, 97_500, 144_000]))
-    piece = Piece { times: any_times(edit rng), tempo, sections }
-    weights = Weights {
-      error: costs.Points.units(pick(edit rng, [100, 1000, 1000, 7000])),
-      tie: any_weight(edit rng),
-      dot: any_weight(edit rng),
-      beam: any_weight(edit rng),
-      tuplet: any_weight(edit rng),
-      nesting: any_weight(edit rng),
-      subdivision: any_weight(edit rng),
-    }
-
-    bars = search.quantize(piece, chosen.limits, weights)
-    found = weights.bill(costs.tally(bars, piece.times, Grid.new(tempo))).total()
-    expect (seed, found)
-      == (seed, i128(model.least_cost(piece, chosen.limits, weights, bars.size + 4)))
+    // The other tests rely on the plain search, so it's checked here too.
+    expect (seed, plain_search.cheapest(piece, chosen.limits, weights, bar_count + 4))
+      == (seed, (least, bar_count))
   }
+}
+
+// Of the cheapest rhythms, the one that's found also has the fewest bars.
+fn expect_cheapest(piece: Piece, limits: Limits, weights: Weights) {
+  (cost, bar_count) = found(piece, limits, weights)
+  expect (piece, (cost, bar_count))
+    == (piece, plain_search.cheapest(piece, limits, weights, bar_count + 2))
+}
+
+const default_ratios: List<(Int, Int)> = [(3, 2), (5, 4), (7, 4)]
+
+const exact_weights = Weights {
+  error: 5,
+  tie: 15,
+  dot: 5,
+  beam: 10,
+  tuplet: 12,
+  nesting: 20,
+  subdivision: 25,
+}
+
+test "none is cheaper at the default limits, or at wider ones" {
+  set_time_limit(120s)
+  chosen = each(
+    world([(4, 4), (3, 4), (6, 8), (7, 8)], 32, 2, default_ratios),
+    world([(2, 4), (3, 8), (5, 16)], 32, 2, default_ratios),
+    world([(1, 4), (3, 8)], 32, 3, default_ratios),
+    world([(1, 4), (6, 16)], 64, 2, [(2, 3), (6, 4), (9, 8), (11, 8)]),
+  )
+
+  for seed in 0..12 {
+    var rng = random.new(u64(seed))
+    piece = any_piece(edit rng, chosen.meters)
+    expect_cheapest(
+      piece,
+      chosen.limits,
+      if seed % 2 == 0 { exact_weights } else { any_weights(edit rng) },
+    )
+  }
+}
+
+// Random playing seldom calls for a nested tuplet, so these pieces are played from one.
+test "each default tuplet is found in each other one, down to a pulse of 1/32" {
+  set_time_limit(120s)
+  (outer, outer_time) = default_ratios[each(0..3)]
+  (inner, inner_time) = default_ratios[each(0..3)]
+  inner_pulse = each(32, 64)
+
+  // The inner tuplet takes one pulse of the outer one, which fills a bar that lasts four seconds.
+  pulse = inner_pulse * inner_time
+  place = each(0, outer - 1)
+  var times = List<Int>()
+  for at in 0..outer {
+    for part in 0..if at == place { inner } else { 1 } {
+      times.push(4_000_000 * (at * inner + part) / (outer * inner))
+    }
+  }
+
+  section = Section { meter: Meter { count: outer_time, unit: pulse }, bars: 1 }
+  tempo = grid.Rate.units(15_000 * outer_time * pulse / 256)
+  limits = world([], 32, 2, default_ratios).limits
+  expect_cheapest(Piece { times, tempo, sections: [section] }, limits, Weights {
+    ..exact_weights,
+    error: 50,
+  })
+}
+
+test "short and nested tuplets are used where they're the cheapest" {
+  (milliseconds, thousandths) = each(
+    ([0, 100, 200, 300, 400, 500, 1000], 220_000),
+    ([0, 667, 1333, 1467, 1600, 1733, 1867], 224_325),
+  )
+
+  sections: List<Section> = [Section { meter: meter(2, 4), bars: 1 }]
+  piece = Piece { times: milliseconds.map(ms => ms * 1000), tempo: 60, sections }
+  limits = world([], 32, 2, default_ratios).limits
+  expect found(piece, limits, exact_weights) == (i128(thousandths) * 1000, 1)
+  expect_cheapest(piece, limits, exact_weights)
 }

@@ -1,3 +1,4 @@
+import ./model
 import ./samples { meter }
 
 const sixteenth = 64
@@ -45,4 +46,15 @@ test "the limits decide what may end a beat" {
 test "the shortest note may stand anywhere" {
   signature = meter(each(1..=13), each(2, 8, 16))
   for start in 0..signature.length() / sixteenth { expect may_span(signature, start, start + 1) }
+}
+
+test "a note may stand just where README.md says" {
+  signature = meter(each(1..=13), each(4, 64, 1024))
+  spacing = max(signature.unit / 8, 1)
+  for end in spacing..=signature.length() by spacing {
+    for start in 0..end by spacing {
+      expect (start, end, shows_the_beat(signature, start, end))
+        == (start, end, model.may_stand(signature, start, end))
+    }
+  }
 }

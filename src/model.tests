@@ -16,39 +16,39 @@ fn Shape.then(self, next: Shape) -> Shape {
   Shape { starts: @starts + next.starts, cost: @cost + next.cost }
 }
 
-const plain_lengths = [1, 2, 4, 8, 16, 32, 64, 128, 256, 512, 1024, 2048, 4096]
+// From a 1024th note to the longest plain note that a bar of 999/1 holds.
+pub const plain_lengths = List.filled_by(20, power => 1 << power)
 
-// The stretches of a meter, as (start, length, parts). A note or a bracket has to start and end on
-// the parts of one of them.
-fn stretches(meter: Meter) -> List<(Int, Int, Int)> {
+// The stretches of a meter that reach tick `from`, as (start, length, parts). A note or a bracket
+// has to start and end on the parts of one of them.
+fn stretches(meter: Meter, from: Int) -> List<(Int, Int, Int)> {
   var found = List<(Int, Int, Int)>()
   if meter.count > 3 and meter.count % 3 == 0 {
     found.push((0, meter.count * meter.unit, meter.count / 3))
-    for beat in 0..meter.count / 3 {
-      for (start, length, parts) in stretches(Meter { count: 3, unit: meter.unit }) {
-        found.push((beat * 3 * meter.unit + start, length, parts))
-      }
+    beat = from - from % (3 * meter.unit)
+    for (start, length, parts) in stretches(Meter { count: 3, unit: meter.unit }, from - beat) {
+      found.push((beat + start, length, parts))
     }
 
     return found
   }
 
   found.push((0, meter.count * meter.unit, meter.count))
-  for pulse in 0..meter.count - 1 {
+  for pulse in max(from / meter.unit - 1, 0)..min(from / meter.unit + 1, meter.count - 1) {
     if meter.count % 2 == 1 or pulse % 2 == 0 {
       found.push((pulse * meter.unit, 2 * meter.unit, 4))
     }
   }
 
-  for length in plain_lengths.filter(plain => 32 <= plain <= meter.unit) {
-    for index in 0..meter.count * meter.unit / length { found.push((index * length, length, 4)) }
+  for length in plain_lengths {
+    if length <= meter.unit { found.push((from - from % length, length, 4)) }
   }
 
   found
 }
 
 pub fn may_stand(meter: Meter, from: Int, to: Int) -> Bool {
-  stretches(meter).any(((start, length, parts)) => {
+  to <= meter.count * meter.unit and stretches(meter, from).any(((start, length, parts)) => {
     start <= from
       and to <= start + length
       and (from - start) * parts % length == 0
