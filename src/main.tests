@@ -64,6 +64,15 @@ test "each limit changes what may be written" with scenarios {
   })
 }
 
+test "a repeated meter lasts for that many bars, and the last one goes on" with scenarios {
+  with_tool(() => {
+    expect bars("-t 60 -m 1/4x2,2/4x3,3/4x2,1/2x2", "0 18")
+        .lines()
+        .map(line => line.words().get(1) else "")
+      == ["1/4", "1/4", "2/4", "2/4", "2/4", "3/4", "3/4", "1/2", "1/2", "1/2"]
+  })
+}
+
 test "each cost reaches its own line of the bill" with scenarios {
   costs =
     "--error-cost 0.5 --tie-cost 2 --dot-cost 3 --beam-cost 4 --tuplet-cost 5 --nesting-cost 6"

@@ -114,19 +114,29 @@ test "what's printed adds up, starts each note once, keeps the limits and has th
     time += rng.below(if rng.below(8) == 0 { 5000 } else { 700 })
   }
 
-  meters = List.filled_by(6, _ => signatures[rng.below(signatures.size)])
+  // `meters` has a signature for each bar, and `sections` says the same with repeats such as 4/4x3.
+  var meters = List<Text>(), sections = List<Text>()
+  for _ in 0..6 {
+    signature = signatures[rng.below(signatures.size)]
+    repeats = max(rng.below(4), 1)
+    meters.grow_by(repeats, signature)
+    sections.push(if repeats == 1 { signature } else { "{signature}x{repeats}" })
+  }
+
   (max_depth, error_cost) = (seed % 4, 1 + seed % 3 * 10)
-  options = "-t 80 -m {meters.join(",")} -d {max_depth} --error-cost {error_cost}"
+  options = "-t 80 -m {sections.join(",")} -d {max_depth} --error-cost {error_cost}"
   scenarios.run(main.main, autostart: false, () => {
     output = run_command(options, input: played.map(ms => "{ms}e-3").join(" ")).stdout
-    var reader = Reader { max_depth }
+    var reader = Reader { max_depth }, onsets_before_bar = 0
     for index, line in output.cut_text("\n\n").0.lines() {
       words = line.words().list()
-      expect words[..3] == ["{index + 1}", meters[min(index, 5)], "|"]
+      expect words[..3] == ["{index + 1}", meters[min(index, meters.size - 1)], "|"]
+      onsets_before_bar = reader.onsets.size
       reader.read_bar(words[1], words[3..words.size - 1])
     }
 
     expect reader.onsets.size == played.size
+    expect onsets_before_bar < played.size  // The last note starts in the last bar.
     var thousandths = reader.points * 1000
     for index, onset in reader.onsets {
       micros = onset.top.mul_div(3_000_000, onset.bottom, :half_up) else panic("it fits")

@@ -72,4 +72,9 @@ test "a note from long before the first bar starts it" {
   expect written([-90_000, 1000], [meter(2, 4)]) == "1/4 1/4 |"
 }
 
+test "the piece ends with the bar of its last note, even if ties are free" {
+  free_ties = Weights { ..usual_weights, tie: 0 }
+  expect written([0, 1800], [meter(2, 4)], weights: free_ties).count("|") == 1
+}
+
 test "no notes need no bars" { expect written([], [meter(4, 4)]) == "" }
