@@ -47,8 +47,6 @@ pub fn Row.cell(self, done: Int) -> Cell? { @cells[done - @first] }
 
 pub fn Row.cost(self, done: Int) -> Cost? { @cell(done)?.cost }
 
-pub fn Row.least_cost(self) -> Cost? { @cells.filter_map(cell => cell?.cost).min() }
-
 // Keeps this way of having `done` notes done, if it's cheaper than any so far. Notes that it leaves
 // out of reach are skipped.
 pub fn Row.offer(edit self, done: Int, cost: Cost, step: Step) {

@@ -133,8 +133,7 @@ fn Search.cheapest_bar_lines(self) -> List<BarLine>? {
   var lines = List<BarLine>(), best_cost = @cost_of_ending(row), best_size = 0
   var notes_in_reach = row.last()
 
-  // No cost is negative, so a later bar can't help once every way to it costs as much as the best.
-  while row.least_cost() is some(least) and least < best_cost {
+  while @may_gain_after(row, best_cost) {
     group = @bar(lines.size, grid)
     next = @last_row(group, row, none)
     lines.push(BarLine { grid, row })
@@ -153,6 +152,19 @@ fn Search.cheapest_bar_lines(self) -> List<BarLine>? {
 
   lines.truncate(best_size)
   lines
+}
+
+// Whether a rhythm with more bars might cost less than `best_cost`. No cost is negative, and the
+// next note can't start before this bar line. If that went uncounted, free ties would keep the
+// search going for the whole reach, which can be days.
+fn Search.may_gain_after(self, row: Row, best_cost: Cost) -> Bool {
+  for done in row.first..=row.last() {
+    cost = row.cost(done) else continue
+    delay = if @piece.times.get(done) is some(played) { max(row.time - played, 0) } else { 0 }
+    if cost + @weights.of_error(delay) < best_cost { return true }
+  }
+
+  false
 }
 
 // Ending here skips the notes that are still out of reach. The last of them pays for its whole

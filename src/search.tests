@@ -77,4 +77,9 @@ test "the piece ends with the bar of its last note, even if ties are free" {
   expect written([0, 1800], [meter(2, 4)], weights: free_ties).count("|") == 1
 }
 
+test "the search stops soon after the last note, even if ties are free and the reach is days" {
+  lopsided = Weights { ..usual_weights, error: 0.001, tie: 0, beam: 1_000_000 }
+  expect written([0, 2500], [meter(1, 8), meter(4, 4)], weights: lopsided) == "1/8 | ~1/2 1/2 |"
+}
+
 test "no notes need no bars" { expect written([], [meter(4, 4)]) == "" }
