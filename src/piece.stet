@@ -3,7 +3,7 @@ import ./grid { Micros, Tempo }
 import ./rhythm { Meter }
 
 // Some bars in a row that have the same meter.
-pub data Section { meter: Meter, bars: Int }
+pub data Section { meter: Meter, bars: Int } where bars >= 1
 
 // The last section's meter goes on for as long as the piece does.
 pub type Sections = List<Section> where it.size > 0
@@ -11,12 +11,37 @@ pub type Sections = List<Section> where it.size > 0
 // `times` has the moment when each note began.
 pub data Piece { times: List<Micros>, tempo: Tempo, sections: Sections } where times.is_sorted()
 
-// Returns the meter of a bar, counting from 0.
-pub fn meter_of(sections: [Section], bar: Int) -> Meter {
-  require sections.size > 0
+spec fn bars_in(sections: [Section]) -> Int { sections.sum(section => section.bars) }
 
-  var left = bar
-  for section in sections {
+// Whether a bar, counting from 0, belongs to the section at `index`.
+pub spec fn is_in_section(sections: [Section], bar: Int, index: Int) -> Bool {
+  0 <= index < sections.size
+    and bars_in(sections[..index]) <= bar
+    and (bar < bars_in(sections[..index]) + sections[index].bars or index == sections.size - 1)
+}
+
+// Whether `meter` is the one that was given for a bar.
+pub spec fn has_meter(sections: [Section], bar: Int, meter: Meter) -> Bool {
+  any index, section in sections {
+    is_in_section(sections, bar, index) and section.meter == meter
+  }
+}
+
+// A bar is in only one section.
+pub proof fn one_meter(sections: [Section], bar: Int, a: Meter, b: Meter) {
+  require has_meter(sections, bar, a), has_meter(sections, bar, b)
+  claim a == b
+}
+
+// Returns the meter of a bar, counting from 0.
+pub fn meter_of(sections: [Section], bar: Size) -> Meter {
+  require sections.size > 0
+  claim has_meter(sections, bar, result)
+
+  var left: Int = bar
+  for index, section in sections {
+    invariant left >= 0 and left == bar - bars_in(sections[..index])
+
     if left < section.bars { return section.meter }
     left -= section.bars
   }

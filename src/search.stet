@@ -14,7 +14,7 @@ import ./ceiling { Ceiling }
 import ./costs { Cost, Weights }
 import ./grid { Grid, Micros }
 import ./limits { Limits }
-import ./piece { Piece, meter_of }
+import ./piece { Piece, has_meter, meter_of }
 import ./rhythm { Bar, Item, Meter, Note, Plain, Ratio, Tuplet, onsets, total_length }
 import ./row { Row }
 
@@ -29,7 +29,7 @@ pub fn quantize(piece: Piece, limits: Limits, weights: Weights) -> List<Bar> {
   claim result.sum(bar => onsets(bar.items)) == piece.times.size
 
   // Each bar has the meter that was given for it.
-  claim every index, bar in result { bar.meter == meter_of(piece.sections, index) }
+  claim every index, bar in result { has_meter(piece.sections, index, bar.meter) }
 
   // No tuplet is too deep or unlisted, and no note is too short.
   claim every bar in result {
@@ -79,7 +79,7 @@ fn Search.cost_of_place(self, group: Group, tick: Int) -> Cost {
 // Where a bar starts, and the ways to get there.
 type BarLine { grid: Grid, row: Row }
 
-fn Search.bar(self, index: Int, grid: Grid) -> Group {
+fn Search.bar(self, index: Size, grid: Grid) -> Group {
   Group { meter: meter_of(@piece.sections, index), grid, depth: 0 }
 }
 
@@ -89,7 +89,7 @@ fn Search.new_row(self, time: Micros) -> Row { Row.new(time, @piece.times, @reac
 fn Search.write_bars(self) -> List<Bar>? {
   claim if result is some(bars) { bars.sum(bar => onsets(bar.items)) == @piece.times.size }
   claim if result is some(bars) {
-    every index, bar in bars { bar.meter == meter_of(@piece.sections, index) }
+    every index, bar in bars { has_meter(@piece.sections, index, bar.meter) }
   }
 
   claim if result is some(bars) {
@@ -108,7 +108,7 @@ fn Search.write_bars(self) -> List<Bar>? {
 
     invariant bars.size == lines.size - index
     invariant every back, bar in bars {
-      bar.meter == meter_of(@piece.sections, lines.size - 1 - back)
+      has_meter(@piece.sections, lines.size - 1 - back, bar.meter)
     }
 
     group = @bar(index, line.grid)
