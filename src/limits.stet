@@ -1,4 +1,5 @@
-// Which rhythms are allowed: the user's limits, and where a length may stand in its meter.
+// Which rhythms the user's limits allow.
+import ./beats { shows_the_beat }
 import ./rhythm { Item, Length, Meter, Plain, Ratio }
 
 // Exact times have a factor for each level of nesting, and this keeps them within 128 bits.
@@ -64,30 +65,4 @@ pub fn Limits.symbols_ending_at(self, meter: Meter, depth: Int, end: Int) -> Lis
     symbol => symbol.length() <= end and shows_the_beat(meter, end - symbol.length(), end)
   )
   symbols
-}
-
-// Meters such as 6/8 and 12/8 are counted in beats of three pulses.
-fn is_compound(meter: Meter) -> Bool { meter.count > 3 and meter.count % 3 == 0 }
-
-// Whether a reader can still see the beat if one note or bracket runs from `start` to `end`.
-fn shows_the_beat(meter: Meter, start: Int, end: Int) -> Bool {
-  if is_compound(meter) {
-    beat = 3 * meter.unit
-    offset = start % beat
-    if offset == 0 and end % beat == 0 { return true }
-
-    end_in_beat = offset + end - start
-    return end_in_beat <= beat
-      and shows_the_beat(Meter { count: 3, unit: meter.unit }, offset, end_in_beat)
-  }
-
-  // The grain is the longest plain length that both ends are multiples of.
-  grain = 1 << (start | end).trailing_zeros()
-  if grain >= meter.unit { return true }
-
-  // Anything finer than the pulse has to stay within a block of four grains, as 1/8 1/4 1/8 does.
-  // An odd meter has no fixed pairs of pulses, so there a block of two may start on any pulse.
-  block = 4 * grain
-  alignment = if meter.count % 2 == 1 { min(block, meter.unit) } else { block }
-  start % alignment + end - start <= block
 }

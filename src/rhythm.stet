@@ -10,6 +10,13 @@ pub type Length = Int where it >= 1
 // A length that needs no dot, from a 1024th note to a whole note and beyond.
 pub type Plain = Int where it >= 1 and it.is_power_of_two()
 
+// A plain length is a multiple of each shorter one.
+pub proof fn plain_divides(shorter: Plain, longer: Plain) {
+  require shorter <= longer
+  claim longer % shorter == 0
+  claim longer == shorter or longer >= 2 * shorter
+}
+
 // A run of equal pulses. It measures a bar, and also the inside of a tuplet.
 pub data Meter { count: Length, unit: Plain }
 
