@@ -3,7 +3,7 @@
 import ./costs { Cost }
 import ./grid { Micros }
 import ./limits { Limits }
-import ./rhythm { Note, Plain, Ratio }
+import ./rhythm { Meter, Note, Plain, Ratio }
 
 // The last step of such a way.
 pub type Step =
@@ -30,12 +30,12 @@ pub fn Row.new(time: Micros, times: [Micros], reach: Micros, skip_cost: Cost) ->
   Row { time, first, skip_cost, cells: List<Cell?>.filled(last - first + 1, none) }
 }
 
-// Whether the last step of every way to this row keeps the limits.
-pub spec fn Row.keeps(self, limits: Limits, depth: Int) -> Bool {
+// Whether the last step of every way to this row keeps the limits, if the row is at tick `end`.
+pub spec fn Row.keeps(self, limits: Limits, meter: Meter, depth: Int, end: Int) -> Bool {
   every cell in @cells {
     match cell?.step {
-      some(:note(note)) => limits.allows_symbol(:note(note.length), depth)
-      some(:tuplet(ratio, unit)) => limits.allows_symbol(:tuplet(ratio, unit), depth)
+      some(:note(note)) => limits.allows_at(:note(note.length), meter, depth, end)
+      some(:tuplet(ratio, unit)) => limits.allows_at(:tuplet(ratio, unit), meter, depth, end)
       some(:begin | :skip) | none => true
     }
   }

@@ -31,10 +31,8 @@ pub fn quantize(piece: Piece, limits: Limits, weights: Weights) -> List<Bar> {
   // Each bar has the meter that was given for it.
   claim every index, bar in result { has_meter(piece.sections, index, bar.meter) }
 
-  // No tuplet is too deep or unlisted, and no note is too short.
-  claim every bar in result {
-    every item in bar.items { limits.allows(item, 0) }
-  }
+  // No tuplet is too deep or unlisted, no note, dot or pulse is too short, and the beat is in view.
+  claim every bar in result { limits.allows(bar.items, bar.meter, 0) }
 
   // A note from before the first bar has to move as far as the bar in any rhythm, so only the rest
   // of its move is searched. Otherwise it would lengthen the reach for the whole piece.
@@ -93,18 +91,14 @@ fn Search.write_bars(self) -> List<Bar>? {
   }
 
   claim if result is some(bars) {
-    every bar in bars {
-      every item in bar.items { @limits.allows(item, 0) }
-    }
+    every bar in bars { @limits.allows(bar.items, bar.meter, 0) }
   }
 
   lines = try @cheapest_bar_lines()
   var bars = List<Bar>(), done = @piece.times.size
   for index, line in reverse lines {
     invariant done + bars.sum(bar => onsets(bar.items)) == @piece.times.size
-    invariant every bar in bars {
-      every item in bar.items { @limits.allows(item, 0) }
-    }
+    invariant every bar in bars { @limits.allows(bar.items, bar.meter, 0) }
 
     invariant bars.size == lines.size - index
     invariant every back, bar in bars {
@@ -179,18 +173,24 @@ fn Search.cost_of_ending(self, row: Row) -> Cost {
 // Returns the group's rows, which are a shortest note apart, starting with `entry`. Ways that can't
 // end the group under `goal` may be left out.
 fn Search.fill(self, group: Group, entry: Row, goal: read Ceiling?) -> List<Row> {
-  claim every index in 1..result.size { result[index].keeps(@limits, group.depth) }
+  claim every index in 1..result.size {
+    result[index].keeps(@limits, group.meter, group.depth, index * @limits.shortest)
+  }
 
   spacing = @limits.shortest
   var rows: List<Row> = [entry]
   for index in 1..=group.meter.length() / spacing {
-    invariant every at in 1..rows.size { rows[at].keeps(@limits, group.depth) }
+    invariant every at in 1..rows.size {
+      rows[at].keeps(@limits, group.meter, group.depth, at * spacing)
+    }
+
+    invariant rows.size == index
 
     end = index * spacing
     symbols = @limits.symbols_ending_at(group.meter, group.depth, end)
     var row = @new_row(group.grid.time(end))
     for symbol in symbols {
-      invariant row.keeps(@limits, group.depth)
+      invariant row.keeps(@limits, group.meter, group.depth, end)
 
       :note(length) = symbol else continue
       @offer_notes(
@@ -207,7 +207,7 @@ fn Search.fill(self, group: Group, entry: Row, goal: read Ceiling?) -> List<Row>
     // skips of its own ways, so none have to be added after it.
     outer = goal.map(ceiling => @ceiling_at(row, ceiling))
     for symbol in symbols {
-      invariant row.keeps(@limits, group.depth)
+      invariant row.keeps(@limits, group.meter, group.depth, end)
 
       :tuplet(ratio, unit) = symbol else continue
       start = end - symbol.length()
@@ -218,7 +218,7 @@ fn Search.fill(self, group: Group, entry: Row, goal: read Ceiling?) -> List<Row>
 
       inner = @last_row(group.inside(start, ratio, unit), from, to_beat)
       for done in inner.first..=inner.last() {
-        invariant row.keeps(@limits, group.depth)
+        invariant row.keeps(@limits, group.meter, group.depth, end)
 
         if inner.cost(done) is some(cost) { row.offer(done, cost + bracket, :tuplet(ratio, unit)) }
       }
@@ -265,7 +265,7 @@ fn Search.write_items(self, group: Group, entry: Row, done_after: Int) -> (List<
   claim if result is some((items, done_before)) {
     total_length(items) == group.meter.count * group.meter.unit
       and onsets(items) == done_after - done_before
-      and every item in items { @limits.allows(item, group.depth) }
+      and @limits.allows(items, group.meter, group.depth)
   }
 
   rows = @fill(group, entry, none)
@@ -273,9 +273,10 @@ fn Search.write_items(self, group: Group, entry: Row, done_after: Int) -> (List<
   while end > 0 {
     invariant end + total_length(items) == group.meter.count * group.meter.unit
     invariant done + onsets(items) == done_after
-    invariant every item in items { @limits.allows(item, group.depth) }
+    invariant @limits.allows_from(items.reversed(), group.meter, group.depth, end)
 
-    if end < @limits.shortest { panic("every length is a multiple of the shortest note") }
+    if end % @limits.shortest != 0 { panic("every length is a multiple of the shortest note") }
+    spec later = items.reversed()
     cell = rows[end / @limits.shortest].cell(done) else panic("every step starts from a cell")
     match cell.step {
       :begin => panic("only the piece's first row begins")
@@ -293,6 +294,9 @@ fn Search.write_items(self, group: Group, entry: Row, done_after: Int) -> (List<
         items.push(:tuplet(Tuplet.new(ratio, unit, inner)))
       }
     }
+
+    prove items.reversed() == [items[items.size - 1]] + later
+    proof limits.one_before(@limits, items[items.size - 1], later, group.meter, group.depth, end)
   }
 
   items.reverse()
