@@ -2,7 +2,7 @@
 // enough, and a plain search with no shortcuts, at the limits that people use.
 import random
 import ./costs { Weights }
-import ./grid { Grid }
+import ./grid
 import ./limits { Limits }
 import ./model
 import ./piece { Piece, Section }
@@ -79,7 +79,7 @@ fn any_piece(edit rng: random.Rng, meters: [Meter]) -> Piece {
 // Returns the cost of the rhythm that's found, and how many bars it has.
 fn found(piece: Piece, limits: Limits, weights: Weights) -> (costs.Cost, Int) {
   bars = search.quantize(piece, limits, weights)
-  (weights.bill(costs.tally(bars, piece.times, Grid.new(piece.tempo))).total(), bars.size)
+  (weights.of_rhythm(bars, piece), bars.size)
 }
 
 test "no allowed rhythm is cheaper than the one that's found" {

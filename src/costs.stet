@@ -1,6 +1,9 @@
 // What timing errors and complications cost, and the bill for a whole rhythm.
 import ./grid { Grid, Micros }
-import ./rhythm { Bar, Item, Length, Plain, Ratio, ticks_per_whole }
+import ./piece { Piece }
+import ./reading { Reading, beams_on }
+import ./timeline
+import ./rhythm { Bar, Item, Length, Plain, Ratio, ticks_per_whole, total_length }
 
 pub type Points = Decimal(3)
 pub type Weight = Points where 0 <= it <= 1_000_000, "has to be from 0 to 1000000"
@@ -53,6 +56,8 @@ fn dots(length: Length) -> Int {
 
 // An eighth has one beam or flag, dotted or not, a sixteenth has two, and so on.
 fn beams(length: Length) -> Int {
+  claim result == beams_on(length)
+
   max((ticks_per_whole / 4).bit_width() - length.bit_width(), 0)
 }
 
@@ -71,21 +76,62 @@ pub data Tally {
   onsets: List<Onset> = [],
 }
 
+// Whether this is `before` with all that's in `added`, apart from the timing error.
+spec fn Tally.has_added(self, before: Tally, added: Reading) -> Bool {
+  @onsets.map(onset => onset.time) == before.onsets.map(onset => onset.time) + added.starts
+    and @error == before.error
+    and @ties == before.ties + added.ties
+    and @dots == before.dots + added.dots
+    and @beams == before.beams + added.beams
+    and @tuplets == before.tuplets + added.tuplets
+    and @nesting == before.nesting + added.nesting
+    and @subdivisions == before.subdivisions + added.subdivisions
+}
+
 // Reads `bars` as the rhythm of the notes that were played at `times`.
 pub fn tally(bars: [Bar], times: [Micros], start: Grid) -> Tally {
+  spec whole = reading.of_bars(bars, start.timeline())
+
+  // Each amount, and each note's written time, is the rhythm's own.
+  claim Tally { ..result, error: 0 }.has_added(Tally {}, whole)
+  claim result.error == reading.timing_error(whole.starts, times)
+
   var counts = Tally {}, grid = start
   for index, bar in bars {
+    invariant counts.has_added(Tally {}, reading.of_bars(bars[..index], start.timeline()))
+    invariant grid.timeline() == start.timeline().starting_at(reading.ticks_in(bars[..index]))
+
+    proof reading.one_more_bar(bars, index, start.timeline())
+    proof timeline.bar_keeps_time(
+      start.timeline(),
+      reading.ticks_in(bars[..index]),
+      bar.meter.count * bar.meter.unit,
+    )
     counts.add(bar.items, bar.meter.unit, grid, bar: index, depth: 0)
     grid = grid.starting_at(bar.meter.length())
   }
 
-  for index, played in times { counts.error += (counts.onsets[index].time - played).abs() }
+  for index, played in times {
+    invariant Tally { ..counts, error: 0 }.has_added(Tally {}, whole)
+    invariant index <= whole.starts.size
+    invariant counts.error
+      == range_list(0, index).sum(note => (whole.starts[note] - times[note]).abs())
+
+    counts.error += (counts.onsets[index].time - played).abs()
+  }
+
   counts
 }
 
-fn Tally.add(edit self, items: [Item], unit: Plain, grid: Grid, bar: Int, depth: Int) {
+fn Tally.add(edit self, items: [Item], unit: Plain, grid: Grid, bar: Int, depth: Size) {
+  claim @has_added(old self, reading.of_items(items, unit, grid.timeline(), depth))
+
   var tick = 0
-  for item in items {
+  for at, item in items {
+    invariant tick == total_length(items[..at])
+    invariant @has_added(old self, reading.of_items(items[..at], unit, grid.timeline(), depth))
+
+    proof reading.one_more_item(items, at, unit, grid.timeline(), depth)
     if depth > 0 { @subdivisions += subdivisions(tick, unit) }
     match item {
       :note(note) => {
@@ -128,4 +174,11 @@ pub fn Weights.bill(self, counts: Tally) -> Bill {
 
 pub fn Bill.total(self) -> Cost {
   @error + @ties + @dots + @beams + @tuplets + @nesting + @subdivisions
+}
+
+// Returns the total of the bill that's printed for these bars.
+pub fn Weights.of_rhythm(self, bars: [Bar], piece: Piece) -> Cost {
+  claim result == reading.total_cost(bars, piece, self)
+
+  @bill(tally(bars, piece.times, Grid.new(piece.tempo))).total()
 }

@@ -66,13 +66,19 @@ pub fn Item.length(self) -> Length {
 }
 
 pub spec fn length_of(item: Item) -> Int {
+  claim result >= 1
+
   match item {
     :note(note) => note.length
     :tuplet(tuplet) => tuplet.ratio.in_time_of * tuplet.unit
   }
 }
 
-pub spec fn total_length(items: [Item]) -> Int { items.sum(item => length_of(item)) }
+pub spec fn total_length(items: [Item]) -> Int {
+  claim result >= items.size
+
+  items.sum(item => length_of(item))
+}
 
 // Formats a length as an exact fraction of a whole note, in lowest terms.
 pub fn fraction(length: Length) -> Text {

@@ -1,0 +1,103 @@
+// When each written tick sounds, in numbers of any size. Claims use this, and the code uses a Grid.
+import ./grid { Tempo }
+import ./rhythm { Plain, Ratio }
+
+// Tick n sounds (origin + n * step) / divisor microseconds after the first bar starts.
+pub spec data Timeline { origin: Int, step: Int, divisor: Int }
+  where origin >= 0 and step > 0 and divisor > 0
+
+// A quarter has 256 ticks, and lasts a minute divided by the tempo, whose units are thousandths.
+pub spec fn at_tempo(tempo: Tempo) -> Timeline {
+  Timeline { origin: 0, step: 4 * 60_000_000_000, divisor: 4 * 256 * tempo.units }
+}
+
+pub spec fn Timeline.starting_at(self, tick: Int) -> Timeline {
+  opaque
+
+  require tick >= 0
+
+  Timeline { ..self, origin: @origin + tick * @step }
+}
+
+// Inside a tuplet that starts at `tick`, each tick lasts in_time_of / count times as long.
+pub spec fn Timeline.inside(self, tick: Int, ratio: Ratio) -> Timeline {
+  opaque
+
+  require tick >= 0
+
+  Timeline {
+    origin: (@origin + tick * @step) * ratio.count,
+    step: @step * ratio.in_time_of,
+    divisor: @divisor * ratio.count,
+  }
+}
+
+// It's rounded to the nearest microsecond, and a half is rounded up.
+pub spec fn Timeline.time(self, tick: Int) -> Int {
+  opaque
+
+  claim if tick >= 0 { result >= 0 }
+
+  (2 * (@origin + tick * @step) + @divisor) / (2 * @divisor)
+}
+
+pub proof fn rounds_half_up(exact: Int, divisor: Int) {
+  require exact >= 0, divisor > 0
+  claim (exact + divisor / 2) / divisor == (2 * exact + divisor) / (2 * divisor)
+
+  shifted = exact + divisor / 2
+  division_is_unique(
+    2 * exact + divisor,
+    2 * divisor,
+    shifted / divisor,
+    2 * (shifted % divisor) + divisor % 2,
+  )
+}
+
+// A later tick never sounds earlier.
+pub proof fn time_goes_on(timeline: Timeline, earlier: Int, later: Int) {
+  require 0 <= earlier <= later
+  claim timeline.time(earlier) <= timeline.time(later)
+
+  mul_monotonic(earlier, later, timeline.step)
+  unfold timeline.time(earlier)
+  unfold timeline.time(later)
+}
+
+// Counting from a bar line changes no time.
+pub proof fn bar_keeps_time(timeline: Timeline, start: Int, tick: Int) {
+  require start >= 0, tick >= 0
+  claim timeline.starting_at(start).time(tick) == timeline.time(start + tick)
+  claim timeline.starting_at(start).starting_at(tick) == timeline.starting_at(start + tick)
+}
+
+// A tuplet starts and ends just when its bracket does.
+pub proof fn tuplet_keeps_time(timeline: Timeline, start: Int, ratio: Ratio, unit: Plain) {
+  require start >= 0
+  claim timeline.inside(start, ratio).time(0) == timeline.time(start)
+  claim timeline.inside(start, ratio).time(ratio.count * unit)
+    == timeline.time(start + ratio.in_time_of * unit)
+
+  end = start + ratio.in_time_of * unit
+  inside = timeline.inside(start, ratio)
+  unfold timeline.inside(start, ratio)
+  same_time(timeline, start, inside, 0, ratio.count)
+  same_time(timeline, end, inside, ratio.count * unit, ratio.count)
+}
+
+proof fn same_time(a: Timeline, a_tick: Int, b: Timeline, b_tick: Int, factor: Int) {
+  require a_tick >= 0, b_tick >= 0, factor > 0, b.divisor == a.divisor * factor
+  require b.origin + b_tick * b.step == (a.origin + a_tick * a.step) * factor
+  claim a.time(a_tick) == b.time(b_tick)
+
+  unfold a.time(a_tick)
+  unfold b.time(b_tick)
+  same_quotient(2 * (a.origin + a_tick * a.step) + a.divisor, 2 * a.divisor, factor)
+}
+
+proof fn same_quotient(top: Int, bottom: Int, factor: Int) {
+  require top >= 0, bottom > 0, factor > 0
+  claim top * factor / (bottom * factor) == top / bottom
+
+  division_is_unique(top * factor, bottom * factor, top / bottom, top % bottom * factor)
+}
