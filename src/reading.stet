@@ -126,3 +126,8 @@ pub proof fn one_more_item(items: [Item], at: Int, unit: Plain, timeline: Timeli
     == of_items(items[..at], unit, timeline, depth)
       .then(of_item(items[at], total_length(items[..at]), unit, timeline, depth))
 }
+
+pub proof fn costs_add_up(first: Reading, second: Reading, weights: Weights) {
+  claim notation_cost(first.then(second), weights)
+    == notation_cost(first, weights) + notation_cost(second, weights)
+}

@@ -3,6 +3,7 @@
 import ./costs { Cost }
 import ./grid { Micros }
 import ./limits { Limits }
+import ./relaxed { Way, Window }
 import ./rhythm { Meter, Note, Plain, Ratio }
 
 // The last step of such a way.
@@ -19,14 +20,66 @@ pub data Cell { cost: Cost, step: Step }
 pub type Row {
   pub readonly time: Micros,
   pub readonly first: Int,
-  skip_cost: Cost,
+  pub readonly skip_cost: Cost,
   cells: List<Cell?>,
+}
+  claim @cells.size > 0
+
+pub spec fn Row.window(self) -> Window {
+  Window { time: @time, first: @first, last: @first + @cells.size - 1 }
+}
+
+pub spec fn Row.known(self, done: Int) -> Int? {
+  if 0 <= done - @first < @cells.size and @cells[done - @first] is some(cell) {
+    cell.cost
+  } else {
+    none
+  }
+}
+
+// Whether the row knows of a way that's as cheap as this one. If this one is behind the row's
+// window, it has yet to pay for the notes that it missed. If it's ahead, it has already paid for
+// notes that the row has yet to skip.
+pub spec fn Row.covers(self, way: Way) -> Bool {
+  nearest = max(@first, min(way.done, @window().last))
+  @known(nearest) is some(cost) and cost + (way.done - nearest) * @skip_cost <= way.cost
+}
+
+// Whether this is the same row as `before`, with no dearer ways.
+pub spec fn Row.improves(self, before: Row) -> Bool {
+  @window() == before.window()
+    and @skip_cost == before.skip_cost
+    and every done in @first..=@window().last {
+      if before.known(done) is some(was) { @known(done) is some(now) and now <= was }
+    }
+}
+
+// Whether no cell is dearer than a skip from the one before it.
+pub spec fn Row.has_skips(self, up_to: Int) -> Bool {
+  every done in @first..up_to {
+    if @known(done) is some(cost) { @known(done + 1) is some(next) and next <= cost + @skip_cost }
+  }
 }
 
 // Makes a row for the notes that were played within `reach` of `time`, with no way to it yet.
 pub fn Row.new(time: Micros, times: [Micros], reach: Micros, skip_cost: Cost) -> Row {
-  first = times.partition_point(played => played < time - reach)
-  last = times.partition_point(played => played <= time + reach)
+  proved require times.is_sorted() and reach >= 0
+  claim result.time == time and result.skip_cost == skip_cost
+  claim 0 <= result.first and result.window().last <= times.size
+  claim every note, played in times {
+    (note < result.first) == (played < time - reach)
+      and (note < result.window().last) == (played <= time + reach)
+  }
+
+  claim every cell in result.cells { cell is none }
+
+  (earliest, latest) = (time - reach, time + reach)
+  first = times.partition_point(played => played < earliest)
+  last = times.partition_point(played => played <= latest)
+  prove every later in 0..times.size {
+    every note in 0..later { times[note] <= times[later] }
+  }
+
   Row { time, first, skip_cost, cells: List<Cell?>.filled(last - first + 1, none) }
 }
 
@@ -45,11 +98,17 @@ pub fn Row.last(self) -> Int { @first + @cells.size - 1 }
 
 pub fn Row.cell(self, done: Int) -> Cell? { @cells[done - @first] }
 
-pub fn Row.cost(self, done: Int) -> Cost? { @cell(done)?.cost }
+pub fn Row.cost(self, done: Int) -> Cost? {
+  claim result == @known(done)
+
+  @cell(done)?.cost
+}
 
 // Keeps this way of having `done` notes done, if it's cheaper than any so far. Notes that it leaves
 // out of reach are skipped.
 pub fn Row.offer(edit self, done: Int, cost: Cost, step: Step) {
+  claim @improves(old self) and @covers(Way { done, cost })
+
   missed = max(@first - done, 0)
   total = cost + missed * @skip_cost
   edit cell = @cells[done + missed - @first]
@@ -60,9 +119,27 @@ pub fn Row.offer(edit self, done: Int, cost: Cost, step: Step) {
 
 // Adds the ways that skip notes here, to those that have been offered so far.
 pub fn Row.offer_skips(edit self) {
+  claim @improves(old self) and @has_skips(@window().last)
+
   for done in @first..@last() {
+    invariant @improves(old self) and @has_skips(done)
+
     if @cost(done) is some(cost) { @offer(done + 1, cost + @skip_cost, :skip) }
   }
+}
+
+pub proof fn still_covers(before: Row, row: Row, way: Way) {
+  require row.improves(before), before.covers(way)
+  claim row.covers(way)
+}
+
+// A row that has its skips also covers a way that goes on to skip some notes.
+pub proof fn covers_skips(row: Row, way: Way, count: Int) {
+  require row.has_skips(row.window().last), row.covers(way), count >= 0
+  decreases count
+  claim row.covers(Way { done: way.done + count, cost: way.cost + count * row.skip_cost })
+
+  if count > 0 { covers_skips(row, way, count - 1) }
 }
 
 test "a row keeps the first of the cheapest ways, and pays for the notes that they miss" {

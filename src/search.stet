@@ -40,6 +40,8 @@ pub fn quantize(piece: Piece, limits: Limits, weights: Weights) -> List<Bar> {
 
   var reach = first_reach
   loop {
+    invariant reach > 0
+
     // A skip and the tie in its place together cost no more than a note that's out of reach.
     skip_cost = weights.of_error(reach) - weights.of_tie()
     if skip_cost > 0 {
@@ -58,6 +60,9 @@ type Search {
   reach: Micros,
   skip_cost: Cost,
 }
+  claim @reach > 0 and @skip_cost > 0
+  claim @skip_cost == @weights.error.units * @reach - 1000 * @weights.tie.units
+  claim every section in @piece.sections { section.meter.unit >= @limits.shortest }
 
 // A bar, or a tuplet whose notes lie inside `depth` brackets.
 type Group { meter: Meter, grid: Grid, depth: Int }
