@@ -240,13 +240,8 @@ fn Search.last_row(self, group: Group, entry: Row, goal: read Ceiling?) -> Row {
   rows.pop() else panic("the entry is a row")
 }
 
-// Returns what a way to `row` has to stay under, if it's to end under `goal`. Each note on the way
-// is skipped, or else costs at least the error of moving it to between the two.
 fn Search.ceiling_at(self, row: Row, goal: Ceiling) -> Ceiling {
-  goal.earlier(row, note => {
-    played = @piece.times[note]
-    min(@weights.of_error(played - played.clamp(row.time, goal.time)), @skip_cost)
-  })
+  goal.earlier(row, @piece.times, @weights)
 }
 
 // Offers a note that's written from one row to the other: as the next played note, and as a tie.
