@@ -2,7 +2,7 @@
 import ./costs { Weights }
 import ./piece { Piece }
 import ./rhythm { Bar, Item, Plain, length_of, onsets, onsets_in, total_length }
-import ./timeline { Timeline }
+import ./timeline { Timeline, time_goes_on, tuplet_keeps_time }
 
 // What a reader finds in a stretch of rhythm: when each played note is written to start, and how
 // many there are of each complication.
@@ -130,4 +130,45 @@ pub proof fn one_more_item(items: [Item], at: Int, unit: Plain, timeline: Timeli
 pub proof fn costs_add_up(first: Reading, second: Reading, weights: Weights) {
   claim notation_cost(first.then(second), weights)
     == notation_cost(first, weights) + notation_cost(second, weights)
+}
+
+// Each played note starts once, within the items that hold it.
+pub proof fn starts_lie_within(items: [Item], unit: Plain, timeline: Timeline, depth: Int) {
+  require depth >= 0
+
+  spec starts = of_items(items, unit, timeline, depth).starts
+  claim starts.size == onsets(items)
+  claim every start in starts {
+    timeline.time(0) <= start <= timeline.time(total_length(items))
+  }
+
+  if items.last() is some(last) {
+    earlier = items[..items.size - 1]
+    starts_lie_within(earlier, unit, timeline, depth)
+    starts_lie_within_item(last, total_length(earlier), unit, timeline, depth)
+    time_goes_on(timeline, 0, total_length(earlier))
+    time_goes_on(timeline, total_length(earlier), total_length(items))
+  }
+}
+
+pub proof fn starts_lie_within_item(
+  item: Item,
+  tick: Int,
+  unit: Plain,
+  timeline: Timeline,
+  depth: Int,
+) {
+  require tick >= 0, depth >= 0
+
+  spec starts = of_item(item, tick, unit, timeline, depth).starts
+  claim starts.size == onsets_in(item)
+  claim every start in starts {
+    timeline.time(tick) <= start <= timeline.time(tick + length_of(item))
+  }
+
+  time_goes_on(timeline, tick, tick + length_of(item))
+  if item is :tuplet(tuplet) {
+    starts_lie_within(tuplet.items, tuplet.unit, timeline.inside(tick, tuplet.ratio), depth + 1)
+    tuplet_keeps_time(timeline, tick, tuplet.ratio, tuplet.unit)
+  }
 }

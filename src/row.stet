@@ -2,7 +2,7 @@
 // then, the cheapest way to get there.
 import ./costs { Cost }
 import ./grid { Micros }
-import ./limits { Limits }
+import ./limits { Limits, Symbol }
 import ./relaxed { Way, Window }
 import ./rhythm { Meter, Note, Plain, Ratio }
 
@@ -71,7 +71,7 @@ pub fn Row.new(time: Micros, times: [Micros], reach: Micros, skip_cost: Cost) ->
       and (note < result.window().last) == (played <= time + reach)
   }
 
-  claim every cell in result.cells { cell is none }
+  claim result.is_empty()
 
   (earliest, latest) = (time - reach, time + reach)
   first = times.partition_point(played => played < earliest)
@@ -89,6 +89,21 @@ pub spec fn Row.keeps(self, limits: Limits, meter: Meter, depth: Int, end: Int) 
     match cell?.step {
       some(:note(note)) => limits.allows_at(:note(note.length), meter, depth, end)
       some(:tuplet(ratio, unit)) => limits.allows_at(:tuplet(ratio, unit), meter, depth, end)
+      some(:begin | :skip) | none => true
+    }
+  }
+}
+
+pub spec fn Row.is_empty(self) -> Bool {
+  every cell in @cells { cell is none }
+}
+
+// Whether each step that's new since `before` is a skip, or writes `symbol`.
+pub spec fn Row.has_only_new(self, before: Row, symbol: Symbol?) -> Bool {
+  @cells.size == before.cells.size and every index, cell in @cells {
+    cell == before.cells[index] or match cell?.step {
+      some(:note(note)) => symbol == Symbol.note(note.length)
+      some(:tuplet(ratio, unit)) => symbol == Symbol.tuplet(ratio, unit)
       some(:begin | :skip) | none => true
     }
   }
@@ -119,10 +134,10 @@ pub fn Row.offer(edit self, done: Int, cost: Cost, step: Step) {
 
 // Adds the ways that skip notes here, to those that have been offered so far.
 pub fn Row.offer_skips(edit self) {
-  claim @improves(old self) and @has_skips(@window().last)
+  claim @improves(old self) and @has_only_new(old self, none) and @has_skips(@window().last)
 
   for done in @first..@last() {
-    invariant @improves(old self) and @has_skips(done)
+    invariant @improves(old self) and @has_only_new(old self, none) and @has_skips(done)
 
     if @cost(done) is some(cost) { @offer(done + 1, cost + @skip_cost, :skip) }
   }

@@ -10,13 +10,20 @@
 // notes that it moves out of reach, and write ties in their places. So if the cheapest answer skips
 // nothing, no real rhythm is cheaper. If it does skip, the search starts over with a higher price
 // and a longer reach.
-import ./ceiling { Ceiling }
+part proofs/groups, proofs/notes, proofs/tuplets
+
+import ./ceiling { Ceiling, is_beaten }
 import ./costs { Cost, Weights }
 import ./grid { Grid, Micros }
-import ./limits { Limits }
+import ./limits { Limits, Symbol }
 import ./piece { Piece, has_meter, meter_of }
-import ./rhythm { Bar, Item, Meter, Note, Plain, Ratio, Tuplet, onsets, total_length }
+import ./reading { Reading }
+import ./relaxed { Relaxed, Way }
+import ./rhythm {
+  Bar, Item, Length, Meter, Note, Plain, Ratio, Tuplet, length_of, onsets, total_length,
+}
 import ./row { Row }
+import ./timeline
 
 // Any first reach gives a cheapest rhythm. This one is long enough for most playing.
 const first_reach = 200_000
@@ -65,9 +72,12 @@ type Search {
   claim every section in @piece.sections { section.meter.unit >= @limits.shortest }
 
 // A bar, or a tuplet whose notes lie inside `depth` brackets.
-type Group { meter: Meter, grid: Grid, depth: Int }
+type Group { meter: Meter, grid: Grid, depth: Size }
 
 fn Group.inside(self, tick: Int, ratio: Ratio, unit: Plain) -> Group {
+  require tick >= 0
+  claim is_inside(result, self, tick, ratio, unit)
+
   Group {
     meter: Meter { count: ratio.count, unit },
     grid: @grid.inside(tick, ratio),
@@ -76,6 +86,8 @@ fn Group.inside(self, tick: Int, ratio: Ratio, unit: Plain) -> Group {
 }
 
 fn Search.cost_of_place(self, group: Group, tick: Int) -> Cost {
+  claim result == @place_cost(group, tick)
+
   if group.depth > 0 { @weights.of_place_in_tuplet(tick, group.meter.unit) } else { 0 }
 }
 
@@ -83,10 +95,19 @@ fn Search.cost_of_place(self, group: Group, tick: Int) -> Cost {
 type BarLine { grid: Grid, row: Row }
 
 fn Search.bar(self, index: Size, grid: Grid) -> Group {
+  claim has_meter(@piece.sections, index, result.meter) and result.meter.unit >= @limits.shortest
+  claim result.grid == grid and result.depth == 0
+
   Group { meter: meter_of(@piece.sections, index), grid, depth: 0 }
 }
 
-fn Search.new_row(self, time: Micros) -> Row { Row.new(time, @piece.times, @reach, @skip_cost) }
+fn Search.new_row(self, time: Micros) -> Row {
+  claim @is_row_at(result, time) and result.is_empty()
+
+  row = Row.new(time, @piece.times, @reach, @skip_cost)
+  proof reach_gives_the_window(self, row.window())
+  row
+}
 
 // Returns the cheapest answer, or none if it skips a note.
 fn Search.write_bars(self) -> List<Bar>? {
@@ -125,6 +146,10 @@ fn Search.write_bars(self) -> List<Bar>? {
 // Returns the start of each bar of the cheapest answer, or none if it ends by skipping notes that
 // are still out of reach.
 fn Search.cheapest_bar_lines(self) -> List<BarLine>? {
+  claim if result is some(lines) {
+    every line in lines { @is_row_at(line.row, line.grid.timeline().time(0)) }
+  }
+
   var grid = Grid.new(@piece.tempo), row = @new_row(0)
   row.offer(0, 0, :begin)
   row.offer_skips()
@@ -133,9 +158,13 @@ fn Search.cheapest_bar_lines(self) -> List<BarLine>? {
   var notes_in_reach = row.last()
 
   while @may_gain_after(row, best_cost) {
+    invariant @is_row_at(row, grid.timeline().time(0))
+    invariant every line in lines { @is_row_at(line.row, line.grid.timeline().time(0)) }
+
     group = @bar(lines.size, grid)
     next = @last_row(group, row, none)
     lines.push(BarLine { grid, row })
+    proof timeline.bar_keeps_time(grid.timeline(), group.length(), 0)
     grid = grid.starting_at(group.meter.length())
     row = next
 
@@ -178,83 +207,184 @@ fn Search.cost_of_ending(self, row: Row) -> Cost {
 // Returns the group's rows, which are a shortest note apart, starting with `entry`. Ways that can't
 // end the group under `goal` may be left out.
 fn Search.fill(self, group: Group, entry: Row, goal: read Ceiling?) -> List<Row> {
-  claim every index in 1..result.size {
-    result[index].keeps(@limits, group.meter, group.depth, index * @limits.shortest)
-  }
+  proved require @may_fill(group, entry, goal)
+  claim result.size == group.length() / @limits.shortest + 1 and result[0] == entry
+  claim @are_filled(group, result, goal)
 
-  spacing = @limits.shortest
   var rows: List<Row> = [entry]
-  for index in 1..=group.meter.length() / spacing {
-    invariant every at in 1..rows.size {
-      rows[at].keeps(@limits, group.meter, group.depth, at * spacing)
-    }
+  proof entry_is_filled(self, group, entry, goal)
+  for index in 0..group.meter.length() / @limits.shortest {
+    invariant rows.size == index + 1 and rows[0] == entry and @are_filled(group, rows, goal)
 
-    invariant rows.size == index
-
-    end = index * spacing
-    symbols = @limits.symbols_ending_at(group.meter, group.depth, end)
-    var row = @new_row(group.grid.time(end))
-    for symbol in symbols {
-      invariant row.keeps(@limits, group.meter, group.depth, end)
-
-      :note(length) = symbol else continue
-      @offer_notes(
-        rows[(end - length) / spacing],
-        length,
-        @cost_of_place(group, end - length),
-        edit row,
-      )
-    }
-
-    row.offer_skips()
-
-    // A tuplet has to beat the plain notes, which is why those come first. Its last row has the
-    // skips of its own ways, so none have to be added after it.
-    outer = goal.map(ceiling => @ceiling_at(row, ceiling))
-    for symbol in symbols {
-      invariant row.keeps(@limits, group.meter, group.depth, end)
-
-      :tuplet(ratio, unit) = symbol else continue
-      start = end - symbol.length()
-      from = rows[start / spacing]
-      bracket = @cost_of_place(group, start) + @weights.of_bracket(ratio, group.depth)
-      to_beat = Ceiling.of(row, outer).less(bracket)
-      if not @ceiling_at(from, to_beat).admits(from) { continue }
-
-      inner = @last_row(group.inside(start, ratio, unit), from, to_beat)
-      for done in inner.first..=inner.last() {
-        invariant row.keeps(@limits, group.meter, group.depth, end)
-
-        if inner.cost(done) is some(cost) { row.offer(done, cost + bracket, :tuplet(ratio, unit)) }
-      }
-    }
-
+    proof row_is_in_group(group.length(), @limits.shortest, index + 1)
+    row = @next_row(group, rows, goal)
     rows.push(row)
   }
 
   rows
 }
 
-fn Search.last_row(self, group: Group, entry: Row, goal: read Ceiling?) -> Row {
-  var rows = @fill(group, entry, goal)
-  rows.pop() else panic("the entry is a row")
+// Returns the row that follows `rows`.
+fn Search.next_row(self, group: Group, rows: [Row], goal: read Ceiling?) -> Row {
+  proved require rows.size > 0 and rows.size * @limits.shortest <= group.length()
+  proved require @may_fill(group, rows[0], goal) and @are_filled(group, rows, goal)
+  claim @is_filled(group, rows[0], goal, rows.size, result)
+
+  spacing = @limits.shortest
+  end = rows.size * spacing
+  symbols = @limits.symbols_ending_at(group.meter, group.depth, end)
+  prove every symbol in symbols { @starts_at_a_row(group, rows, symbol) } by {
+    symbol_starts_at_a_row(self, group, rows, goal, symbol)
+  }
+
+  var row = @row_of_notes(group, rows, symbols)
+
+  // A tuplet has to beat the plain notes, which is why those come first. Its last row has the
+  // skips of its own ways, so none have to be added after it.
+  proof timeline.time_goes_on(group.timeline(), end, group.length())
+  outer = if goal is some(limit) { some(limit.earlier(row, @piece.times, @weights)) } else { none }
+  spec notes = row
+  for at, symbol in symbols {
+    invariant row.improves(notes) and row.keeps(@limits, group.meter, group.depth, end)
+    invariant every tried in symbols[..at] {
+      if tried is :tuplet(_, _) { @has_tried(group, rows, tried, row, outer) }
+    }
+
+    :tuplet(ratio, unit) = symbol else continue
+    spec before = row
+    @offer_tuplets(group, rows, ratio, unit, outer, edit row)
+    proof stay_tried(self, group, rows, before, row, outer)
+  }
+
+  proof stay_tried(self, group, rows, notes, row, outer)
+  proof tried_all(self, group, rows, goal, symbols, row, outer)
+  row
 }
 
-fn Search.ceiling_at(self, row: Row, goal: Ceiling) -> Ceiling {
-  goal.earlier(row, @piece.times, @weights)
+// Returns the row that follows `rows`, with just the ways that end in a note or a skip.
+fn Search.row_of_notes(self, group: Group, rows: [Row], symbols: [Symbol]) -> Row {
+  spec tick = rows.size * @limits.shortest
+  proved require every symbol in symbols {
+    @limits.allows_at(symbol, group.meter, group.depth, tick)
+      and @starts_at_a_row(group, rows, symbol)
+  }
+
+  claim @is_row_at(result, group.time(tick))
+    and result.keeps(@limits, group.meter, group.depth, tick)
+  claim every symbol in symbols {
+    if symbol is :note(_) { @has_tried(group, rows, symbol, result, none) }
+  }
+
+  spacing = @limits.shortest
+  end = rows.size * spacing
+  var row = @new_row(group.grid.time(end))
+  for at, symbol in symbols {
+    invariant @is_row_at(row, group.time(end)) and row.keeps(@limits, group.meter, group.depth, end)
+    invariant every tried in symbols[..at] { @has_offered(group, rows, tried, row) }
+
+    :note(length) = symbol else continue
+    spec before = row
+    value = @cost_of_place(group, end - length) + @weights.of_value(length)
+    proof value_of_note(self, group, end - length, length, value)
+    @offer_notes(rows[(end - length) / spacing], length, value, edit row)
+    proof stay_offered(self, group, rows, before, row)
+  }
+
+  spec without_skips = row
+  row.offer_skips()
+  proof stay_offered(self, group, rows, without_skips, row)
+  prove every symbol in symbols {
+    if symbol is :note(_) { @has_tried(group, rows, symbol, row, none) }
+  } by {
+    offered_is_tried(self, group, rows, symbol, row)
+  }
+
+  row
 }
 
 // Offers a note that's written from one row to the other: as the next played note, and as a tie.
-fn Search.offer_notes(self, from: Row, length: Int, place: Cost, edit to: Row) {
-  value = place + @weights.of_value(length)
-  for done in from.first..=from.last() {
+// `value` is the cost of its shape and its place.
+fn Search.offer_notes(self, from: Row, length: Length, value: Cost, edit to: Row) {
+  claim to.improves(old to) and @offers_reach(from, value, to, from.window().last + 1)
+  claim to.has_only_new(old to, Symbol.note(length))
+
+  for done in from.first..from.last() + 1 {
+    invariant to.improves(old to) and @offers_reach(from, value, to, done)
+    invariant to.has_only_new(old to, Symbol.note(length))
+
     before = from.cost(done) else continue
     to.offer(done, before + value + @weights.of_tie(), :note(Note { length, is_onset: false }))
     if done < from.last() {
       error = @weights.of_error(from.time - @piece.times[done])
+      proof error_is_lateness(self, from.time, done, error)
       to.offer(done + 1, before + value + error, :note(Note { length, is_onset: true }))
     }
   }
+}
+
+// Offers the ways that end in a tuplet to the row that follows `rows`, unless none of them can win.
+fn Search.offer_tuplets(
+  self,
+  group: Group,
+  rows: [Row],
+  ratio: Ratio,
+  unit: Plain,
+  outer: read Ceiling?,
+  edit row: Row,
+) {
+  spec symbol = Symbol.tuplet(ratio, unit)
+  proved require unit >= @limits.shortest and @starts_at_a_row(group, rows, symbol)
+  proved require @is_row_at(row, group.time(rows.size * @limits.shortest))
+  proved require if outer is some(limit) {
+    limit.window() == row.window() and limit.skip_cost == row.skip_cost
+  }
+
+  claim row.improves(old row) and row.has_only_new(old row, symbol)
+  claim @has_tried(group, rows, symbol, row, outer)
+
+  start = rows.size * @limits.shortest - ratio.in_time_of * unit
+  from = rows[start / @limits.shortest]
+  bracket = @cost_of_place(group, start) + @weights.of_bracket(ratio, group.depth)
+  to_beat = Ceiling.of(row, outer).less(bracket)
+  proof timeline.time_goes_on(group.timeline(), start, rows.size * @limits.shortest)
+  if not to_beat.earlier(from, @piece.times, @weights).admits(from) {
+    proof no_tuplet_can_win(self, group, rows, ratio, unit, bracket, to_beat, row, outer)
+    return
+  }
+
+  inside = group.inside(start, ratio, unit)
+  proof timeline.tuplet_keeps_time(group.timeline(), start, ratio, unit)
+  inner = @last_row(inside, from, to_beat)
+  for done in inner.first..inner.last() + 1 {
+    invariant row.improves(old row) and row.has_only_new(old row, symbol)
+    invariant has_all_of(inner, bracket, row, done)
+
+    if inner.cost(done) is some(cost) { row.offer(done, cost + bracket, :tuplet(ratio, unit)) }
+  }
+
+  proof tuplets_are_tried(
+    self,
+    group,
+    rows,
+    ratio,
+    unit,
+    bracket,
+    to_beat,
+    inside,
+    inner,
+    old row,
+    row,
+    outer,
+  )
+}
+
+fn Search.last_row(self, group: Group, entry: Row, goal: read Ceiling?) -> Row {
+  proved require @may_fill(group, entry, goal)
+  claim @is_row_at(result, group.time(group.length())) and @beats_all(group, entry, goal, result)
+
+  var rows = @fill(group, entry, goal)
+  proof last_row_beats_all(self, group, rows, goal)
+  rows.pop() else panic("the entry is a row")
 }
 
 // Follows the steps back from the group's end, where `done_after` notes are done. Returns the
@@ -262,6 +392,7 @@ fn Search.offer_notes(self, from: Row, length: Int, place: Cost, edit to: Row) {
 //
 // Filling the group again costs less than keeping the rows of every tuplet that was tried.
 fn Search.write_items(self, group: Group, entry: Row, done_after: Int) -> (List<Item>, Int)? {
+  proved require @may_fill(group, entry, none)
   claim if result is some((items, done_before)) {
     total_length(items) == group.meter.count * group.meter.unit
       and onsets(items) == done_after - done_before
@@ -278,6 +409,7 @@ fn Search.write_items(self, group: Group, entry: Row, done_after: Int) -> (List<
     if end % @limits.shortest != 0 { panic("every length is a multiple of the shortest note") }
     spec later = items.reversed()
     cell = rows[end / @limits.shortest].cell(done) else panic("every step starts from a cell")
+    proof row_at_tick(self, group, rows, end)
     match cell.step {
       :begin => panic("only the piece's first row begins")
       :skip => return none
@@ -287,7 +419,10 @@ fn Search.write_items(self, group: Group, entry: Row, done_after: Int) -> (List<
         items.push(:note(note))
       }
       :tuplet(ratio, unit) => {
+        proof symbol_is_whole(@limits, :tuplet(ratio, unit), group.depth, end)
         end -= ratio.in_time_of * unit
+        proof row_at_tick(self, group, rows, end)
+        proof timeline.tuplet_keeps_time(group.timeline(), end, ratio, unit)
         (inner, done_before) =
           try @write_items(group.inside(end, ratio, unit), rows[end / @limits.shortest], done)
         done = done_before

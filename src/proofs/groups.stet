@@ -1,0 +1,453 @@
+// Why no way of filling a bar or a tuplet is cheaper than what its rows hold.
+//
+// Take any allowed items, and a way that the group's entry covers. By induction on the items, the
+// row where they end covers the way that goes on through them, unless the group's goal dooms it.
+part of search
+
+spec fn Search.problem(self) -> Relaxed {
+  Relaxed { times: @piece.times, weights: @weights, skip: @skip_cost }
+}
+
+spec fn Group.length(self) -> Int { @meter.count * @meter.unit }
+
+spec fn Group.timeline(self) -> timeline.Timeline { @grid.timeline() }
+
+spec fn Group.time(self, tick: Int) -> Int { @timeline().time(tick) }
+
+spec fn is_inside(inner: Group, group: Group, tick: Int, ratio: Ratio, unit: Plain) -> Bool {
+  tick >= 0
+    and inner.meter == Meter { count: ratio.count, unit }
+    and inner.timeline() == group.timeline().inside(tick, ratio)
+    and inner.depth == group.depth + 1
+}
+
+spec fn Search.is_row_at(self, row: Row, time: Int) -> Bool {
+  row.time == time and row.skip_cost == @skip_cost and @problem().is_window(row.window())
+}
+
+spec fn Search.may_fill(self, group: Group, entry: Row, goal: Ceiling?) -> Bool {
+  group.meter.unit >= @limits.shortest
+    and @is_row_at(entry, group.time(0))
+    and if goal is some(limit) {
+      limit.is_for(@problem()) and limit.window().time == group.time(group.length())
+    } else {
+      true
+    }
+}
+
+// A way into a group, and some items that go on from it.
+spec data Rival { way: Way, items: List<Item> }
+
+spec fn Search.is_rival(self, rival: Rival, group: Group, entry: Row, end: Int) -> Bool {
+  entry.covers(rival.way)
+    and @limits.allows(rival.items, group.meter, group.depth)
+    and total_length(rival.items) == end
+}
+
+spec fn Search.outcome(self, rival: Rival, group: Group) -> Way {
+  @problem().after(
+    rival.way,
+    reading.of_items(rival.items, group.meter.unit, group.timeline(), group.depth),
+  )
+}
+
+spec fn Search.is_settled(self, way: Way, row: Row, goal: Ceiling?) -> Bool {
+  row.covers(way) or (goal is some(limit) and limit.dooms(@problem(), row.time, way))
+}
+
+// Whether the row at tick `end` has settled every rival that ends there.
+spec fn Search.settles_all(
+  self,
+  group: Group,
+  entry: Row,
+  goal: Ceiling?,
+  end: Int,
+  row: Row,
+) -> Bool {
+  opaque
+
+  every rival: Rival {
+    if @is_rival(rival, group, entry, end) { @is_settled(@outcome(rival, group), row, goal) }
+  }
+}
+
+// Whether the group's last row, or else its goal, beats every rival that fills the group.
+spec fn Search.beats_all(self, group: Group, entry: Row, goal: Ceiling?, row: Row) -> Bool {
+  opaque
+
+  every rival: Rival {
+    if @is_rival(rival, group, entry, group.length()) {
+      is_beaten(@outcome(rival, group), row, goal)
+    }
+  }
+}
+
+spec fn Search.is_filled(
+  self,
+  group: Group,
+  entry: Row,
+  goal: Ceiling?,
+  index: Int,
+  row: Row,
+) -> Bool {
+  end = index * @limits.shortest
+  @is_row_at(row, group.time(end))
+    and (index == 0 or row.keeps(@limits, group.meter, group.depth, end))
+    and @settles_all(group, entry, goal, end, row)
+}
+
+spec fn Search.are_filled(self, group: Group, rows: [Row], goal: Ceiling?) -> Bool {
+  every index, row in rows { @is_filled(group, rows[0], goal, index, row) }
+}
+
+// The tick where a symbol starts, if it ends at the row that follows `rows`.
+spec fn Search.start_of(self, rows: [Row], symbol: Symbol) -> Int {
+  rows.size * @limits.shortest - limits.room_for(symbol)
+}
+
+spec fn Search.row_before(self, rows: [Row], symbol: Symbol) -> Row? {
+  rows.get(@start_of(rows, symbol) / @limits.shortest)
+}
+
+spec fn Search.starts_at_a_row(self, group: Group, rows: [Row], symbol: Symbol) -> Bool {
+  start = @start_of(rows, symbol)
+  start >= 0 and @row_before(rows, symbol) is some(from) and @is_row_at(from, group.time(start))
+}
+
+// Whether every way that ends in this symbol is beaten, in the row that follows `rows`.
+spec fn Search.has_tried(
+  self,
+  group: Group,
+  rows: [Row],
+  symbol: Symbol,
+  row: Row,
+  outer: Ceiling?,
+) -> Bool {
+  opaque
+
+  start = @start_of(rows, symbol)
+  from = @row_before(rows, symbol) else return false
+  start >= 0 and every way: Way, item: Item {
+    if from.covers(way) and @is_item_for(symbol, item, group, start) {
+      is_beaten(@after_item(way, item, group, start), row, outer)
+    }
+  }
+}
+
+spec fn Search.is_item_for(self, symbol: Symbol, item: Item, group: Group, start: Int) -> Bool {
+  limits.symbol_of(item) == symbol and @limits.allows_item(item, group.meter, group.depth, start)
+}
+
+spec fn Search.after_item(self, way: Way, item: Item, group: Group, start: Int) -> Way {
+  require start >= 0
+
+  @problem()
+    .after(way, reading.of_item(item, start, group.meter.unit, group.timeline(), group.depth))
+}
+
+// Rows and ticks
+
+proof fn reach_gives_the_window(search: Search, window: relaxed.Window) {
+  require 0 <= window.first <= window.last <= search.piece.times.size
+  require every note, played in search.piece.times {
+    (note < window.first) == (played < window.time - search.reach)
+      and (note < window.last) == (played <= window.time + search.reach)
+  }
+
+  claim search.problem().is_window(window)
+
+  problem = search.problem()
+  cap = problem.skip + problem.tie()
+  prove every note, played in search.piece.times {
+    (problem.lateness(window.time, note) > cap) == (played < window.time - search.reach)
+      and (problem.lateness(window.time, note) >= -cap) == (played <= window.time + search.reach)
+  } by {
+    unfold problem.lateness(window.time, note)
+    weight_keeps_order(search.weights.error.units, window.time - played, search.reach)
+  }
+}
+
+proof fn weight_keeps_order(weight: Int, distance: Int, reach: Int) {
+  require weight > 0
+  claim (weight * distance > weight * reach) == (distance > reach)
+  claim (weight * distance >= -(weight * reach)) == (distance >= -reach)
+}
+
+proof fn row_is_in_group(length: Int, spacing: Int, index: Int) {
+  require length >= 0, spacing > 0, index <= length / spacing
+  claim index * spacing <= length
+}
+
+proof fn multiple_of(count: Int, unit: Int, spacing: Int) {
+  require count >= 0, unit >= 0, spacing > 0, unit % spacing == 0
+  claim count * unit % spacing == 0
+
+  division_is_unique(count * unit, spacing, count * (unit / spacing), 0)
+}
+
+// Every allowed symbol is a whole number of the shortest notes long.
+proof fn symbol_is_whole(allowed: Limits, symbol: Symbol, depth: Int, end: Int) {
+  spec room = limits.room_for(symbol)
+
+  require allowed.allows_symbol(symbol, depth), end >= room, end % allowed.shortest == 0
+
+  claim room > 0 and (end - room) % allowed.shortest == 0
+
+  if symbol is :note(length) {
+    if length.is_power_of_two() {
+      rhythm.plain_divides(allowed.shortest, length)
+    } else {
+      rhythm.plain_divides(allowed.shortest, length / 3)
+      multiple_of(3, length / 3, allowed.shortest)
+    }
+  }
+
+  if symbol is :tuplet(ratio, unit) {
+    rhythm.plain_divides(allowed.shortest, unit)
+    multiple_of(ratio.in_time_of, unit, allowed.shortest)
+  }
+
+  prove room % allowed.shortest == 0
+  division_is_unique(
+    end - room,
+    allowed.shortest,
+    end / allowed.shortest - room / allowed.shortest,
+    0,
+  )
+}
+
+proof fn row_at_tick(search: Search, group: Group, rows: [Row], tick: Int) {
+  spec spacing = search.limits.shortest
+
+  require search.are_filled(group, rows, none), rows.size == group.length() / spacing + 1
+  require 0 <= tick <= group.length(), tick % spacing == 0
+
+  claim tick / spacing < rows.size and search.is_row_at(rows[tick / spacing], group.time(tick))
+  claim tick == 0 or rows[tick / spacing].keeps(search.limits, group.meter, group.depth, tick)
+
+  prove tick / spacing < rows.size and tick / spacing * spacing == tick
+  prove search.is_filled(group, rows[0], none, tick / spacing, rows[tick / spacing])
+}
+
+proof fn symbol_starts_at_a_row(
+  search: Search,
+  group: Group,
+  rows: [Row],
+  goal: Ceiling?,
+  symbol: Symbol,
+) {
+  spec spacing = search.limits.shortest
+  spec start = search.start_of(rows, symbol)
+
+  require search.are_filled(group, rows, goal)
+  require search.limits.allows_at(symbol, group.meter, group.depth, rows.size * spacing)
+
+  claim search.starts_at_a_row(group, rows, symbol)
+  claim search.row_before(rows, symbol) is some(from)
+    and search.settles_all(group, rows[0], goal, start, from)
+
+  division_is_unique(rows.size * spacing, spacing, rows.size, 0)
+  symbol_is_whole(search.limits, symbol, group.depth, rows.size * spacing)
+  quotient_bound(start, spacing, rows.size)
+  prove start / spacing * spacing == start
+  prove search.is_filled(group, rows[0], goal, start / spacing, rows[start / spacing])
+}
+
+// Whole rows
+
+proof fn stay_tried(
+  search: Search,
+  group: Group,
+  rows: [Row],
+  before: Row,
+  row: Row,
+  outer: Ceiling?,
+) {
+  require row.improves(before)
+  claim every symbol: Symbol {
+    if search.has_tried(group, rows, symbol, before, outer)
+        or search.has_tried(group, rows, symbol, before, none) {
+      search.has_tried(group, rows, symbol, row, outer)
+    }
+  }
+
+  all_still_covered(before, row)
+}
+
+proof fn entry_is_filled(search: Search, group: Group, entry: Row, goal: Ceiling?) {
+  require search.may_fill(group, entry, goal)
+  claim search.is_filled(group, entry, goal, 0, entry)
+
+  prove every rival: Rival {
+    if search.is_rival(rival, group, entry, 0) { entry.covers(search.outcome(rival, group)) }
+  } by {
+    relaxed.after_nothing(search.problem(), rival.way)
+  }
+
+  unfold search.settles_all(group, entry, goal, 0, entry)
+}
+
+// Whether `outer` is the ceiling that `goal` puts on the row.
+spec fn Search.is_outer(self, outer: Ceiling?, goal: Ceiling?, row: Row) -> Bool {
+  near = outer else return true
+  far = goal else return false
+  every way: Way {
+    if near.covers(way) { far.dooms(@problem(), row.time, way) }
+  }
+}
+
+proof fn tried_all(
+  search: Search,
+  group: Group,
+  rows: [Row],
+  goal: Ceiling?,
+  symbols: [Symbol],
+  row: Row,
+  outer: Ceiling?,
+) {
+  spec end = rows.size * search.limits.shortest
+
+  require rows.size > 0, end <= group.length(), row.time == group.time(end)
+  require search.may_fill(group, rows[0], goal), search.are_filled(group, rows, goal)
+  require search.is_outer(outer, goal, row)
+  require every symbol: Symbol {
+    if search.limits.allows_at(symbol, group.meter, group.depth, end) { symbols.has(symbol) }
+  }
+
+  require every symbol in symbols { search.has_tried(group, rows, symbol, row, outer) }
+
+  claim search.settles_all(group, rows[0], goal, end, row)
+
+  prove every rival: Rival {
+    if search.is_rival(rival, group, rows[0], end) {
+      search.is_settled(search.outcome(rival, group), row, goal)
+    }
+  } by {
+    prove rival.items.size > 0
+    item = rival.items[rival.items.size - 1]
+    symbol = limits.symbol_of(item)
+    earlier = Rival { way: rival.way, items: rival.items[..rival.items.size - 1] }
+    start = total_length(earlier.items)
+    last_item_apart(search, group, rows[0], end, rival)
+    prove search.limits.allows_at(symbol, group.meter, group.depth, end)
+      and start == search.start_of(rows, symbol)
+    symbol_starts_at_a_row(search, group, rows, goal, symbol)
+    if search.row_before(rows, symbol) is some(from) {
+      rival_is_settled(search, group, rows[0], goal, start, from, earlier)
+      item_keeps_settled(
+        search,
+        group,
+        rows,
+        goal,
+        from,
+        search.outcome(earlier, group),
+        item,
+        row,
+        outer,
+      )
+    }
+  }
+
+  unfold search.settles_all(group, rows[0], goal, end, row)
+}
+
+proof fn last_item_apart(search: Search, group: Group, entry: Row, end: Int, rival: Rival) {
+  require rival.items.size > 0, search.is_rival(rival, group, entry, end)
+
+  spec item = rival.items[rival.items.size - 1]
+  spec earlier = Rival { way: rival.way, items: rival.items[..rival.items.size - 1] }
+  spec start = total_length(earlier.items)
+  claim start + length_of(item) == end and search.is_rival(earlier, group, entry, start)
+  claim search.limits.allows_item(item, group.meter, group.depth, start)
+  claim search.outcome(rival, group)
+    == search.after_item(search.outcome(earlier, group), item, group, start)
+
+  relaxed.one_after_another(
+    search.problem(),
+    rival.way,
+    reading.of_items(earlier.items, group.meter.unit, group.timeline(), group.depth),
+    reading.of_item(item, start, group.meter.unit, group.timeline(), group.depth),
+  )
+}
+
+proof fn rival_is_settled(
+  search: Search,
+  group: Group,
+  entry: Row,
+  goal: Ceiling?,
+  end: Int,
+  row: Row,
+  rival: Rival,
+) {
+  require search.settles_all(group, entry, goal, end, row),
+    search.is_rival(rival, group, entry, end)
+  claim search.is_settled(search.outcome(rival, group), row, goal)
+
+  unfold search.settles_all(group, entry, goal, end, row)
+}
+
+proof fn item_keeps_settled(
+  search: Search,
+  group: Group,
+  rows: [Row],
+  goal: Ceiling?,
+  from: Row,
+  way: Way,
+  item: Item,
+  row: Row,
+  outer: Ceiling?,
+) {
+  spec symbol = limits.symbol_of(item)
+  spec start = search.start_of(rows, symbol)
+  spec end = rows.size * search.limits.shortest
+
+  require rows.size > 0, 0 <= start, end <= group.length(), search.may_fill(group, rows[0], goal)
+  require search.row_before(rows, symbol) == from,
+    from.time == group.time(start),
+    row.time == group.time(end)
+  require search.is_outer(outer, goal, row), search.has_tried(group, rows, symbol, row, outer)
+  require search.is_settled(way, from, goal), search.is_item_for(symbol, item, group, start)
+
+  claim search.is_settled(search.after_item(way, item, group, start), row, goal)
+
+  if from.covers(way) {
+    unfold search.has_tried(group, rows, symbol, row, outer)
+    prove is_beaten(search.after_item(way, item, group, start), row, outer)
+  } else {
+    if goal is some(limit) {
+      next = reading.of_item(item, start, group.meter.unit, group.timeline(), group.depth)
+      reading.starts_lie_within_item(item, start, group.meter.unit, group.timeline(), group.depth)
+      timeline.time_goes_on(group.timeline(), start, end)
+      timeline.time_goes_on(group.timeline(), end, group.length())
+      ceiling.stays_doomed(limit, search.problem(), from.time, row.time, way, next)
+    }
+  }
+}
+
+proof fn last_row_beats_all(search: Search, group: Group, rows: [Row], goal: Ceiling?) {
+  spec spacing = search.limits.shortest
+
+  require rows.size == group.length() / spacing + 1, group.meter.unit >= spacing
+  require search.are_filled(group, rows, goal)
+
+  spec row = rows[rows.size - 1]
+  claim search.is_row_at(row, group.time(group.length()))
+    and search.beats_all(group, rows[0], goal, row)
+
+  rhythm.plain_divides(spacing, group.meter.unit)
+  multiple_of(group.meter.count, group.meter.unit, spacing)
+  prove (rows.size - 1) * spacing == group.length()
+  prove search.is_filled(group, rows[0], goal, rows.size - 1, row)
+  prove every rival: Rival {
+    if search.is_rival(rival, group, rows[0], group.length()) {
+      is_beaten(search.outcome(rival, group), row, goal)
+    }
+  } by {
+    rival_is_settled(search, group, rows[0], goal, group.length(), row, rival)
+    if not row.covers(search.outcome(rival, group)) and goal is some(limit) {
+      ceiling.doomed_is_covered(limit, search.problem(), row.time, search.outcome(rival, group))
+    }
+  }
+
+  unfold search.beats_all(group, rows[0], goal, row)
+}

@@ -1,0 +1,174 @@
+// Why every way that ends in a tuplet is beaten, whether the tuplet is filled or passed over.
+part of search
+
+spec fn Search.bracket_cost(self, group: Group, tick: Int, ratio: Ratio) -> Int {
+  @place_cost(group, tick)
+    + 1000 * (@weights.tuplet.units * ratio.count + @weights.nesting.units * group.depth)
+}
+
+// Whether the cells of `inner` before `up_to` have each been offered to `row`, with their bracket.
+spec fn has_all_of(inner: Row, bracket: Int, row: Row, up_to: Int) -> Bool {
+  every done in inner.first..up_to {
+    if inner.known(done) is some(cost) { row.covers(Way { done, cost: cost + bracket }) }
+  }
+}
+
+spec fn read_inside(tuplet: Tuplet, group: Group, start: Int) -> Reading {
+  require start >= 0
+
+  reading.of_items(
+    tuplet.items,
+    tuplet.unit,
+    group.timeline().inside(start, tuplet.ratio),
+    group.depth + 1,
+  )
+}
+
+proof fn after_tuplet(search: Search, way: Way, tuplet: Tuplet, group: Group, start: Int) {
+  require start >= 0
+
+  spec inside = read_inside(tuplet, group, start)
+  claim search.after_item(way, :tuplet(tuplet), group, start)
+    == search.problem().after(way, inside).plus(search.bracket_cost(group, start, tuplet.ratio))
+
+  subdivisions = if group.depth > 0 and start % group.meter.unit != 0 { 1 } else { 0 }
+  bracket = Reading { tuplets: tuplet.ratio.count, nesting: group.depth, subdivisions }
+  relaxed.one_after_another(search.problem(), way, inside, bracket)
+  unfold search.problem().after(search.problem().after(way, inside), bracket)
+  unfold reading.notation_cost(bracket, search.weights)
+}
+
+// What's known of a tuplet's ceiling, before its inside is looked at.
+spec fn Search.is_to_beat(self, to_beat: Ceiling, bracket: Int, row: Row, outer: Ceiling?) -> Bool {
+  to_beat.is_for(@problem()) and to_beat.window().time == row.time and every way: Way {
+    if to_beat.covers(way) { is_beaten(way.plus(bracket), row, outer) }
+  }
+}
+
+proof fn no_tuplet_can_win(
+  search: Search,
+  group: Group,
+  rows: [Row],
+  ratio: Ratio,
+  unit: Plain,
+  bracket: Int,
+  to_beat: Ceiling,
+  row: Row,
+  outer: Ceiling?,
+) {
+  spec symbol = Symbol.tuplet(ratio, unit)
+  spec start = search.start_of(rows, symbol)
+  spec end = rows.size * search.limits.shortest
+
+  require search.starts_at_a_row(group, rows, symbol), row.time == group.time(end)
+  require bracket == search.bracket_cost(group, start, ratio),
+    search.is_to_beat(to_beat, bracket, row, outer)
+  require search.row_before(rows, symbol) is some(from) and every way: Way {
+    if from.covers(way) { to_beat.dooms(search.problem(), from.time, way) }
+  }
+
+  claim search.has_tried(group, rows, symbol, row, outer)
+
+  timeline.time_goes_on(group.timeline(), start, end)
+  timeline.tuplet_keeps_time(group.timeline(), start, ratio, unit)
+  if search.row_before(rows, symbol) is some(from) {
+    prove every way: Way, item: Item {
+      if from.covers(way) and search.is_item_for(symbol, item, group, start) {
+        is_beaten(search.after_item(way, item, group, start), row, outer)
+      }
+    } by {
+      if item is :tuplet(tuplet) {
+        inside = read_inside(tuplet, group, start)
+        reading.starts_lie_within(
+          tuplet.items,
+          unit,
+          group.timeline().inside(start, ratio),
+          group.depth + 1,
+        )
+        ceiling.stays_doomed(to_beat, search.problem(), from.time, row.time, way, inside)
+        ceiling.doomed_is_covered(
+          to_beat,
+          search.problem(),
+          row.time,
+          search.problem().after(way, inside),
+        )
+        after_tuplet(search, way, tuplet, group, start)
+      }
+    }
+  }
+
+  unfold search.has_tried(group, rows, symbol, row, outer)
+}
+
+proof fn tuplets_are_tried(
+  search: Search,
+  group: Group,
+  rows: [Row],
+  ratio: Ratio,
+  unit: Plain,
+  bracket: Int,
+  to_beat: Ceiling,
+  inside: Group,
+  inner: Row,
+  before: Row,
+  row: Row,
+  outer: Ceiling?,
+) {
+  spec symbol = Symbol.tuplet(ratio, unit)
+  spec start = search.start_of(rows, symbol)
+
+  require is_inside(inside, group, start, ratio, unit)
+  require search.is_row_at(before, before.time),
+    search.is_row_at(inner, before.time),
+    row.improves(before)
+  require bracket == search.bracket_cost(group, start, ratio),
+    search.is_to_beat(to_beat, bracket, before, outer)
+  require search.row_before(rows, symbol) is some(from)
+    and search.beats_all(inside, from, to_beat, inner)
+  require has_all_of(inner, bracket, row, inner.window().last + 1)
+
+  claim search.has_tried(group, rows, symbol, row, outer)
+
+  relaxed.windows_move_on(search.problem(), inner.window(), row.window())
+  relaxed.windows_move_on(search.problem(), row.window(), inner.window())
+  all_still_covered(before, row)
+  if search.row_before(rows, symbol) is some(from) {
+    prove every way: Way, item: Item {
+      if from.covers(way) and search.is_item_for(symbol, item, group, start) {
+        is_beaten(search.after_item(way, item, group, start), row, outer)
+      }
+    } by {
+      if item is :tuplet(tuplet) {
+        rival = Rival { way, items: tuplet.items }
+        rival_is_beaten(search, inside, from, to_beat, inner, rival)
+        after_tuplet(search, way, tuplet, group, start)
+        if inner.covers(search.outcome(rival, inside)) {
+          bracket_is_covered(inner, bracket, row, search.outcome(rival, inside))
+        }
+      }
+    }
+  }
+
+  unfold search.has_tried(group, rows, symbol, row, outer)
+}
+
+proof fn bracket_is_covered(inner: Row, bracket: Int, row: Row, way: Way) {
+  require inner.window() == row.window(), inner.skip_cost == row.skip_cost
+  require has_all_of(inner, bracket, row, inner.window().last + 1), inner.covers(way)
+  claim row.covers(way.plus(bracket))
+}
+
+proof fn rival_is_beaten(
+  search: Search,
+  group: Group,
+  entry: Row,
+  goal: Ceiling?,
+  row: Row,
+  rival: Rival,
+) {
+  require search.beats_all(group, entry, goal, row),
+    search.is_rival(rival, group, entry, group.length())
+  claim is_beaten(search.outcome(rival, group), row, goal)
+
+  unfold search.beats_all(group, entry, goal, row)
+}
