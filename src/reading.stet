@@ -2,7 +2,7 @@
 import ./costs { Weights }
 import ./piece { Piece }
 import ./rhythm { Bar, Item, Plain, length_of, onsets, onsets_in, total_length }
-import ./timeline { Timeline, time_goes_on, tuplet_keeps_time }
+import ./timeline { Timeline, bar_keeps_time, time_goes_on, tuplet_keeps_time }
 
 // What a reader finds in a stretch of rhythm: when each played note is written to start, and how
 // many there are of each complication.
@@ -171,4 +171,63 @@ pub proof fn starts_lie_within_item(
     starts_lie_within(tuplet.items, tuplet.unit, timeline.inside(tick, tuplet.ratio), depth + 1)
     tuplet_keeps_time(timeline, tick, tuplet.ratio, tuplet.unit)
   }
+}
+
+pub proof fn starts_lie_within_bars(bars: [Bar], timeline: Timeline) {
+  spec starts = of_bars(bars, timeline).starts
+  claim starts.size == bars.sum(bar => onsets(bar.items))
+  claim every start in starts { 0 <= start <= timeline.time(ticks_in(bars)) }
+
+  if bars.size > 0 {
+    starts_lie_within_bars(bars[..bars.size - 1], timeline)
+    last_bar_apart(bars, timeline)
+  }
+}
+
+// The bars after the first `count` add no note before their start, and take away no cost.
+pub proof fn later_bars_only_add(bars: [Bar], count: Int, timeline: Timeline, weights: Weights) {
+  require 0 <= count <= bars.size
+
+  spec early = of_bars(bars[..count], timeline)
+  spec whole = of_bars(bars, timeline)
+  claim early.starts.is_prefix_of(whole.starts) and ticks_in(bars[..count]) <= ticks_in(bars)
+  claim notation_cost(early, weights) <= notation_cost(whole, weights)
+  claim every note in early.starts.size..whole.starts.size {
+    whole.starts[note] >= timeline.time(ticks_in(bars[..count]))
+  }
+
+  if count < bars.size {
+    earlier = bars[..bars.size - 1]
+    prove earlier[..count] == bars[..count]
+    later_bars_only_add(earlier, count, timeline, weights)
+    last_bar_apart(bars, timeline)
+    costs_add_up(of_bars(earlier, timeline), of_last_bar(bars, timeline), weights)
+    time_goes_on(timeline, ticks_in(bars[..count]), ticks_in(earlier))
+  }
+}
+
+spec fn of_last_bar(bars: [Bar], timeline: Timeline) -> Reading {
+  last = bars.last() else return Reading {}
+  of_items(last.items, last.meter.unit, timeline.starting_at(ticks_in(bars[..bars.size - 1])), 0)
+}
+
+proof fn last_bar_apart(bars: [Bar], timeline: Timeline) {
+  require bars.size > 0
+
+  spec earlier = bars[..bars.size - 1]
+  spec added = of_last_bar(bars, timeline)
+  claim of_bars(bars, timeline) == of_bars(earlier, timeline).then(added)
+  claim added.starts.size == onsets(bars[bars.size - 1].items)
+    and ticks_in(earlier) <= ticks_in(bars)
+  claim timeline.time(ticks_in(earlier)) <= timeline.time(ticks_in(bars))
+  claim every start in added.starts {
+    timeline.time(ticks_in(earlier)) <= start <= timeline.time(ticks_in(bars))
+  }
+
+  last = bars[bars.size - 1]
+  one_more_bar(bars, bars.size - 1, timeline)
+  starts_lie_within(last.items, last.meter.unit, timeline.starting_at(ticks_in(earlier)), 0)
+  bar_keeps_time(timeline, ticks_in(earlier), 0)
+  bar_keeps_time(timeline, ticks_in(earlier), total_length(last.items))
+  time_goes_on(timeline, ticks_in(earlier), ticks_in(bars))
 }

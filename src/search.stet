@@ -10,14 +10,14 @@
 // notes that it moves out of reach, and write ties in their places. So if the cheapest answer skips
 // nothing, no real rhythm is cheaper. If it does skip, the search starts over with a higher price
 // and a longer reach.
-part proofs/groups, proofs/notes, proofs/tuplets
+part proofs/bars, proofs/groups, proofs/notes, proofs/tuplets
 
 import ./ceiling { Ceiling, is_beaten }
 import ./costs { Cost, Weights }
 import ./grid { Grid, Micros }
 import ./limits { Limits, Symbol }
 import ./piece { Piece, has_meter, meter_of }
-import ./reading { Reading }
+import ./reading { Reading, total_cost }
 import ./relaxed { Relaxed, Way }
 import ./rhythm {
   Bar, Item, Length, Meter, Note, Plain, Ratio, Tuplet, length_of, onsets, total_length,
@@ -28,18 +28,55 @@ import ./timeline
 // Any first reach gives a cheapest rhythm. This one is long enough for most playing.
 const first_reach = 200_000
 
+// Whether each bar has the meter that was given for it, and keeps every limit.
+pub spec fn keeps_limits(bars: [Bar], piece: Piece, limits: Limits) -> Bool {
+  every index, bar in bars {
+    has_meter(piece.sections, index, bar.meter) and limits.allows(bar.items, bar.meter, 0)
+  }
+}
+
+// An allowed rhythm also starts every played note once, and nothing else. That its bars and tuplets
+// add up is a claim of their types.
+pub spec fn is_allowed(bars: [Bar], piece: Piece, limits: Limits) -> Bool {
+  keeps_limits(bars, piece, limits) and bars.sum(bar => onsets(bar.items)) == piece.times.size
+}
+
+// Whether no allowed rhythm costs less than `cost`, or as little with fewer than `size` bars.
+pub spec fn none_beats(
+  cost: Int,
+  size: Int,
+  piece: Piece,
+  limits: Limits,
+  weights: Weights,
+) -> Bool {
+  every rival: List<Bar> {
+    if is_allowed(rival, piece, limits) { is_no_better(rival, cost, size, piece, weights) }
+  }
+}
+
+pub spec fn is_no_better(
+  rival: [Bar],
+  cost: Int,
+  size: Int,
+  piece: Piece,
+  weights: Weights,
+) -> Bool {
+  rival_cost = total_cost(rival, piece, weights)
+  rival_cost > cost or (rival_cost == cost and rival.size >= size)
+}
+
 // Every meter's pulse has to be as long as the shortest note, or longer.
 pub fn quantize(piece: Piece, limits: Limits, weights: Weights) -> List<Bar> {
   require piece.sections.all(section => section.meter.unit >= limits.shortest)
+  claim is_allowed(result, piece, limits)
 
-  // Every played note starts once, and nothing else does.
-  claim result.sum(bar => onsets(bar.items)) == piece.times.size
+  // No allowed rhythm is cheaper, however many bars it has and however far it moves a note.
+  // - The search's figure is proved to be that low. That the rhythm costs no more than the figure
+  //   is checked on every call, in `write_bars`.
+  claim none_beats(total_cost(result, piece, weights), result.size, piece, limits, weights)
 
-  // Each bar has the meter that was given for it.
-  claim every index, bar in result { has_meter(piece.sections, index, bar.meter) }
-
-  // No tuplet is too deep or unlisted, no note, dot or pulse is too short, and the beat is in view.
-  claim every bar in result { limits.allows(bar.items, bar.meter, 0) }
+  // The piece ends with the bar in which its last note starts.
+  claim if result.last() is some(bar) { onsets(bar.items) > 0 }
 
   // A note from before the first bar has to move as far as the bar in any rhythm, so only the rest
   // of its move is searched. Otherwise it would lengthen the reach for the whole piece.
@@ -53,7 +90,11 @@ pub fn quantize(piece: Piece, limits: Limits, weights: Weights) -> List<Bar> {
     skip_cost = weights.of_error(reach) - weights.of_tie()
     if skip_cost > 0 {
       search = Search { piece: from_first_bar, limits, weights, reach, skip_cost }
-      if search.write_bars() is some(bars) { return bars }
+      if search.write_bars() is some(bars) {
+        proof early_notes_change_no_choice(bars, piece, from_first_bar, limits, weights)
+        proof last_bar_starts_a_note(bars, piece, limits, weights)
+        return bars
+      }
     }
 
     reach += reach / 2
@@ -111,16 +152,12 @@ fn Search.new_row(self, time: Micros) -> Row {
 
 // Returns the cheapest answer, or none if it skips a note.
 fn Search.write_bars(self) -> List<Bar>? {
-  claim if result is some(bars) { bars.sum(bar => onsets(bar.items)) == @piece.times.size }
   claim if result is some(bars) {
-    every index, bar in bars { has_meter(@piece.sections, index, bar.meter) }
+    is_allowed(bars, @piece, @limits)
+      and none_beats(total_cost(bars, @piece, @weights), bars.size, @piece, @limits, @weights)
   }
 
-  claim if result is some(bars) {
-    every bar in bars { @limits.allows(bar.items, bar.meter, 0) }
-  }
-
-  lines = try @cheapest_bar_lines()
+  (lines, least_cost) = try @cheapest_bar_lines()
   var bars = List<Bar>(), done = @piece.times.size
   for index, line in reverse lines {
     invariant done + bars.sum(bar => onsets(bar.items)) == @piece.times.size
@@ -140,35 +177,41 @@ fn Search.write_bars(self) -> List<Bar>? {
   if done != 0 { return none }  // These were skipped before the first bar.
 
   bars.reverse()
+  if @weights.of_rhythm(bars, @piece) != least_cost { panic("the steps cost what their cells say") }
   bars
 }
 
-// Returns the start of each bar of the cheapest answer, or none if it ends by skipping notes that
-// are still out of reach.
-fn Search.cheapest_bar_lines(self) -> List<BarLine>? {
-  claim if result is some(lines) {
-    every line in lines { @is_row_at(line.row, line.grid.timeline().time(0)) }
+// Returns the start of each bar of the cheapest answer, and its cost, or none if it ends by
+// skipping notes that are still out of reach.
+fn Search.cheapest_bar_lines(self) -> (List<BarLine>, Cost)? {
+  claim if result is some((lines, cost)) {
+    none_beats(cost, lines.size, @piece, @limits, @weights)
+      and every line in lines { @is_row_at(line.row, line.grid.timeline().time(0)) }
   }
 
   var grid = Grid.new(@piece.tempo), row = @new_row(0)
   row.offer(0, 0, :begin)
   row.offer_skips()
+  proof first_bar_line(self, grid, row)
 
   var lines = List<BarLine>(), best_cost = @cost_of_ending(row), best_size = 0
   var notes_in_reach = row.last()
+  proof ending_is_least(self, 0, grid, row, best_cost)
 
   while @may_gain_after(row, best_cost) {
-    invariant @is_row_at(row, grid.timeline().time(0))
+    invariant @is_bar_line(lines.size, grid, row) and 0 <= best_size <= lines.size
+    invariant @is_best_up_to(lines.size, best_cost, best_size)
     invariant every line in lines { @is_row_at(line.row, line.grid.timeline().time(0)) }
 
     group = @bar(lines.size, grid)
     next = @last_row(group, row, none)
+    next_grid = grid.starting_at(group.meter.length())
+    proof next_bar_line(self, lines.size, group, row, next_grid, next)
     lines.push(BarLine { grid, row })
-    proof timeline.bar_keeps_time(grid.timeline(), group.length(), 0)
-    grid = grid.starting_at(group.meter.length())
-    row = next
+    (grid, row) = (next_grid, next)
 
     cost = @cost_of_ending(row)
+    proof ending_is_least(self, lines.size, grid, row, cost)
     if cost < best_cost {
       best_cost = cost
       best_size = lines.size
@@ -178,17 +221,23 @@ fn Search.cheapest_bar_lines(self) -> List<BarLine>? {
 
   if notes_in_reach < @piece.times.size { return none }
 
+  proof more_bars_gain_nothing(self, lines.size, grid, row, best_cost, best_size)
   lines.truncate(best_size)
-  lines
+  (lines, best_cost)
 }
 
 // Whether a rhythm with more bars might cost less than `best_cost`. No cost is negative, and the
 // next note can't start before this bar line. If that went uncounted, free ties would keep the
 // search going for the whole reach, which can be days.
 fn Search.may_gain_after(self, row: Row, best_cost: Cost) -> Bool {
-  for done in row.first..=row.last() {
+  claim result or @cannot_gain(row, best_cost, row.window().last + 1)
+
+  for done in row.first..row.last() + 1 {
+    invariant @cannot_gain(row, best_cost, done)
+
     cost = row.cost(done) else continue
     delay = if @piece.times.get(done) is some(played) { max(row.time - played, 0) } else { 0 }
+    proof delay_is_lateness(self, row.time, done, delay)
     if cost + @weights.of_error(delay) < best_cost { return true }
   }
 
@@ -198,9 +247,13 @@ fn Search.may_gain_after(self, row: Row, best_cost: Cost) -> Bool {
 // Ending here skips the notes that are still out of reach. The last of them pays for its whole
 // distance, as it would in a real rhythm, or else a skip would be a cheap way past a long silence.
 fn Search.cost_of_ending(self, row: Row) -> Cost {
+  proved require @is_row_at(row, row.time)
+  claim @is_ending_cost(row, result)
+
   cost = row.cost(row.last()) else panic("ties and skips reach every cell of a bar line")
   [.., final_time] = @piece.times[row.last()..] else return cost
   skipped = @piece.times.size - row.last()
+  proof beyond_the_reach(self, row, final_time)
   cost + skipped * @skip_cost + @weights.of_error(final_time - row.time - @reach)
 }
 

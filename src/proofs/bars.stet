@@ -1,0 +1,363 @@
+// Why no allowed rhythm is cheaper than the search's figure.
+//
+// The row at each bar line covers every rival's bars so far. A rival that ends there costs at least
+// what the search pays to end there, and one that goes on past the last line has already lost.
+part of search
+
+spec fn Search.start(self) -> timeline.Timeline { timeline.at_tempo(@piece.tempo) }
+
+spec fn Search.way_through(self, bars: [Bar]) -> Way {
+  @problem().after(Way { done: 0, cost: 0 }, reading.of_bars(bars, @start()))
+}
+
+spec fn Search.ends_at(self, bars: [Bar], grid: Grid, row: Row) -> Bool {
+  grid.timeline() == @start().starting_at(reading.ticks_in(bars)) and row.covers(@way_through(bars))
+}
+
+// Whether the row covers every way to write `count` bars.
+spec fn Search.covers_bars(self, count: Int, grid: Grid, row: Row) -> Bool {
+  opaque
+
+  every bars: List<Bar> {
+    if bars.size == count and keeps_limits(bars, @piece, @limits) { @ends_at(bars, grid, row) }
+  }
+}
+
+spec fn Search.is_bar_line(self, count: Int, grid: Grid, row: Row) -> Bool {
+  @is_row_at(row, grid.timeline().time(0)) and @covers_bars(count, grid, row)
+}
+
+spec fn Search.is_best_up_to(self, count: Int, cost: Int, size: Int) -> Bool {
+  every rival: List<Bar> {
+    if rival.size <= count and is_allowed(rival, @piece, @limits) {
+      is_no_better(rival, cost, size, @piece, @weights)
+    }
+  }
+}
+
+proof fn first_bar_line(search: Search, grid: Grid, row: Row) {
+  require grid.timeline() == search.start(),
+    search.is_row_at(row, 0),
+    row.covers(Way { done: 0, cost: 0 })
+  claim search.is_bar_line(0, grid, row)
+
+  relaxed.after_nothing(search.problem(), Way { done: 0, cost: 0 })
+  unfold search.start().time(0)
+  unfold search.start().starting_at(0)
+  unfold search.covers_bars(0, grid, row)
+}
+
+proof fn bars_are_covered(search: Search, grid: Grid, row: Row, bars: [Bar]) {
+  require search.is_bar_line(bars.size, grid, row), keeps_limits(bars, search.piece, search.limits)
+  claim search.ends_at(bars, grid, row) and row.time == search.start().time(reading.ticks_in(bars))
+
+  unfold search.covers_bars(bars.size, grid, row)
+  timeline.bar_keeps_time(search.start(), reading.ticks_in(bars), 0)
+}
+
+proof fn next_bar_line(
+  search: Search,
+  count: Int,
+  group: Group,
+  row: Row,
+  next_grid: Grid,
+  next: Row,
+) {
+  require count >= 0, search.is_bar_line(count, group.grid, row)
+  require has_meter(search.piece.sections, count, group.meter), group.depth == 0
+  require search.is_row_at(next, group.time(group.length())),
+    search.beats_all(group, row, none, next)
+  require next_grid.timeline() == group.timeline().starting_at(group.length())
+  claim search.is_bar_line(count + 1, next_grid, next)
+
+  timeline.bar_keeps_time(group.timeline(), group.length(), 0)
+  prove every bars: List<Bar> {
+    if bars.size == count + 1 and keeps_limits(bars, search.piece, search.limits) {
+      search.ends_at(bars, next_grid, next)
+    }
+  } by {
+    earlier = bars[..count]
+    last = bars[count]
+    piece.one_meter(search.piece.sections, count, group.meter, last.meter)
+    bars_are_covered(search, group.grid, row, earlier)
+    rival_is_beaten(search, group, row, none, next, Rival {
+      way: search.way_through(earlier),
+      items: last.items,
+    })
+
+    reading.one_more_bar(bars, count, search.start())
+    prove bars[..count + 1] == bars
+    timeline.bar_keeps_time(search.start(), reading.ticks_in(earlier), group.length())
+    relaxed.one_after_another(
+      search.problem(),
+      Way { done: 0, cost: 0 },
+      reading.of_bars(earlier, search.start()),
+      reading.of_items(last.items, last.meter.unit, group.timeline(), 0),
+    )
+  }
+
+  unfold search.covers_bars(count + 1, next_grid, next)
+}
+
+// What a rival really pays
+
+// The cost of moving the first `count` notes to `starts`, with no cap on any.
+spec fn paid(problem: Relaxed, starts: [Int], count: Int) -> Int {
+  if count <= 0 or count > starts.size { return 0 }
+  paid(problem, starts, count - 1) + problem.lateness(starts[count - 1], count - 1).abs()
+}
+
+proof fn paid_is_the_error(problem: Relaxed, starts: [Int], count: Int) {
+  require 0 <= count <= starts.size, starts.size == problem.times.size
+  claim paid(problem, starts, count)
+    == problem.weights.error.units
+      * range_list(0, count).sum(note => (starts[note] - problem.times[note]).abs())
+
+  if count > 0 {
+    paid_is_the_error(problem, starts, count - 1)
+    unfold problem.lateness(starts[count - 1], count - 1)
+  }
+}
+
+proof fn paid_is_no_less(problem: Relaxed, starts: [Int], count: Int) {
+  require 0 <= count <= starts.size, starts.size == problem.times.size
+  claim problem.moves(starts[..count], 0) <= paid(problem, starts, count)
+
+  if count > 0 {
+    paid_is_no_less(problem, starts, count - 1)
+    prove starts[..count][..count - 1] == starts[..count - 1]
+  }
+}
+
+proof fn each_note_pays(problem: Relaxed, starts: [Int], from: Int, to: Int, least: Int) {
+  require 0 <= from <= to <= starts.size
+  require every note in from..to { problem.lateness(starts[note], note).abs() >= least }
+  decreases to
+  claim paid(problem, starts, from) + (to - from) * least <= paid(problem, starts, to)
+
+  if from < to { each_note_pays(problem, starts, from, to - 1, least) }
+}
+
+proof fn rival_pays(search: Search, rival: [Bar]) {
+  require is_allowed(rival, search.piece, search.limits)
+
+  spec whole = reading.of_bars(rival, search.start())
+  claim whole.starts.size == search.piece.times.size
+  claim total_cost(rival, search.piece, search.weights)
+    == paid(search.problem(), whole.starts, whole.starts.size)
+      + reading.notation_cost(whole, search.weights)
+
+  reading.starts_lie_within_bars(rival, search.start())
+  paid_is_the_error(search.problem(), whole.starts, whole.starts.size)
+}
+
+// Ending at a bar line
+
+spec fn Search.is_ending_cost(self, row: Row, total: Int) -> Bool {
+  skipped = @piece.times.size - row.window().last
+  beyond = -@problem().lateness(row.time, @piece.times.size - 1) - @skip_cost - @problem().tie()
+  row.known(row.window().last) is some(cost)
+    and total == cost + skipped * @skip_cost + if skipped > 0 { beyond } else { 0 }
+}
+
+proof fn beyond_the_reach(search: Search, row: Row, final_time: Int) {
+  spec note = search.piece.times.size - 1
+
+  require search.is_row_at(row, row.time),
+    row.window().last <= note,
+    final_time == search.piece.times[note]
+
+  claim search.weights.error.units * (final_time - row.time - search.reach).abs()
+    == -search.problem().lateness(row.time, note) - search.skip_cost - search.problem().tie()
+
+  unfold search.problem().lateness(row.time, note)
+  weight_keeps_order(search.weights.error.units, row.time - final_time, search.reach)
+}
+
+proof fn ending_is_least(search: Search, count: Int, grid: Grid, row: Row, cost: Int) {
+  require search.is_bar_line(count, grid, row), search.is_ending_cost(row, cost)
+  claim every rival: List<Bar> {
+    if rival.size == count and is_allowed(rival, search.piece, search.limits) {
+      cost <= total_cost(rival, search.piece, search.weights)
+    }
+  } by {
+    problem = search.problem()
+    whole = reading.of_bars(rival, search.start())
+    notes = search.piece.times.size
+    rival_pays(search, rival)
+    bars_are_covered(search, grid, row, rival)
+    unfold problem.after(Way { done: 0, cost: 0 }, whole)
+    paid_is_no_less(problem, whole.starts, notes)
+    prove whole.starts[..notes] == whole.starts
+    if row.window().last < notes {
+      reading.starts_lie_within_bars(rival, search.start())
+      paid_is_no_less(problem, whole.starts, notes - 1)
+      relaxed.lateness_grows(problem, whole.starts[notes - 1], row.time)
+      prove problem.lateness(whole.starts[notes - 1], notes - 1)
+        <= problem.lateness(row.time, notes - 1)
+    }
+  }
+}
+
+// Going on past the last bar line
+
+spec fn Search.delay_cost(self, time: Int, note: Int) -> Int {
+  if 0 <= note < @piece.times.size { max(@problem().lateness(time, note), 0) } else { 0 }
+}
+
+spec fn Search.cannot_gain(self, row: Row, best_cost: Int, up_to: Int) -> Bool {
+  every done in row.first..up_to {
+    if row.known(done) is some(cost) { cost + @delay_cost(row.time, done) >= best_cost }
+  }
+}
+
+proof fn delay_is_lateness(search: Search, time: Int, note: Int, delay: Int) {
+  require delay
+    == if search.piece.times.get(note) is some(played) { max(time - played, 0) } else { 0 }
+  claim search.weights.error.units * delay.abs() == search.delay_cost(time, note)
+
+  unfold search.problem().lateness(time, note)
+}
+
+// The notes from `done` on start after the row, so each pays at least its delay.
+proof fn rest_pays_its_delay(search: Search, row: Row, starts: [Int], done: Int) {
+  spec nearest = max(row.first, min(done, row.window().last))
+
+  require search.is_row_at(row, row.time),
+    0 <= done <= starts.size,
+    starts.size == search.piece.times.size
+  require every note in done..starts.size { starts[note] >= row.time }
+
+  claim paid(search.problem(), starts, starts.size) + (done - nearest) * search.skip_cost
+    >= paid(search.problem(), starts, done) + search.delay_cost(row.time, nearest)
+
+  problem = search.problem()
+  prove every note in done..starts.size {
+    problem.lateness(starts[note], note) >= problem.lateness(row.time, note)
+  } by {
+    relaxed.lateness_grows(problem, row.time, starts[note])
+  }
+
+  if done > nearest {
+    prove search.delay_cost(row.time, nearest) == 0
+    each_note_pays(problem, starts, done, starts.size, 0)
+    mul_nonnegative(done - nearest, search.skip_cost)
+  } else {
+    each_note_pays(problem, starts, done, nearest, search.skip_cost)
+    if nearest < starts.size { each_note_pays(problem, starts, nearest + 1, starts.size, 0) }
+  }
+}
+
+proof fn longer_rival_loses(
+  search: Search,
+  count: Int,
+  grid: Grid,
+  row: Row,
+  cost: Cost,
+  rival: [Bar],
+) {
+  require 0 <= count <= rival.size, is_allowed(rival, search.piece, search.limits)
+  require search.is_bar_line(count, grid, row), search.cannot_gain(row, cost, row.window().last + 1)
+  claim cost <= total_cost(rival, search.piece, search.weights)
+
+  early = reading.of_bars(rival[..count], search.start())
+  starts = reading.of_bars(rival, search.start()).starts
+  rival_pays(search, rival)
+  bars_are_covered(search, grid, row, rival[..count])
+  reading.later_bars_only_add(rival, count, search.start(), search.weights)
+  unfold search.problem().after(Way { done: 0, cost: 0 }, early)
+  prove starts[..early.starts.size] == early.starts
+  paid_is_no_less(search.problem(), starts, early.starts.size)
+  rest_pays_its_delay(search, row, starts, early.starts.size)
+}
+
+proof fn more_bars_gain_nothing(
+  search: Search,
+  count: Int,
+  grid: Grid,
+  row: Row,
+  cost: Cost,
+  size: Int,
+) {
+  require 0 <= size <= count, search.is_best_up_to(count, cost, size)
+  require search.is_bar_line(count, grid, row), search.cannot_gain(row, cost, row.window().last + 1)
+  claim none_beats(cost, size, search.piece, search.limits, search.weights)
+
+  prove every rival: List<Bar> {
+    if rival.size > count and is_allowed(rival, search.piece, search.limits) {
+      cost <= total_cost(rival, search.piece, search.weights)
+    }
+  } by {
+    longer_rival_loses(search, count, grid, row, cost, rival)
+  }
+}
+
+// From the search's piece to the user's
+
+spec fn is_from_first_bar(moved: Piece, played: Piece) -> Bool {
+  moved.tempo == played.tempo
+    and moved.sections == played.sections
+    and moved.times == played.times.map(time => max(time, 0))
+}
+
+spec fn time_before_first_bar(times: [Int]) -> Int {
+  range_list(0, times.size).sum(note => max(-times[note], 0))
+}
+
+proof fn every_rhythm_pays_for_early_notes(
+  bars: [Bar],
+  played: Piece,
+  moved: Piece,
+  allowed: Limits,
+  weights: Weights,
+) {
+  require is_from_first_bar(moved, played), is_allowed(bars, played, allowed)
+  claim total_cost(bars, played, weights)
+    == total_cost(bars, moved, weights) + weights.error.units * time_before_first_bar(played.times)
+
+  starts = reading.of_bars(bars, timeline.at_tempo(played.tempo)).starts
+  reading.starts_lie_within_bars(bars, timeline.at_tempo(played.tempo))
+  prove reading.timing_error(starts, played.times)
+    == reading.timing_error(starts, moved.times) + time_before_first_bar(played.times)
+}
+
+proof fn early_notes_change_no_choice(
+  bars: [Bar],
+  played: Piece,
+  moved: Piece,
+  allowed: Limits,
+  weights: Weights,
+) {
+  require is_from_first_bar(moved, played), is_allowed(bars, moved, allowed)
+  require none_beats(total_cost(bars, moved, weights), bars.size, moved, allowed, weights)
+  claim is_allowed(bars, played, allowed)
+  claim none_beats(total_cost(bars, played, weights), bars.size, played, allowed, weights)
+
+  every_rhythm_pays_for_early_notes(bars, played, moved, allowed, weights)
+  prove every rival: List<Bar> {
+    if is_allowed(rival, played, allowed) {
+      is_no_better(rival, total_cost(bars, played, weights), bars.size, played, weights)
+    }
+  } by {
+    prove is_allowed(rival, moved, allowed)
+    every_rhythm_pays_for_early_notes(rival, played, moved, allowed, weights)
+  }
+}
+
+// If the last bar started no note, the rhythm without it would be shorter and no dearer.
+proof fn last_bar_starts_a_note(bars: [Bar], played: Piece, allowed: Limits, weights: Weights) {
+  require is_allowed(bars, played, allowed)
+  require none_beats(total_cost(bars, played, weights), bars.size, played, allowed, weights)
+  claim if bars.last() is some(bar) { onsets(bar.items) > 0 }
+
+  if bars.last() is some(bar) and onsets(bar.items) <= 0 {
+    start = timeline.at_tempo(played.tempo)
+    shorter = bars[..bars.size - 1]
+    reading.starts_lie_within_bars(bars, start)
+    reading.starts_lie_within_bars(shorter, start)
+    reading.later_bars_only_add(bars, bars.size - 1, start, weights)
+    prove reading.of_bars(shorter, start).starts == reading.of_bars(bars, start).starts
+    prove is_allowed(shorter, played, allowed)
+    prove is_no_better(shorter, total_cost(bars, played, weights), bars.size, played, weights)
+  }
+}
