@@ -54,10 +54,6 @@ pub fn Ceiling.of(row: Row, outer: read Ceiling?) -> Ceiling {
     if known is some(cost) { min(cost, limit.costs[index]) } else { limit.costs[index] }
   })
 
-  prove every index, cost in costs {
-    row.known(row.first + index) == cost or (outer is some(limit) and limit.costs[index] == cost)
-  }
-
   Ceiling { time: row.time, first: row.first, skip_cost: row.skip_cost, costs }
 }
 
@@ -90,7 +86,6 @@ pub fn Ceiling.earlier(self, row: Row, times: [Micros], weights: Weights) -> Cei
   var limit = @costs[last - @first], costs = List.filled(row.last() - row.first + 1, limit)
   for done in reverse row.first..last {
     invariant limit == @limit_from(problem, row.time, done)
-    invariant costs.size == row.window().last - row.first + 1
     invariant every index, cost in costs {
       if row.first + index >= done { cost == @limit_from(problem, row.time, row.first + index) }
     }
@@ -98,7 +93,6 @@ pub fn Ceiling.earlier(self, row: Row, times: [Micros], weights: Weights) -> Cei
     // The way either does another note, or arrives with just these done.
     played = times[done]
     proof error_to_get_between(problem, row.time, @time, done)
-    proof one_note_back(self, problem, row.time, done)
     limit -= min(weights.of_error(played - played.clamp(row.time, @time)), @skip_cost)
     if done >= @first { limit = max(limit, @costs[done - @first]) }
     if done <= row.last() { costs[done - row.first] = limit }

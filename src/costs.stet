@@ -101,18 +101,11 @@ pub fn tally(bars: [Bar], times: [Micros], start: Grid) -> Tally {
     invariant counts.has_added(Tally {}, reading.of_bars(bars[..index], start.timeline()))
     invariant grid.timeline() == start.timeline().starting_at(reading.ticks_in(bars[..index]))
 
-    proof reading.one_more_bar(bars, index, start.timeline())
-    proof timeline.bar_keeps_time(
-      start.timeline(),
-      reading.ticks_in(bars[..index]),
-      bar.meter.count * bar.meter.unit,
-    )
     counts.add(bar.items, bar.meter.unit, grid, bar: index, depth: 0)
     grid = grid.starting_at(bar.meter.length())
   }
 
   for index, played in times {
-    invariant Tally { ..counts, error: 0 }.has_added(Tally {}, whole)
     invariant index <= whole.starts.size
     invariant counts.error
       == range_list(0, index).sum(note => (whole.starts[note] - times[note]).abs())

@@ -51,7 +51,6 @@ pub fn Grid.inside(self, tick: Int, ratio: Ratio) -> Grid {
 pub fn Grid.time(self, tick: Size) -> Micros {
   claim result == @timeline().time(tick)
 
-  proof timeline.rounds_half_up(@origin + tick * @step, @divisor)
   Int((@origin + tick * @step + @divisor / 2) / @divisor)
 }
 

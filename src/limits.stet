@@ -145,18 +145,12 @@ fn Limits.symbols_up_to(self, depth: Int, room: Int) -> List<Symbol> {
 
   spec notes = symbols
   for at, ratio in @ratios {
-    invariant every symbol in symbols { @allows_symbol(symbol, depth) }
     invariant every note in notes { symbols.has(note) }
     invariant every listed in @ratios[..at] {
       every unit in values { symbols.has(:tuplet(listed, unit)) }
     }
 
-    spec before = symbols
-    for index, unit in values {
-      invariant symbols == before + values[..index].map(value => Symbol.tuplet(ratio, value))
-
-      symbols.push(:tuplet(ratio, unit))
-    }
+    for unit in values { symbols.push(:tuplet(ratio, unit)) }
   }
 
   symbols
@@ -172,12 +166,7 @@ fn Limits.plain_lengths_up_to(self, room: Int) -> List<Plain> {
   var values = List<Plain>(), value = @shortest
   while value <= room {
     invariant value >= @shortest and value.is_power_of_two()
-    invariant every plain in values { plain >= @shortest }
-    invariant every plain: Plain {
-      if @shortest <= plain < value { values.has(plain) }
-    }
 
-    prove every plain: Plain { plain <= value or plain >= 2 * value }
     values.insert(0, value)
     value *= 2
   }

@@ -39,9 +39,7 @@ pub fn meter_of(sections: [Section], bar: Size) -> Meter {
   claim has_meter(sections, bar, result)
 
   var left: Int = bar
-  for index, section in sections {
-    invariant left >= 0 and left == bar - bars_in(sections[..index])
-
+  for section in sections {
     if left < section.bars { return section.meter }
     left -= section.bars
   }

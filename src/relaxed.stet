@@ -52,27 +52,9 @@ pub spec fn Relaxed.after(self, way: Way, next: Reading) -> Way {
   }
 }
 
-pub proof fn lateness_grows(problem: Relaxed, earlier: Int, later: Int) {
-  require earlier <= later
-  claim every note in 0..problem.times.size {
-    problem.lateness(earlier, note) <= problem.lateness(later, note)
-  }
-
-  mul_monotonic(earlier, later, problem.weights.error.units)
-}
-
 pub proof fn windows_move_on(problem: Relaxed, earlier: Window, later: Window) {
   require problem.is_window(earlier), problem.is_window(later), earlier.time <= later.time
   claim earlier.first <= later.first and earlier.last <= later.last
-
-  lateness_grows(problem, earlier.time, later.time)
-  if later.first < earlier.first {
-    prove problem.lateness(earlier.time, later.first) <= problem.lateness(later.time, later.first)
-  }
-
-  if later.last < earlier.last {
-    prove problem.lateness(earlier.time, later.last) <= problem.lateness(later.time, later.last)
-  }
 }
 
 pub proof fn moves_add_up(problem: Relaxed, first: [Int], second: [Int], done: Int) {
@@ -86,11 +68,4 @@ pub proof fn moves_add_up(problem: Relaxed, first: [Int], second: [Int], done: I
 
 pub proof fn one_after_another(problem: Relaxed, way: Way, first: Reading, second: Reading) {
   claim problem.after(way, first.then(second)) == problem.after(problem.after(way, first), second)
-
-  moves_add_up(problem, first.starts, second.starts, way.done)
-  reading.costs_add_up(first, second, problem.weights)
-}
-
-pub proof fn after_nothing(problem: Relaxed, way: Way) {
-  claim problem.after(way, Reading {}) == way
 }

@@ -76,9 +76,6 @@ pub fn Row.new(time: Micros, times: [Micros], reach: Micros, skip_cost: Cost) ->
   (earliest, latest) = (time - reach, time + reach)
   first = times.partition_point(played => played < earliest)
   last = times.partition_point(played => played <= latest)
-  prove every later in 0..times.size {
-    every note in 0..later { times[note] <= times[later] }
-  }
 
   Row { time, first, skip_cost, cells: List<Cell?>.filled(last - first + 1, none) }
 }
@@ -141,11 +138,6 @@ pub fn Row.offer_skips(edit self) {
 
     if @cost(done) is some(cost) { @offer(done + 1, cost + @skip_cost, :skip) }
   }
-}
-
-pub proof fn still_covers(before: Row, row: Row, way: Way) {
-  require row.improves(before), before.covers(way)
-  claim row.covers(way)
 }
 
 // A row that has its skips also covers a way that goes on to skip some notes.

@@ -10,6 +10,9 @@
 // notes that it moves out of reach, and write ties in their places. So if the cheapest answer skips
 // nothing, no real rhythm is cheaper. If it does skip, the search starts over with a higher price
 // and a longer reach.
+//
+// relaxed.stet defines the easier problem. To follow the proof, read proofs/groups.stet first, and
+// proofs/bars.stet last.
 part proofs/bars, proofs/groups, proofs/notes, proofs/tuplets
 
 import ./ceiling { Ceiling, is_beaten }
@@ -84,8 +87,6 @@ pub fn quantize(piece: Piece, limits: Limits, weights: Weights) -> List<Bar> {
 
   var reach = first_reach
   loop {
-    invariant reach > 0
-
     // A skip and the tie in its place together cost no more than a note that's out of reach.
     skip_cost = weights.of_error(reach) - weights.of_tie()
     if skip_cost > 0 {
@@ -145,9 +146,7 @@ fn Search.bar(self, index: Size, grid: Grid) -> Group {
 fn Search.new_row(self, time: Micros) -> Row {
   claim @is_row_at(result, time) and result.is_empty()
 
-  row = Row.new(time, @piece.times, @reach, @skip_cost)
-  proof reach_gives_the_window(self, row.window())
-  row
+  Row.new(time, @piece.times, @reach, @skip_cost)
 }
 
 // Returns the cheapest answer, or none if it skips a note.
@@ -196,12 +195,13 @@ fn Search.cheapest_bar_lines(self) -> (List<BarLine>, Cost)? {
 
   var lines = List<BarLine>(), best_cost = @cost_of_ending(row), best_size = 0
   var notes_in_reach = row.last()
-  proof ending_is_least(self, 0, grid, row, best_cost)
 
   while @may_gain_after(row, best_cost) {
     invariant @is_bar_line(lines.size, grid, row) and 0 <= best_size <= lines.size
-    invariant @is_best_up_to(lines.size, best_cost, best_size)
     invariant every line in lines { @is_row_at(line.row, line.grid.timeline().time(0)) }
+
+    // No rhythm with this many bars, or fewer, beats the best so far.
+    invariant @is_best_up_to(lines.size, best_cost, best_size)
 
     group = @bar(lines.size, grid)
     next = @last_row(group, row, none)
@@ -253,7 +253,6 @@ fn Search.cost_of_ending(self, row: Row) -> Cost {
   cost = row.cost(row.last()) else panic("ties and skips reach every cell of a bar line")
   [.., final_time] = @piece.times[row.last()..] else return cost
   skipped = @piece.times.size - row.last()
-  proof beyond_the_reach(self, row, final_time)
   cost + skipped * @skip_cost + @weights.of_error(final_time - row.time - @reach)
 }
 
@@ -269,7 +268,6 @@ fn Search.fill(self, group: Group, entry: Row, goal: read Ceiling?) -> List<Row>
   for index in 0..group.meter.length() / @limits.shortest {
     invariant rows.size == index + 1 and rows[0] == entry and @are_filled(group, rows, goal)
 
-    proof row_is_in_group(group.length(), @limits.shortest, index + 1)
     row = @next_row(group, rows, goal)
     rows.push(row)
   }
@@ -304,9 +302,7 @@ fn Search.next_row(self, group: Group, rows: [Row], goal: read Ceiling?) -> Row 
     }
 
     :tuplet(ratio, unit) = symbol else continue
-    spec before = row
     @offer_tuplets(group, rows, ratio, unit, outer, edit row)
-    proof stay_tried(self, group, rows, before, row, outer)
   }
 
   proof stay_tried(self, group, rows, notes, row, outer)
@@ -336,16 +332,12 @@ fn Search.row_of_notes(self, group: Group, rows: [Row], symbols: [Symbol]) -> Ro
     invariant every tried in symbols[..at] { @has_offered(group, rows, tried, row) }
 
     :note(length) = symbol else continue
-    spec before = row
     value = @cost_of_place(group, end - length) + @weights.of_value(length)
     proof value_of_note(self, group, end - length, length, value)
     @offer_notes(rows[(end - length) / spacing], length, value, edit row)
-    proof stay_offered(self, group, rows, before, row)
   }
 
-  spec without_skips = row
   row.offer_skips()
-  proof stay_offered(self, group, rows, without_skips, row)
   prove every symbol in symbols {
     if symbol is :note(_) { @has_tried(group, rows, symbol, row, none) }
   } by {
@@ -410,6 +402,8 @@ fn Search.offer_tuplets(
   inner = @last_row(inside, from, to_beat)
   for done in inner.first..inner.last() + 1 {
     invariant row.improves(old row) and row.has_only_new(old row, symbol)
+
+    // Each of the tuplet's ways so far has reached the row, with its bracket paid for.
     invariant has_all_of(inner, bracket, row, done)
 
     if inner.cost(done) is some(cost) { row.offer(done, cost + bracket, :tuplet(ratio, unit)) }

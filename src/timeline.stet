@@ -41,27 +41,10 @@ pub spec fn Timeline.time(self, tick: Int) -> Int {
   (2 * (@origin + tick * @step) + @divisor) / (2 * @divisor)
 }
 
-pub proof fn rounds_half_up(exact: Int, divisor: Int) {
-  require exact >= 0, divisor > 0
-  claim (exact + divisor / 2) / divisor == (2 * exact + divisor) / (2 * divisor)
-
-  shifted = exact + divisor / 2
-  division_is_unique(
-    2 * exact + divisor,
-    2 * divisor,
-    shifted / divisor,
-    2 * (shifted % divisor) + divisor % 2,
-  )
-}
-
 // A later tick never sounds earlier.
 pub proof fn time_goes_on(timeline: Timeline, earlier: Int, later: Int) {
   require 0 <= earlier <= later
   claim timeline.time(earlier) <= timeline.time(later)
-
-  mul_monotonic(earlier, later, timeline.step)
-  unfold timeline.time(earlier)
-  unfold timeline.time(later)
 }
 
 // Counting from a bar line changes no time.
@@ -80,7 +63,6 @@ pub proof fn tuplet_keeps_time(timeline: Timeline, start: Int, ratio: Ratio, uni
 
   end = start + ratio.in_time_of * unit
   inside = timeline.inside(start, ratio)
-  unfold timeline.inside(start, ratio)
   same_time(timeline, start, inside, 0, ratio.count)
   same_time(timeline, end, inside, ratio.count * unit, ratio.count)
 }
@@ -90,14 +72,10 @@ proof fn same_time(a: Timeline, a_tick: Int, b: Timeline, b_tick: Int, factor: I
   require b.origin + b_tick * b.step == (a.origin + a_tick * a.step) * factor
   claim a.time(a_tick) == b.time(b_tick)
 
-  unfold a.time(a_tick)
-  unfold b.time(b_tick)
   same_quotient(2 * (a.origin + a_tick * a.step) + a.divisor, 2 * a.divisor, factor)
 }
 
 proof fn same_quotient(top: Int, bottom: Int, factor: Int) {
   require top >= 0, bottom > 0, factor > 0
   claim top * factor / (bottom * factor) == top / bottom
-
-  division_is_unique(top * factor, bottom * factor, top / bottom, top % bottom * factor)
 }

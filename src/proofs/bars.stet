@@ -40,19 +40,11 @@ proof fn first_bar_line(search: Search, grid: Grid, row: Row) {
     search.is_row_at(row, 0),
     row.covers(Way { done: 0, cost: 0 })
   claim search.is_bar_line(0, grid, row)
-
-  relaxed.after_nothing(search.problem(), Way { done: 0, cost: 0 })
-  unfold search.start().time(0)
-  unfold search.start().starting_at(0)
-  unfold search.covers_bars(0, grid, row)
 }
 
 proof fn bars_are_covered(search: Search, grid: Grid, row: Row, bars: [Bar]) {
   require search.is_bar_line(bars.size, grid, row), keeps_limits(bars, search.piece, search.limits)
   claim search.ends_at(bars, grid, row) and row.time == search.start().time(reading.ticks_in(bars))
-
-  unfold search.covers_bars(bars.size, grid, row)
-  timeline.bar_keeps_time(search.start(), reading.ticks_in(bars), 0)
 }
 
 proof fn next_bar_line(
@@ -70,7 +62,6 @@ proof fn next_bar_line(
   require next_grid.timeline() == group.timeline().starting_at(group.length())
   claim search.is_bar_line(count + 1, next_grid, next)
 
-  timeline.bar_keeps_time(group.timeline(), group.length(), 0)
   prove every bars: List<Bar> {
     if bars.size == count + 1 and keeps_limits(bars, search.piece, search.limits) {
       search.ends_at(bars, next_grid, next)
@@ -85,9 +76,6 @@ proof fn next_bar_line(
       items: last.items,
     })
 
-    reading.one_more_bar(bars, count, search.start())
-    prove bars[..count + 1] == bars
-    timeline.bar_keeps_time(search.start(), reading.ticks_in(earlier), group.length())
     relaxed.one_after_another(
       search.problem(),
       Way { done: 0, cost: 0 },
@@ -95,8 +83,6 @@ proof fn next_bar_line(
       reading.of_items(last.items, last.meter.unit, group.timeline(), 0),
     )
   }
-
-  unfold search.covers_bars(count + 1, next_grid, next)
 }
 
 // What a rival really pays
@@ -113,20 +99,14 @@ proof fn paid_is_the_error(problem: Relaxed, starts: [Int], count: Int) {
     == problem.weights.error.units
       * range_list(0, count).sum(note => (starts[note] - problem.times[note]).abs())
 
-  if count > 0 {
-    paid_is_the_error(problem, starts, count - 1)
-    unfold problem.lateness(starts[count - 1], count - 1)
-  }
+  if count > 0 { paid_is_the_error(problem, starts, count - 1) }
 }
 
 proof fn paid_is_no_less(problem: Relaxed, starts: [Int], count: Int) {
   require 0 <= count <= starts.size, starts.size == problem.times.size
   claim problem.moves(starts[..count], 0) <= paid(problem, starts, count)
 
-  if count > 0 {
-    paid_is_no_less(problem, starts, count - 1)
-    prove starts[..count][..count - 1] == starts[..count - 1]
-  }
+  if count > 0 { paid_is_no_less(problem, starts, count - 1) }
 }
 
 proof fn each_note_pays(problem: Relaxed, starts: [Int], from: Int, to: Int, least: Int) {
@@ -160,20 +140,6 @@ spec fn Search.is_ending_cost(self, row: Row, total: Int) -> Bool {
     and total == cost + skipped * @skip_cost + if skipped > 0 { beyond } else { 0 }
 }
 
-proof fn beyond_the_reach(search: Search, row: Row, final_time: Int) {
-  spec note = search.piece.times.size - 1
-
-  require search.is_row_at(row, row.time),
-    row.window().last <= note,
-    final_time == search.piece.times[note]
-
-  claim search.weights.error.units * (final_time - row.time - search.reach).abs()
-    == -search.problem().lateness(row.time, note) - search.skip_cost - search.problem().tie()
-
-  unfold search.problem().lateness(row.time, note)
-  weight_keeps_order(search.weights.error.units, row.time - final_time, search.reach)
-}
-
 proof fn ending_is_least(search: Search, count: Int, grid: Grid, row: Row, cost: Int) {
   require search.is_bar_line(count, grid, row), search.is_ending_cost(row, cost)
   claim every rival: List<Bar> {
@@ -192,7 +158,6 @@ proof fn ending_is_least(search: Search, count: Int, grid: Grid, row: Row, cost:
     if row.window().last < notes {
       reading.starts_lie_within_bars(rival, search.start())
       paid_is_no_less(problem, whole.starts, notes - 1)
-      relaxed.lateness_grows(problem, whole.starts[notes - 1], row.time)
       prove problem.lateness(whole.starts[notes - 1], notes - 1)
         <= problem.lateness(row.time, notes - 1)
     }
@@ -215,8 +180,6 @@ proof fn delay_is_lateness(search: Search, time: Int, note: Int, delay: Int) {
   require delay
     == if search.piece.times.get(note) is some(played) { max(time - played, 0) } else { 0 }
   claim search.weights.error.units * delay.abs() == search.delay_cost(time, note)
-
-  unfold search.problem().lateness(time, note)
 }
 
 // The notes from `done` on start after the row, so each pays at least its delay.
@@ -231,20 +194,8 @@ proof fn rest_pays_its_delay(search: Search, row: Row, starts: [Int], done: Int)
   claim paid(search.problem(), starts, starts.size) + (done - nearest) * search.skip_cost
     >= paid(search.problem(), starts, done) + search.delay_cost(row.time, nearest)
 
-  problem = search.problem()
-  prove every note in done..starts.size {
-    problem.lateness(starts[note], note) >= problem.lateness(row.time, note)
-  } by {
-    relaxed.lateness_grows(problem, row.time, starts[note])
-  }
-
-  if done > nearest {
-    prove search.delay_cost(row.time, nearest) == 0
-    each_note_pays(problem, starts, done, starts.size, 0)
-    mul_nonnegative(done - nearest, search.skip_cost)
-  } else {
-    each_note_pays(problem, starts, done, nearest, search.skip_cost)
-    if nearest < starts.size { each_note_pays(problem, starts, nearest + 1, starts.size, 0) }
+  if done <= nearest {
+    each_note_pays(search.problem(), starts, done, nearest, search.skip_cost)
   }
 }
 
@@ -266,7 +217,6 @@ proof fn longer_rival_loses(
   bars_are_covered(search, grid, row, rival[..count])
   reading.later_bars_only_add(rival, count, search.start(), search.weights)
   unfold search.problem().after(Way { done: 0, cost: 0 }, early)
-  prove starts[..early.starts.size] == early.starts
   paid_is_no_less(search.problem(), starts, early.starts.size)
   rest_pays_its_delay(search, row, starts, early.starts.size)
 }
@@ -334,12 +284,13 @@ proof fn early_notes_change_no_choice(
   claim none_beats(total_cost(bars, played, weights), bars.size, played, allowed, weights)
 
   every_rhythm_pays_for_early_notes(bars, played, moved, allowed, weights)
+
+  // Each rival pays the same extra, so they keep their order.
   prove every rival: List<Bar> {
     if is_allowed(rival, played, allowed) {
       is_no_better(rival, total_cost(bars, played, weights), bars.size, played, weights)
     }
   } by {
-    prove is_allowed(rival, moved, allowed)
     every_rhythm_pays_for_early_notes(rival, played, moved, allowed, weights)
   }
 }
@@ -356,8 +307,5 @@ proof fn last_bar_starts_a_note(bars: [Bar], played: Piece, allowed: Limits, wei
     reading.starts_lie_within_bars(bars, start)
     reading.starts_lie_within_bars(shorter, start)
     reading.later_bars_only_add(bars, bars.size - 1, start, weights)
-    prove reading.of_bars(shorter, start).starts == reading.of_bars(bars, start).starts
-    prove is_allowed(shorter, played, allowed)
-    prove is_no_better(shorter, total_cost(bars, played, weights), bars.size, played, weights)
   }
 }

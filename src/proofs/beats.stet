@@ -12,8 +12,6 @@ proof fn grain_divides(start: Int, end: Int, grain: Int) {
 
   prove every plain: Plain { are_on(plain, start, end) == (plain <= grain) } by {
     masks_tell_the_grain(start, end, plain)
-    mask_is_remainder(start, plain)
-    mask_is_remainder(end, plain)
   }
 }
 
@@ -23,38 +21,22 @@ proof fn masks_tell_the_grain(start: Int, end: Int, plain: Plain) {
     == (plain <= 1 << (start | end).trailing_zeros()) by bits
 }
 
-proof fn mask_is_remainder(n: Int, plain: Plain) {
-  require 0 <= n <= Int.max_value()
-  claim n & (plain - 1) == n % plain
-}
-
 proof fn only_the_grain_matters(pulse: Plain, is_odd: Bool, start: Int, end: Int, grain: Plain) {
   require 0 <= start < end <= Int.max_value(), grain < pulse, is_grain(grain, start, end)
   claim fits_pulses(pulse, is_odd, start, end)
     == (start % (if is_odd { min(4 * grain, pulse) } else { 4 * grain }) + end - start <= 4 * grain)
 
-  rhythm.plain_divides(grain, pulse)
-  prove pulse == 2 * grain or pulse >= 4 * grain
   prove (pulse / 2).is_power_of_two()
-  prove are_on(grain, start, end) and not are_on(pulse, start, end)
-  prove are_on(pulse / 2, start, end) == (pulse == 2 * grain)
   prove every fourth: Plain {
     if 4 * fourth <= pulse and is_in_block(fourth, start, end) {
       start % min(4 * grain, pulse) + end - start <= min(4 * grain, pulse)
         and start % (4 * grain) + end - start <= 4 * grain
     }
   } by {
-    prove fourth <= grain
     rhythm.plain_divides(fourth, grain)
-    prove (4 * fourth).is_power_of_two()
     rhythm.plain_divides(4 * fourth, pulse)
-    prove 4 * grain % (4 * fourth) == 0
     wider_block(start, end - start, 4 * fourth, 4 * grain)
     wider_block(start, end - start, 4 * fourth, pulse)
-  }
-
-  if pulse >= 4 * grain {
-    prove is_in_block(grain, start, end) == (start % (4 * grain) + end - start <= 4 * grain)
   }
 }
 
@@ -66,6 +48,4 @@ proof fn wider_block(start: Int, length: Int, block: Int, wider: Int) {
   blocks = wider / block
   index = start % wider / block
   division_is_unique(start, block, start / wider * blocks + index, start % wider % block)
-  quotient_bound(start % wider, block, blocks)
-  mul_monotonic(index + 1, blocks, block)
 }

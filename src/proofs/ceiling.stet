@@ -28,25 +28,6 @@ proof fn error_to_get_between(problem: Relaxed, from: Int, to: Int, note: Int) {
   spec played = problem.times[note]
   claim least_move(problem, from, to, note)
     == min(problem.weights.error.units * (played - max(from, min(played, to))).abs(), problem.skip)
-
-  unfold problem.lateness(from, note)
-  unfold problem.lateness(to, note)
-}
-
-// Before the window, a way has to do another note.
-proof fn one_note_back(goal: Ceiling, problem: Relaxed, time: Int, done: Int) {
-  require goal.skip_cost == problem.skip, done < goal.window().last
-
-  spec going_on =
-    goal.limit_from(problem, time, done + 1) - least_move(problem, time, goal.time, done)
-  claim goal.limit_from(problem, time, done)
-    == if done >= goal.first { max(going_on, goal.costs[done - goal.first]) } else { going_on }
-}
-
-proof fn one_note_on(goal: Ceiling, problem: Relaxed, time: Int, done: Int) {
-  require goal.is_for(problem)
-  claim goal.limit_from(problem, time, done + 1)
-    <= goal.limit_from(problem, time, done) + least_move(problem, time, goal.time, done)
 }
 
 // The limits in an earlier row's window settle those outside it.
@@ -60,19 +41,15 @@ proof fn window_is_enough(goal: Ceiling, problem: Relaxed, earlier: Ceiling) {
     if earlier.covers(way) { goal.dooms(problem, earlier.time, way) }
   }
 
-  relaxed.windows_move_on(problem, earlier.window(), goal.window())
   prove every way: Way {
     goal.limit_from(problem, earlier.time, way.done) <= earlier.at(way.done)
   } by {
     last = earlier.window().last
     if way.done < earlier.first {
       behind_the_window(goal, problem, earlier.window(), earlier.first - way.done)
-      prove earlier.costs[0] == goal.limit_from(problem, earlier.time, earlier.first)
     } else {
       nearest = min(way.done, last)
       ahead_by_skips(goal, problem, earlier.time, nearest, way.done - nearest)
-      prove earlier.costs[nearest - earlier.first]
-        == goal.limit_from(problem, earlier.time, nearest)
     }
   }
 }
@@ -83,10 +60,7 @@ proof fn behind_the_window(goal: Ceiling, problem: Relaxed, window: Window, coun
   claim goal.limit_from(problem, window.time, window.first - count)
     <= goal.limit_from(problem, window.time, window.first) - count * problem.skip
 
-  if count > 0 {
-    behind_the_window(goal, problem, window, count - 1)
-    one_note_back(goal, problem, window.time, window.first - count)
-  }
+  if count > 0 { behind_the_window(goal, problem, window, count - 1) }
 }
 
 proof fn ahead_by_skips(goal: Ceiling, problem: Relaxed, time: Int, done: Int, count: Int) {
@@ -95,10 +69,7 @@ proof fn ahead_by_skips(goal: Ceiling, problem: Relaxed, time: Int, done: Int, c
   claim goal.limit_from(problem, time, done + count)
     <= goal.limit_from(problem, time, done) + count * problem.skip
 
-  if count > 0 {
-    ahead_by_skips(goal, problem, time, done, count - 1)
-    one_note_on(goal, problem, time, done + count - 1)
-  }
+  if count > 0 { ahead_by_skips(goal, problem, time, done, count - 1) }
 }
 
 // A way that's doomed stays so, whatever is written from `from` to `to`.
@@ -116,7 +87,6 @@ pub proof fn stays_doomed(
 
   notes_cost_their_least(goal, problem, from, way.done, next.starts)
   limit_falls_with_time(goal, problem, from, to, way.done + next.starts.size)
-  unfold problem.after(way, next)
 }
 
 pub proof fn doomed_is_covered(goal: Ceiling, problem: Relaxed, time: Int, way: Way) {
@@ -136,12 +106,7 @@ proof fn notes_cost_their_least(
     <= goal.limit_from(problem, time, done) + problem.moves(starts, done)
 
   if starts.last() is some(last) {
-    note = done + starts.size - 1
     notes_cost_their_least(goal, problem, time, done, starts[..starts.size - 1])
-    one_note_on(goal, problem, time, note)
-    relaxed.lateness_grows(problem, time, last)
-    relaxed.lateness_grows(problem, last, goal.time)
-    prove least_move(problem, time, goal.time, note) <= problem.move_cost(last, note)
   }
 }
 
@@ -150,6 +115,5 @@ proof fn limit_falls_with_time(goal: Ceiling, problem: Relaxed, from: Int, to: I
   decreases goal.window().last - done
   claim goal.limit_from(problem, to, done) <= goal.limit_from(problem, from, done)
 
-  relaxed.lateness_grows(problem, from, to)
   if done < goal.window().last { limit_falls_with_time(goal, problem, from, to, done + 1) }
 }

@@ -147,44 +147,6 @@ spec fn Search.after_item(self, way: Way, item: Item, group: Group, start: Int) 
 
 // Rows and ticks
 
-proof fn reach_gives_the_window(search: Search, window: relaxed.Window) {
-  require 0 <= window.first <= window.last <= search.piece.times.size
-  require every note, played in search.piece.times {
-    (note < window.first) == (played < window.time - search.reach)
-      and (note < window.last) == (played <= window.time + search.reach)
-  }
-
-  claim search.problem().is_window(window)
-
-  problem = search.problem()
-  cap = problem.skip + problem.tie()
-  prove every note, played in search.piece.times {
-    (problem.lateness(window.time, note) > cap) == (played < window.time - search.reach)
-      and (problem.lateness(window.time, note) >= -cap) == (played <= window.time + search.reach)
-  } by {
-    unfold problem.lateness(window.time, note)
-    weight_keeps_order(search.weights.error.units, window.time - played, search.reach)
-  }
-}
-
-proof fn weight_keeps_order(weight: Int, distance: Int, reach: Int) {
-  require weight > 0
-  claim (weight * distance > weight * reach) == (distance > reach)
-  claim (weight * distance >= -(weight * reach)) == (distance >= -reach)
-}
-
-proof fn row_is_in_group(length: Int, spacing: Int, index: Int) {
-  require length >= 0, spacing > 0, index <= length / spacing
-  claim index * spacing <= length
-}
-
-proof fn multiple_of(count: Int, unit: Int, spacing: Int) {
-  require count >= 0, unit >= 0, spacing > 0, unit % spacing == 0
-  claim count * unit % spacing == 0
-
-  division_is_unique(count * unit, spacing, count * (unit / spacing), 0)
-}
-
 // Every allowed symbol is a whole number of the shortest notes long.
 proof fn symbol_is_whole(allowed: Limits, symbol: Symbol, depth: Int, end: Int) {
   spec room = limits.room_for(symbol)
@@ -198,22 +160,10 @@ proof fn symbol_is_whole(allowed: Limits, symbol: Symbol, depth: Int, end: Int) 
       rhythm.plain_divides(allowed.shortest, length)
     } else {
       rhythm.plain_divides(allowed.shortest, length / 3)
-      multiple_of(3, length / 3, allowed.shortest)
     }
   }
 
-  if symbol is :tuplet(ratio, unit) {
-    rhythm.plain_divides(allowed.shortest, unit)
-    multiple_of(ratio.in_time_of, unit, allowed.shortest)
-  }
-
-  prove room % allowed.shortest == 0
-  division_is_unique(
-    end - room,
-    allowed.shortest,
-    end / allowed.shortest - room / allowed.shortest,
-    0,
-  )
+  if symbol is :tuplet(ratio, unit) { rhythm.plain_divides(allowed.shortest, unit) }
 }
 
 proof fn row_at_tick(search: Search, group: Group, rows: [Row], tick: Int) {
@@ -224,9 +174,6 @@ proof fn row_at_tick(search: Search, group: Group, rows: [Row], tick: Int) {
 
   claim tick / spacing < rows.size and search.is_row_at(rows[tick / spacing], group.time(tick))
   claim tick == 0 or rows[tick / spacing].keeps(search.limits, group.meter, group.depth, tick)
-
-  prove tick / spacing < rows.size and tick / spacing * spacing == tick
-  prove search.is_filled(group, rows[0], none, tick / spacing, rows[tick / spacing])
 }
 
 proof fn symbol_starts_at_a_row(
@@ -246,11 +193,7 @@ proof fn symbol_starts_at_a_row(
   claim search.row_before(rows, symbol) is some(from)
     and search.settles_all(group, rows[0], goal, start, from)
 
-  division_is_unique(rows.size * spacing, spacing, rows.size, 0)
   symbol_is_whole(search.limits, symbol, group.depth, rows.size * spacing)
-  quotient_bound(start, spacing, rows.size)
-  prove start / spacing * spacing == start
-  prove search.is_filled(group, rows[0], goal, start / spacing, rows[start / spacing])
 }
 
 // Whole rows
@@ -270,21 +213,11 @@ proof fn stay_tried(
       search.has_tried(group, rows, symbol, row, outer)
     }
   }
-
-  all_still_covered(before, row)
 }
 
 proof fn entry_is_filled(search: Search, group: Group, entry: Row, goal: Ceiling?) {
   require search.may_fill(group, entry, goal)
   claim search.is_filled(group, entry, goal, 0, entry)
-
-  prove every rival: Rival {
-    if search.is_rival(rival, group, entry, 0) { entry.covers(search.outcome(rival, group)) }
-  } by {
-    relaxed.after_nothing(search.problem(), rival.way)
-  }
-
-  unfold search.settles_all(group, entry, goal, 0, entry)
 }
 
 // Whether `outer` is the ceiling that `goal` puts on the row.
@@ -323,7 +256,6 @@ proof fn tried_all(
       search.is_settled(search.outcome(rival, group), row, goal)
     }
   } by {
-    prove rival.items.size > 0
     item = rival.items[rival.items.size - 1]
     symbol = limits.symbol_of(item)
     earlier = Rival { way: rival.way, items: rival.items[..rival.items.size - 1] }
@@ -333,7 +265,6 @@ proof fn tried_all(
       and start == search.start_of(rows, symbol)
     symbol_starts_at_a_row(search, group, rows, goal, symbol)
     if search.row_before(rows, symbol) is some(from) {
-      rival_is_settled(search, group, rows[0], goal, start, from, earlier)
       item_keeps_settled(
         search,
         group,
@@ -347,8 +278,6 @@ proof fn tried_all(
       )
     }
   }
-
-  unfold search.settles_all(group, rows[0], goal, end, row)
 }
 
 proof fn last_item_apart(search: Search, group: Group, entry: Row, end: Int, rival: Rival) {
@@ -368,22 +297,6 @@ proof fn last_item_apart(search: Search, group: Group, entry: Row, end: Int, riv
     reading.of_items(earlier.items, group.meter.unit, group.timeline(), group.depth),
     reading.of_item(item, start, group.meter.unit, group.timeline(), group.depth),
   )
-}
-
-proof fn rival_is_settled(
-  search: Search,
-  group: Group,
-  entry: Row,
-  goal: Ceiling?,
-  end: Int,
-  row: Row,
-  rival: Rival,
-) {
-  require search.settles_all(group, entry, goal, end, row),
-    search.is_rival(rival, group, entry, end)
-  claim search.is_settled(search.outcome(rival, group), row, goal)
-
-  unfold search.settles_all(group, entry, goal, end, row)
 }
 
 proof fn item_keeps_settled(
@@ -410,17 +323,12 @@ proof fn item_keeps_settled(
 
   claim search.is_settled(search.after_item(way, item, group, start), row, goal)
 
-  if from.covers(way) {
-    unfold search.has_tried(group, rows, symbol, row, outer)
-    prove is_beaten(search.after_item(way, item, group, start), row, outer)
-  } else {
-    if goal is some(limit) {
-      next = reading.of_item(item, start, group.meter.unit, group.timeline(), group.depth)
-      reading.starts_lie_within_item(item, start, group.meter.unit, group.timeline(), group.depth)
-      timeline.time_goes_on(group.timeline(), start, end)
-      timeline.time_goes_on(group.timeline(), end, group.length())
-      ceiling.stays_doomed(limit, search.problem(), from.time, row.time, way, next)
-    }
+  if not from.covers(way) and goal is some(limit) {
+    next = reading.of_item(item, start, group.meter.unit, group.timeline(), group.depth)
+    reading.starts_lie_within_item(item, start, group.meter.unit, group.timeline(), group.depth)
+    timeline.time_goes_on(group.timeline(), start, end)
+    timeline.time_goes_on(group.timeline(), end, group.length())
+    ceiling.stays_doomed(limit, search.problem(), from.time, row.time, way, next)
   }
 }
 
@@ -435,19 +343,14 @@ proof fn last_row_beats_all(search: Search, group: Group, rows: [Row], goal: Cei
     and search.beats_all(group, rows[0], goal, row)
 
   rhythm.plain_divides(spacing, group.meter.unit)
-  multiple_of(group.meter.count, group.meter.unit, spacing)
   prove (rows.size - 1) * spacing == group.length()
-  prove search.is_filled(group, rows[0], goal, rows.size - 1, row)
   prove every rival: Rival {
     if search.is_rival(rival, group, rows[0], group.length()) {
       is_beaten(search.outcome(rival, group), row, goal)
     }
   } by {
-    rival_is_settled(search, group, rows[0], goal, group.length(), row, rival)
     if not row.covers(search.outcome(rival, group)) and goal is some(limit) {
       ceiling.doomed_is_covered(limit, search.problem(), row.time, search.outcome(rival, group))
     }
   }
-
-  unfold search.beats_all(group, rows[0], goal, row)
 }

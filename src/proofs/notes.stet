@@ -48,19 +48,6 @@ proof fn error_is_lateness(search: Search, time: Int, note: Int, error: Int) {
   require 0 <= note < search.piece.times.size
   require error == search.weights.error.units * (time - search.piece.times[note]).abs()
   claim error == search.problem().lateness(time, note).abs()
-
-  unfold search.problem().lateness(time, note)
-}
-
-proof fn stay_offered(search: Search, group: Group, rows: [Row], before: Row, row: Row) {
-  require row.improves(before)
-  claim every symbol: Symbol {
-    if search.has_offered(group, rows, symbol, before) {
-      search.has_offered(group, rows, symbol, row)
-    }
-  }
-
-  all_still_covered(before, row)
 }
 
 proof fn all_still_covered(before: Row, now: Row) {
@@ -81,7 +68,6 @@ proof fn tie_is_covered(search: Search, from: Row, value: Int, to: Row, way: Way
   nearest = max(from.first, min(way.done, from.window().last))
   if from.known(nearest) is some(cost) {
     tied = Way { done: nearest, cost: cost + value + search.problem().tie() }
-    prove to.covers(tied)
     if way.done > nearest { row.covers_skips(to, tied, way.done - nearest) }
   }
 }
@@ -96,15 +82,8 @@ proof fn onset_is_covered(search: Search, from: Row, value: Int, to: Row, way: W
   spec error = search.problem().move_cost(from.time, way.done)
   claim to.covers(Way { done: way.done + 1, cost: way.cost + value + error })
 
-  if from.first <= way.done < from.window().last {
-    prove error == search.problem().lateness(from.time, way.done).abs()
-    if from.known(way.done) is some(cost) {
-      prove to.covers(Way { done: way.done + 1, cost: cost + value + error })
-    }
-  } else {
-    prove error == search.skip_cost + search.problem().tie()
+  if not (from.first <= way.done < from.window().last) {
     tie_is_covered(search, from, value, to, way)
-    row.covers_skips(to, way.plus(value + search.problem().tie()), 1)
   }
 }
 
@@ -151,6 +130,4 @@ proof fn offered_is_tried(search: Search, group: Group, rows: [Row], symbol: Sym
       }
     }
   }
-
-  unfold search.has_tried(group, rows, symbol, row, none)
 }

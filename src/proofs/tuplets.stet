@@ -35,7 +35,6 @@ proof fn after_tuplet(search: Search, way: Way, tuplet: Tuplet, group: Group, st
   bracket = Reading { tuplets: tuplet.ratio.count, nesting: group.depth, subdivisions }
   relaxed.one_after_another(search.problem(), way, inside, bracket)
   unfold search.problem().after(search.problem().after(way, inside), bracket)
-  unfold reading.notation_cost(bracket, search.weights)
 }
 
 // What's known of a tuplet's ceiling, before its inside is looked at.
@@ -96,8 +95,6 @@ proof fn no_tuplet_can_win(
       }
     }
   }
-
-  unfold search.has_tried(group, rows, symbol, row, outer)
 }
 
 proof fn tuplets_are_tried(
@@ -142,20 +139,9 @@ proof fn tuplets_are_tried(
         rival = Rival { way, items: tuplet.items }
         rival_is_beaten(search, inside, from, to_beat, inner, rival)
         after_tuplet(search, way, tuplet, group, start)
-        if inner.covers(search.outcome(rival, inside)) {
-          bracket_is_covered(inner, bracket, row, search.outcome(rival, inside))
-        }
       }
     }
   }
-
-  unfold search.has_tried(group, rows, symbol, row, outer)
-}
-
-proof fn bracket_is_covered(inner: Row, bracket: Int, row: Row, way: Way) {
-  require inner.window() == row.window(), inner.skip_cost == row.skip_cost
-  require has_all_of(inner, bracket, row, inner.window().last + 1), inner.covers(way)
-  claim row.covers(way.plus(bracket))
 }
 
 proof fn rival_is_beaten(
@@ -169,6 +155,4 @@ proof fn rival_is_beaten(
   require search.beats_all(group, entry, goal, row),
     search.is_rival(rival, group, entry, group.length())
   claim is_beaten(search.outcome(rival, group), row, goal)
-
-  unfold search.beats_all(group, entry, goal, row)
 }
