@@ -118,6 +118,7 @@ fn Limits.symbols_up_to(self, depth: Int, room: Int) -> List<Symbol> {
 
   values = @plain_lengths_up_to(room)
   var symbols = List<Symbol>()
+  symbols.reserve(values.size * (2 + @ratios.size))
   for at, plain in values {
     invariant every symbol in symbols { @allows_symbol(symbol, depth) }
     invariant every value in values[..at] { symbols.has(:note(value)) }
