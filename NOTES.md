@@ -26,7 +26,7 @@
 - A time may be negative. That note is written in the first bar or later.
 - A time that's earlier than the one before it is refused, with its line number.
 - The piece ends with the bar in which its last note starts. No notes give no bars, and a cost of 0.
-- If several rhythms cost the same, one of them is printed, and always the same one.
+- If several rhythms cost the same, one with the fewest bars is printed, and always the same one.
 - `--error-cost` can't be 0, since the rhythm would then ignore the performance. Other costs can.
 - A meter whose pulse is shorter than `--shortest` is refused.
 - A note is only dotted if its dot is as long as `--shortest`, and never has two dots.

@@ -69,15 +69,31 @@ in one beat, which is read as a bar of three.
 ## What's proved and what's tested
 Proved, of any rhythm that the search returns:
 - Every bar adds up to its meter exactly, and every tuplet to its bracket.
+- Each bar has the meter that you gave for it, with repeats counted and the last one going on.
 - As many notes start as were played. They're matched in order, so none starts twice or is lost.
-- No tuplet is nested too deeply or missing from your list, and no note is too short.
+- No tuplet is nested too deeply or missing from your list. Every note is plain or has one dot, and
+  no note, dot or tuplet's pulse is shorter than `--shortest`.
+- Every note and bracket leaves the beat in view, by the rules under Notation.
+- The bill's amounts and its total are the rhythm's own, with each written time worked out exactly
+  and then rounded to the microsecond. src/reading.stet defines them, apart from the code.
 
-Only tested:
-- **That the cost is the lowest.** The search is exact by design (src/search.stet says why). It's
-  compared with a model that tries every allowed rhythm, on about a thousand small pieces.
-- That the beat stays in view, and that the printed text and costs match the rhythm. A separate
-  reader adds up the printed fractions and works out the cost again.
-- Reading the times and options, looking up each bar's meter, and that the search finishes.
+**That the cost is the lowest** is proved, but for one step that's checked at run time:
+- Proved: the search works out a figure, and no rhythm that keeps the rules above costs less,
+  however many bars it has and however far it moves a note. None with fewer bars costs as little.
+- Checked on every call: the rhythm that's written out costs just that figure. If it didn't, the
+  program would panic and print no rhythm.
+- Proved from those two: the piece ends with the bar in which its last note starts.
+
+The proofs start from the times and options as they were read, and stop before anything is turned
+into text. They say nothing of a run that panics or never ends. So these are only tested:
+- That the search finishes, and passes its check. It's compared with a model that tries every rhythm
+  on about a thousand small pieces, and with a plain search at the default limits and wider ones.
+  Those also test the definitions that the proofs rest on.
+- That the arithmetic fits, on pieces at the ends of the ranges in NOTES.md. An overflow would be a
+  panic, and not a wrong answer.
+- Reading the times and options, and passing them to the search.
+- That the printed text and costs match the rhythm. A separate reader adds up the printed fractions
+  and works out the cost again. The list that `--notes` prints only has examples.
 
 With the defaults, a thousand notes take under a second, and the time grows in step with the piece.
 It takes longer with deeper nesting, an extreme `--error-cost`, or a crowd of notes at one moment.
