@@ -45,6 +45,12 @@ proof fn first_bar_line(search: Search, grid: Grid, row: Row) {
 proof fn bars_are_covered(search: Search, grid: Grid, row: Row, bars: [Bar]) {
   require search.is_bar_line(bars.size, grid, row), keeps_limits(bars, search.piece, search.limits)
   claim search.ends_at(bars, grid, row) and row.time == search.start().time(reading.ticks_in(bars))
+
+  // These bars are among those that the row covers.
+  unfold search.covers_bars(bars.size, grid, row)
+
+  // The bar line is tick 0 of its own grid.
+  timeline.bar_keeps_time(search.start(), reading.ticks_in(bars), 0)
 }
 
 proof fn next_bar_line(
@@ -307,5 +313,11 @@ proof fn last_bar_starts_a_note(bars: [Bar], played: Piece, allowed: Limits, wei
     reading.starts_lie_within_bars(bars, start)
     reading.starts_lie_within_bars(shorter, start)
     reading.later_bars_only_add(bars, bars.size - 1, start, weights)
+
+    // The notes start at the same times, so the timing error is the same.
+    prove reading.of_bars(shorter, start).starts == reading.of_bars(bars, start).starts
+
+    // It's one of the rivals that the rhythm has beaten.
+    prove is_allowed(shorter, played, allowed)
   }
 }
