@@ -5,6 +5,10 @@ test "times may share a line, repeat, come before the first bar and have comment
     == [-20_000, 300_000, 1_000_000, 1_000_000, 15_000_000]
 }
 
+test "a comment ends at a carriage return" {
+  expect times("0\r0.5 # late\r1\r1.5\r") == [0, 500_000, 1_000_000, 1_500_000]
+}
+
 test "a time has to be a number in range" {
   word = each("soon", "nan", "inf", "1,5", "1000000.1", "-1e7", "1e300")
   expect times("\n{word}") fails Invalid {
