@@ -1,3 +1,4 @@
+import decimal
 import ./samples { meter }
 
 test "times may share a line, repeat, come before the first bar and have comments" {
@@ -7,6 +8,49 @@ test "times may share a line, repeat, come before the first bar and have comment
 
 test "a comment ends at a carriage return" {
   expect times("0\r0.5 # late\r1\r1.5\r") == [0, 500_000, 1_000_000, 1_500_000]
+}
+
+// Every way that Unicode has to end a line.
+table Ending          | characters: Str {
+  line_feed           | "\n"
+  carriage_return     | "\r"
+  both                | "\r\n"
+  vertical_tab        | "\u{b}"
+  form_feed           | "\u{c}"
+  next_line           | "\u{85}"
+  line_separator      | "\u{2028}"
+  paragraph_separator | "\u{2029}"
+}
+
+table Comment | characters: Str {
+  absent      | ""
+  empty       | "#"
+  words       | " # très vite…"
+  numbers     | "# 1 2.5 #3"
+}
+
+// `gaps` has the microseconds from each note's predecessor to it.
+type Line { gaps: List<u16>, comment: Comment, ending: Ending }
+
+test "every time is read and every line is counted, however a file is laid out" (
+  lines: List<Line>,
+) {
+  var text = "", written = List<Int>(), time = -50_000
+  for line in lines {
+    text.add(" ")  // This keeps one line's CR apart from the next one's LF.
+    for gap in line.gaps {
+      time += Int(gap)
+      written.push(time)
+      text.add("\t{decimal.text(time, 6)}")
+    }
+
+    text.add("{line.comment.characters}{line.ending.characters}")
+  }
+
+  expect times(text) == written
+  expect times("{text}soon") fails Invalid {
+    message: "line {lines.size + 1}: 'soon' isn't a number of seconds from -1000000 to 1000000",
+  }
 }
 
 test "a time has to be a number in range" {
