@@ -24,6 +24,7 @@
 - Played and written times are rounded to the microsecond before they're compared. Positions in a
   bar are never rounded.
 - A time may be negative. That note is written in the first bar or later.
+- A line ends at LF, CR LF, CR or any other of Unicode's line breaks.
 - A time that's earlier than the one before it is refused, with its line number.
 - The piece ends with the bar in which its last note starts. No notes give no bars, and a cost of 0.
 - If several rhythms cost the same, one with the fewest bars is printed, and always the same one.

@@ -24,8 +24,8 @@ each note moved.
 
 ## Input
 A file, or standard input, has the times in seconds from the start of the first bar, in order, with
-spaces or line breaks between them. A `#` starts a comment. Each note lasts until the next, and the
-last one until the end of its bar.
+spaces or line breaks between them. A `#` starts a comment, which ends with its line. Each note
+lasts until the next, and the last one until the end of its bar.
 
 | Option | Default | Meaning |
 |-|-|-|

@@ -13,13 +13,31 @@ const max_tuplet_number = 32
 
 type Seconds = Decimal(6)
 
+// Unicode's line breaks, apart from LF. CR LF comes before CR, so that it counts as one.
+const other_line_breaks: List<Text> = [
+  "\r\n",
+  "\r",
+  "\u{b}",
+  "\u{c}",
+  "\u{85}",
+  "\u{2028}",
+  "\u{2029}",
+]
+
+// `Str.lines` only ends a line at LF, so a comment would run past any other break and hide notes.
+fn with_line_feeds(text: Str) -> Text {
+  var plain: Text = text
+  for line_break in other_line_breaks { plain = plain.replace(line_break, "\n") }
+  plain
+}
+
 // Reads times in seconds, with spaces or line breaks between them. A # starts a comment.
 pub fn times(text: Str) -> List<Micros> {
   // The notes are in the order that they were played.
   claim if succeeds { result.is_sorted() }
 
   var found = List<Micros>()
-  for index, line in text.trim_prefix("\u{feff}").lines() {
+  for index, line in with_line_feeds(text).lines() {
     for word in line.cut('#').0.words() {
       time = micros(word) else fail Invalid {
         message: "line {index + 1}: '{word}' isn't a number of seconds from -{max_seconds} to {max_seconds}",
