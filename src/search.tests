@@ -82,4 +82,10 @@ test "the search stops soon after the last note, even if ties are free and the r
   expect written([0, 2500], [meter(1, 8), meter(4, 4)], weights: lopsided) == "1/8 | ~1/2 1/2 |"
 }
 
+test "a long piece is written promptly when ties are priced out" {
+  no_ties = Weights { ..usual_weights, tie: 1_000_000 }
+  quarters = List.filled_by(2000, beat => beat * 1000)
+  expect written(quarters, [meter(2, 4)], weights: no_ties) == " 1/4 1/4 |".repeat(1000).trim()
+}
+
 test "no notes need no bars" { expect written([], [meter(4, 4)]) == "" }
