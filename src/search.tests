@@ -1,3 +1,4 @@
+import random
 import ./notation
 import ./piece { Section }
 import ./samples { meter }
@@ -83,9 +84,34 @@ test "the search stops soon after the last note, even if ties are free and the r
 }
 
 test "a long piece is written promptly when ties are priced out" {
+  set_time_limit(60s)
   no_ties = Weights { ..usual_weights, tie: 1_000_000 }
   quarters = List.filled_by(2000, beat => beat * 1000)
   expect written(quarters, [meter(2, 4)], weights: no_ties) == " 1/4 1/4 |".repeat(1000).trim()
+}
+
+// The time limit is part of this test. A search that's quadratic in the notes takes many minutes.
+test "no price for what a long piece doesn't need changes its rhythm, or stalls the search" {
+  set_time_limit(60s)
+  price: costs.Weight = 1_000_000
+  weights = each(
+    Weights { ..usual_weights, tie: price },
+    Weights { ..usual_weights, dot: price },
+    Weights { ..usual_weights, beam: price },
+    Weights { ..usual_weights, tuplet: price },
+    Weights { ..usual_weights, nesting: price },
+    Weights { ..usual_weights, subdivision: price },
+  )
+
+  // Halves and quarters, each played up to 10 ms early or late.
+  var rng = random.new(1), times = List<Int>(), expected = List<Text>()
+  for bar in 0..1000 {
+    beats = 1 + rng.below(2)
+    for beat in 0..beats { times.push((2 * bar + beat) * 1000 + rng.below(21) - 10) }
+    expected.push(if beats == 1 { "1/2 |" } else { "1/4 1/4 |" })
+  }
+
+  expect written(times, [meter(2, 4)], weights: weights) == expected.join(" ")
 }
 
 test "no notes need no bars" { expect written([], [meter(4, 4)]) == "" }
