@@ -138,6 +138,16 @@ test "none is cheaper at the default limits, or at wider ones" {
   }
 }
 
+// The search first tries these at a discount, at which a tie is cheaper than moving ten notes.
+test "none is cheaper when dear ties are weighed against closing a gap" {
+  weights = Weights { ..exact_weights, tie: each(12_000, 45_000, 55_000, 1_000_000) }
+  seconds = [0, 1, 3, 4, 5, 6, 7, 8, 9, 10, 11, 12]
+  sections: List<Section> = [Section { meter: meter(1, 4), bars: 1 }]
+  piece = Piece { times: seconds.map(second => second * 1_000_000), tempo: 60, sections }
+  limits = world([], 8, 1, [(3, 2)]).limits
+  expect_cheapest(piece, limits, weights)
+}
+
 // Random playing seldom calls for a nested tuplet, so these pieces are played from one.
 test "each default tuplet is found in each other one, down to a pulse of 1/32" {
   set_time_limit(120s)

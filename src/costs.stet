@@ -30,6 +30,14 @@ pub fn Weights.of_error(self, error: Micros) -> Cost { i128(@error.units) * erro
 
 pub fn Weights.of_tie(self) -> Cost { price(@tie, 1) }
 
+// Returns the same weights, but with a tie that costs no more than `most`.
+pub fn Weights.with_tie_at_most(self, most: Cost) -> Weights {
+  require most >= 0
+  claim result == Weights { ..self, tie: result.tie } and result.tie <= @tie
+
+  if @of_tie() <= most { self } else { Weights { ..self, tie: Points.units(Int(most / 1000)) } }
+}
+
 // The cost of a note's shape, whether or not it's tied.
 pub fn Weights.of_value(self, length: Length) -> Cost {
   price(@dot, dots(length)) + price(@beam, beams(length))

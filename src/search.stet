@@ -11,6 +11,10 @@
 // nothing, no real rhythm is cheaper. If it does skip, the search starts over with a higher price
 // and a longer reach.
 //
+// The reach has to be worth more than a tie, so very dear ties would bring the quadratic time back.
+// The search therefore discounts them. If its answer has no ties, it's the cheapest at their full
+// price too. If it has some, the search starts over with less of a discount.
+//
 // relaxed.stet defines the easier problem. To follow the proof, read proofs/groups.stet first, and
 // proofs/bars.stet last.
 part proofs/bars, proofs/groups, proofs/notes, proofs/tuplets
@@ -30,6 +34,9 @@ import ./timeline
 
 // Any first reach gives a cheapest rhythm. This one is long enough for most playing.
 const first_reach = 200_000
+
+// At first, a tie costs no more than moving a note this far. That's enough to do without most ties.
+const first_tie_worth = 2_000_000
 
 // Whether each bar has the meter that was given for it, and keeps every limit.
 pub spec fn keeps_limits(bars: [Bar], piece: Piece, limits: Limits) -> Bool {
@@ -85,17 +92,23 @@ pub fn quantize(piece: Piece, limits: Limits, weights: Weights) -> List<Bar> {
   // of its move is searched. Otherwise it would lengthen the reach for the whole piece.
   from_first_bar = Piece { ..piece, times: piece.times.map(time => max(time, 0)) }
 
-  var reach = first_reach
+  var reach = first_reach, tie_limit = weights.of_error(first_tie_worth)
   loop {
+    discounted = weights.with_tie_at_most(tie_limit)
+
     // A skip and the tie in its place together cost no more than a note that's out of reach.
-    skip_cost = weights.of_error(reach) - weights.of_tie()
+    skip_cost = discounted.of_error(reach) - discounted.of_tie()
     if skip_cost > 0 {
-      search = Search { piece: from_first_bar, limits, weights, reach, skip_cost }
-      if search.write_bars() is some(bars) {
-        proof early_notes_change_no_choice(bars, piece, from_first_bar, limits, weights)
+      search = Search { piece: from_first_bar, limits, weights: discounted, reach, skip_cost }
+      if search.write_bars() is some(bars)
+          and discounted.of_rhythm(bars, piece) == weights.of_rhythm(bars, piece) {
+        proof early_notes_change_no_choice(bars, piece, from_first_bar, limits, discounted)
+        proof unused_discount_changes_no_choice(bars, piece, limits, discounted, weights)
         proof last_bar_starts_a_note(bars, piece, limits, weights)
         return bars
       }
+
+      tie_limit = 3 * discounted.of_tie()
     }
 
     reach += reach / 2

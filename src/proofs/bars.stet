@@ -301,6 +301,30 @@ proof fn early_notes_change_no_choice(
   }
 }
 
+// No rival is cheaper at the full price of a tie than at the discount.
+proof fn unused_discount_changes_no_choice(
+  bars: [Bar],
+  played: Piece,
+  allowed: Limits,
+  discounted: Weights,
+  full: Weights,
+) {
+  spec cost = total_cost(bars, played, full)
+
+  require discounted == Weights { ..full, tie: discounted.tie }, discounted.tie <= full.tie
+  require none_beats(cost, bars.size, played, allowed, discounted)
+
+  claim none_beats(cost, bars.size, played, allowed, full)
+
+  prove every rival: List<Bar> {
+    total_cost(rival, played, discounted) <= total_cost(rival, played, full)
+  } by {
+    whole = reading.of_bars(rival, timeline.at_tempo(played.tempo))
+    unfold reading.notation_cost(whole, discounted)
+    unfold reading.notation_cost(whole, full)
+  }
+}
+
 // If the last bar started no note, the rhythm without it would be shorter and no dearer.
 proof fn last_bar_starts_a_note(bars: [Bar], played: Piece, allowed: Limits, weights: Weights) {
   require is_allowed(bars, played, allowed)
