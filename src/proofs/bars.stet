@@ -318,10 +318,6 @@ proof fn unused_discount_changes_no_choice(
 
   prove every rival: List<Bar> {
     total_cost(rival, played, discounted) <= total_cost(rival, played, full)
-  } by {
-    whole = reading.of_bars(rival, timeline.at_tempo(played.tempo))
-    unfold reading.notation_cost(whole, discounted)
-    unfold reading.notation_cost(whole, full)
   }
 }
 
