@@ -93,7 +93,7 @@ into text. They say nothing of a run that panics or never ends. So these are onl
   panic, and not a wrong answer.
 - Reading the times and options, and passing them to the search.
 - That the printed text and costs match the rhythm. A separate reader adds up the printed fractions
-  and works out the cost again. The list that `--notes` prints only has examples.
+  and works out each line of the bill and of `--notes` again.
 
 With the defaults, a thousand notes take under a second, and the time grows in step with the piece.
 It takes longer with deeper nesting, an extreme `--error-cost`, or a crowd of notes at one moment.

@@ -32,13 +32,18 @@ type Open { count: Int, in_time_of: Int, ends: List<Int> = [] }
 
 fn Open.add(edit self, length: Int) { @ends.push((@ends.last() else 0) + length) }
 
-// The limits and costs are the defaults, apart from the depth.
+// The limits are the defaults, apart from the depth.
 type Reader {
   max_depth: Int,
   open: List<Open> = [],
   position: Fraction = Fraction { top: 0, bottom: 1 },  // in whole notes, as they sound
   onsets: List<Fraction> = [],
-  points: Int = 0,
+  ties: Int = 0,
+  dots: Int = 0,
+  beams: Int = 0,
+  tuplets: Int = 0,
+  nesting: Int = 0,
+  subdivisions: Int = 0,
 }
 
 fn Reader.read_bar(edit self, signature: Str, words: [Str]) {
@@ -73,16 +78,17 @@ fn Reader.read_note(edit self, word: Str) {
   plain = if top % 3 == 0 { length * 2 / 3 } else { length }
   expect plain.is_power_of_two()
   @open[@open.size - 1].add(length)
-  @points += 10 * model.beam_count(plain)
-  if plain != length { @points += 5 }
-  if not word[0].is_digit() { @points += 15 }
+  @beams += model.beam_count(plain)
+  if plain != length { @dots += 1 }
+  if not word[0].is_digit() { @ties += 1 }
 }
 
 fn Reader.open_tuplet(edit self, ratio: Str) {
   expect ratio is "3:2" | "5:4" | "7:4"
   expect @open.size <= @max_depth
   (count, in_time_of) = two_numbers(ratio, ':')
-  @points += 12 * count + 20 * (@open.size - 1)
+  @tuplets += count
+  @nesting += @open.size - 1
   @open.push(Open { count, in_time_of })
 }
 
@@ -92,7 +98,7 @@ fn Reader.close_tuplet(edit self) {
   unit = length / tuplet.count
   expect unit * tuplet.count == length and unit.is_power_of_two() and unit >= 32
   expect_clear_beats(Meter { count: tuplet.count, unit }, tuplet.ends)
-  @points += 25 * tuplet.ends.count(end => end % unit != 0)
+  @subdivisions += tuplet.ends.count(end => end % unit != 0)
   @open[@open.size - 1].add(unit * tuplet.in_time_of)
 }
 
@@ -100,6 +106,30 @@ fn expect_clear_beats(meter: Meter, ends: [Int]) {
   for index, end in ends {
     expect model.may_stand(meter, if index == 0 { 0 } else { ends[index - 1] }, end)
   }
+}
+
+// Returns the numbers in each line of a table but its heading, in units of that many decimal
+// places.
+fn numbers(printed: Str, places: Int) -> List<List<Int>> {
+  printed.lines()[1..].map(line => line.words().filter_map(word => decimal.read(word, places)))
+}
+
+// Expects each line of the bill, at the default costs. `error` is in microseconds.
+fn Reader.expect_bill(self, bill: Str, error: Int, error_cost: Int) {
+  var lines: List<List<Int>> = [[error, 1000 * error_cost, error * error_cost]]
+  for (amount, price) in [
+    (@ties, 15),
+    (@dots, 5),
+    (@beams, 10),
+    (@tuplets, 12),
+    (@nesting, 20),
+    (@subdivisions, 25),
+  ] {
+    lines.push([1000 * amount, 1000 * price, 1000 * amount * price])
+  }
+
+  lines.push([lines.sum(line => line[2])])
+  expect numbers(bill, 3) == lines
 }
 
 const signatures: List<Text> = ["4/4", "3/4", "2/2", "6/8", "7/8", "5/16", "12/8", "1/4"]
@@ -124,25 +154,35 @@ test "what's printed adds up, starts each note once, keeps the limits and has th
   }
 
   (max_depth, error_cost) = (seed % 4, 1 + seed % 3 * 10)
-  options = "-t 80 -m {sections.join(",")} -d {max_depth} --error-cost {error_cost}"
+  options = "-t 80 -m {sections.join(",")} -d {max_depth} --error-cost {error_cost} --notes"
   scenarios.run(main.main, autostart: false, () => {
     output = run_command(options, input: played.map(ms => "{ms}e-3").join(" ")).stdout
-    var reader = Reader { max_depth }, onsets_before_bar = 0
-    for index, line in output.cut_text("\n\n").0.lines() {
+    [bars, notes, bill] = output.split_text("\n\n") else panic("not three tables: {output}")
+    var reader = Reader { max_depth }, bar_of_note = List<Int>()
+    for index, line in bars.lines() {
       words = line.words().list()
       expect words[..3] == ["{index + 1}", meters[min(index, meters.size - 1)], "|"]
-      onsets_before_bar = reader.onsets.size
       reader.read_bar(words[1], words[3..words.size - 1])
+      bar_of_note.grow_to(reader.onsets.size, index + 1)
     }
 
     expect reader.onsets.size == played.size
-    expect onsets_before_bar < played.size  // The last note starts in the last bar.
-    var thousandths = reader.points * 1000
+    expect bar_of_note.last() == bars.lines().size  // The last note starts in the last bar.
+    var error = 0, listed = List<List<Int>>()
     for index, onset in reader.onsets {
       micros = onset.top.mul_div(3_000_000, onset.bottom, :half_up) else panic("it fits")
-      thousandths += (micros - played[index] * 1000).abs() * error_cost
+      moved = micros - played[index] * 1000
+      error += moved.abs()
+      listed.push([
+        (index + 1) * 1_000_000,
+        bar_of_note[index] * 1_000_000,
+        played[index] * 1000,
+        micros,
+        moved * 1000,
+      ])
     }
 
-    expect decimal.read(output.words().last() else "", 3) == thousandths
+    expect numbers(notes, 6) == listed
+    reader.expect_bill(bill, error, error_cost)
   })
 }
