@@ -64,6 +64,27 @@ test "each limit changes what may be written" with scenarios {
   })
 }
 
+test "the default meter and limits are those in README.md" with scenarios {
+  // Timing is so dear that this piece comes out differently if any of them changes.
+  (exact, times) = ("-t 60 --error-cost 1000", "0 0.143 0.6 1.13 1.77 2.31 2.9 3.41")
+  with_tool(() => {
+    expect bars(exact, times)
+      == bars("{exact} -m 4/4 -d 2 --tuplets 3:2,5:4,7:4 --shortest 1/32", times)
+    for changed in [
+      "-m 3/4",
+      "-d 1",
+      "-d 3",
+      "--tuplets 3:2,5:4",
+      "--tuplets 3:2,7:4",
+      "--tuplets 5:4,7:4",
+      "--shortest 1/16",
+      "--shortest 1/64",
+    ] {
+      expect (changed, bars(exact, times)) != (changed, bars("{exact} {changed}", times))
+    }
+  })
+}
+
 test "a repeated meter lasts for that many bars, and the last one goes on" with scenarios {
   with_tool(() => {
     expect bars("-t 60 -m 1/4x2,2/4x3,3/4x2,1/2x2", "0 18")

@@ -26,5 +26,10 @@ expect_text out '2  5/8  | 1/4 ~3/8 |'
 expect_exit 2 "$PROGRAM" --tempo 120 missing
 expect_text err 'no such file or folder'
 
+if [ -w /dev/full ]; then
+  expect_exit 3 sh -c '"$0" --tempo 120 in > /dev/full' "$PROGRAM"
+  expect_text err 'the output is incomplete'
+fi
+
 expect_exit 0 "$PROGRAM" --help
 expect_text out usage
