@@ -9,6 +9,12 @@
 - **Which note does the tempo count?** Always the quarter, so that a change of meter doesn't change
   the speed.
 - **Are meters such as 4/3 wanted?** They're refused. A meter's lower number is a power of two.
+- **May a run take minutes?** The spec asks for the lowest cost and gives no time, so the search runs
+  until it's done. README.md lists what makes it slow. It could refuse such runs, or stop early with
+  a rhythm that may not be the cheapest.
+- **Should a long silence cost a tie for each bar?** It does, so with a low `--error-cost` or a high
+  `--tie-cost`, the cheapest rhythm closes it up. At `-t 120 --tie-cost 5000`, a note that's played
+  at 60 s is written at 2 s. Whole bars of silence could be free instead.
 
 ## Rules that must always hold
 1. Every bar adds up to its meter exactly, and so does every tuplet to its bracket.

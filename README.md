@@ -43,7 +43,8 @@ lasts until the next, and the last one until the end of its bar.
 | `--subdivision-cost` | 25 | For each note or bracket in a tuplet that starts between the tuplet's pulses |
 
 For a plainer rhythm, lower `--error-cost`, and for a more exact one, raise it. The exit code is 2
-for a bad option or bad input, and 3 if the output couldn't be written.
+for a bad option or bad input, 3 if the output couldn't be written, and 141 if its reader has gone,
+as after `| head`.
 
 ## Notation
 Each line is a bar, with its number and its meter. Lengths are fractions of a whole note.
@@ -95,5 +96,16 @@ into text. They say nothing of a run that panics or never ends. So these are onl
 - That the printed text and costs match the rhythm. A separate reader adds up the printed fractions
   and works out each line of the bill and of `--notes` again.
 
-With the defaults, a thousand notes take under a second, and the time grows in step with the piece.
-It takes longer with deeper nesting, an extreme `--error-cost`, or a crowd of notes at one moment.
+## Speed
+With the defaults, a thousand notes take a second or two, and the time grows in step with the piece.
+The search never settles for less than the cheapest rhythm, so these take longer:
+
+| What | For example, at 120 |
+|-|-|
+| A very high `--tie-cost` or `--beam-cost` | A thousand notes take 5 to 30 s |
+| A very low `--error-cost` | At 0.001, a hundred notes take 10 s |
+| A shorter `--shortest` | Each halving doubles the time |
+| Deeper nesting | At `-d 8`, a thousand notes take 15 s |
+| Deep nesting that costs next to nothing | With free tuplets or `--error-cost 1000000`, each level takes about six times as long. At `-d 8`, four notes take over five minutes |
+| More notes than the limits have room for | 250 notes that are 20 ms apart take 8 s. A hundred at one moment make the whole piece over ten times as slow |
+| A very long silence, with dear ties | At `--tie-cost 5000`, an hour of it takes 15 s |
