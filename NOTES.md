@@ -1,35 +1,45 @@
 # Notes
 
 ## Open questions about the spec
-- **Which rhythms do "the limits allow"?** The spec only names tuplet depth. A search also needs a
-  shortest note and a list of tuplets, so those are options too. Where a note may stand in its bar
-  follows the usual rules of engraving, and isn't an option.
-- **What about notes that begin at the same moment?** A melody has no chords or grace notes here, so
-  they're written one after another, and pay for the timing error.
-- **Which note does the tempo count?** Always the quarter, so that a change of meter doesn't change
-  the speed.
-- **Are meters such as 4/3 wanted?** They're refused. A meter's lower number is a power of two.
-- **May a run take minutes?** The spec asks for the lowest cost and gives no time, so the search runs
-  until it's done. README.md lists what makes it slow. It could refuse such runs, or stop early with
-  a rhythm that may not be the cheapest.
-- **Should a long silence cost a tie for each bar?** It does, so with a low `--error-cost` or a high
-  `--tie-cost`, the cheapest rhythm closes it up. At `-t 120 --tie-cost 5000`, a note that's played
-  at 60 s is written at 2 s. Whole bars of silence could be free instead.
+None.
 
 ## Rules that must always hold
 1. Every bar adds up to its meter exactly, and so does every tuplet to its bracket.
 2. Each note that I played starts once, in the order that I played it, even if it's tied across a
    change of meter.
-3. No rhythm within my limits costs less than the one that I get, even one that moves a note into
-   another bar.
+3. No rhythm within my limits costs less than the one that I get, by the timing that I gave, even
+   one that moves a note into another bar, or across a tap or a change of tempo.
 4. I never get a tuplet that's nested deeper than I allowed, a tuplet that I didn't list, or a note
    that's shorter than I allowed.
 5. The cost that's printed is the cost of the rhythm that's printed.
+6. Every beat or bar line that I tapped is written at exactly its tap's time, so no drift builds up,
+   whatever the meters and tuplets.
 
 ## Other rules
-- Played and written times are rounded to the microsecond before they're compared. Positions in a
-  bar are never rounded.
-- A time may be negative. That note is written in the first bar or later.
+- The limits are the tuplets' depth, the list of tuplets and the shortest note. Where a note may
+  stand in its bar follows the usual rules of engraving, and isn't an option.
+- Notes that begin at the same moment are written one after another, and pay for the timing error.
+- A tempo always counts quarters, so a change of meter doesn't change the speed.
+- A meter's lower number is a power of two, so 4/3 is refused.
+- A run takes as long as the cheapest rhythm needs.
+- Silence pays for its ties, one or more in each bar. So with a low `--error-cost` or a high
+  `--tie-cost`, the cheapest rhythm closes it up.
+- Played and written times are rounded to the microsecond before they're compared, and for a written
+  time a half goes later. Positions in a bar are never rounded.
+- Timing error is real milliseconds, so the same fraction of a beat costs more in a slow bar.
+- The timing comes from exactly one of `--tempo`, `--beats` and `--downbeats`.
+- Bar 1 begins at `--start`, or at the first tap. `--start` with taps is refused.
+- Any time may be negative. A note from before bar 1 is written in bar 1 or later.
+- The lists of tempos and meters count bars separately. Where the tempo changes, that bar line's
+  time is rounded to the microsecond, and the new tempo counts from there. Equal neighbors are no
+  change.
+- A tapped beat is the meter's pulse, or three pulses in meters of 6, 9, 12 and so on.
+- Between two taps, written time passes evenly, even inside a note or a tuplet that spans a tap.
+  After the last tap, a quarter keeps the length that it had in the last gap. Spare taps add no bars.
+- There have to be two taps or more. Each one, even a spare one, has to be later than the one before,
+  by a gap that means a tempo from 1 to 10,000. A refusal names the option, and a faulty tap's line.
+- `--bars` gives each printed bar's start and tempo. With taps, that's its quarters divided by its
+  exact length in minutes, to three decimals, with a half going up.
 - A line ends at LF, CR LF, CR or any other of Unicode's line breaks.
 - A time that's earlier than the one before it is refused, with its line number.
 - The piece ends with the bar in which its last note starts. No notes give no bars, and a cost of 0.
