@@ -3,10 +3,10 @@
 part proofs/ceiling
 
 import ./costs { Cost, Weights }
-import ./grid { Micros }
 import ./reading { Reading }
 import ./relaxed { Relaxed, Way, Window }
 import ./row { Row }
+import ./timing { Micros }
 
 // For each cell of a row, a cost at which a way to that cell is no better than one already known.
 pub type Ceiling { time: Micros, first: Int, pub readonly skip_cost: Cost, costs: List<Cost> }

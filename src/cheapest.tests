@@ -2,14 +2,14 @@
 // enough, and a plain search with no shortcuts, at the limits that people use.
 import random
 import ./costs { Weights }
-import ./grid
 import ./limits { Limits }
 import ./model
 import ./piece { Piece, Section }
 import ./plain_search
 import ./rhythm { Meter, Ratio }
-import ./samples { meter }
+import ./samples { meter, steady }
 import ./search
+import ./timing { Rate, Timing }
 
 type World { meters: List<Meter>, limits: Limits }
 
@@ -72,8 +72,8 @@ fn any_piece(edit rng: random.Rng, meters: [Meter]) -> Piece {
     Section { meter: meters[rng.below(meters.size)], bars: 1 + rng.below(2) }
   })
 
-  tempo = grid.Rate.units(pick(edit rng, [60_000, 97_500, 144_000]))
-  Piece { times: any_times(edit rng), tempo, sections }
+  tempo = Rate.units(pick(edit rng, [60_000, 97_500, 144_000]))
+  Piece { times: any_times(edit rng), timing: steady(tempo), sections }
 }
 
 // Returns the cost of the rhythm that's found, and how many bars it has.
@@ -82,20 +82,39 @@ fn found(piece: Piece, limits: Limits, weights: Weights) -> (costs.Cost, Int) {
   (weights.of_rhythm(bars, piece), bars.size)
 }
 
+fn expect_both_models_agree(piece: Piece, limits: Limits, weights: Weights) {
+  (cost, bar_count) = found(piece, limits, weights)
+  least = i128(model.least_cost(piece, limits, weights, bar_count + 4))
+  expect (piece, cost) == (piece, least)
+
+  // The other tests rely on the plain search, so it's checked here too.
+  expect (piece, plain_search.cheapest(piece, limits, weights, bar_count + 4))
+    == (piece, (least, bar_count))
+}
+
 test "no allowed rhythm is cheaper than the one that's found" {
   set_time_limit(120s)
   chosen = worlds()[each(0..7)]
   for seed in 0..150 {
     var rng = random.new(u64(seed))
     piece = any_piece(edit rng, chosen.meters)
-    weights = any_weights(edit rng)
-    (cost, bar_count) = found(piece, chosen.limits, weights)
-    least = i128(model.least_cost(piece, chosen.limits, weights, bar_count + 4))
-    expect (seed, cost) == (seed, least)
+    expect_both_models_agree(piece, chosen.limits, any_weights(edit rng))
+  }
+}
 
-    // The other tests rely on the plain search, so it's checked here too.
-    expect (seed, plain_search.cheapest(piece, chosen.limits, weights, bar_count + 4))
-      == (seed, (least, bar_count))
+// The first bar may begin before the first note, or after several.
+fn any_timing(edit rng: random.Rng) -> Timing {
+  start = rng.below(1_500_000) - 1_000_000
+  Timing { start, tempo: Rate.units(pick(edit rng, [60_000, 97_500, 144_000])) }
+}
+
+test "none is cheaper by the timing that the player gave" {
+  set_time_limit(120s)
+  chosen = worlds()[each(0..7)]
+  for seed in 0..80 {
+    var rng = random.new(u64(seed))
+    piece = Piece { ..any_piece(edit rng, chosen.meters), timing: any_timing(edit rng) }
+    expect_both_models_agree(piece, chosen.limits, any_weights(edit rng))
   }
 }
 
@@ -143,7 +162,7 @@ test "none is cheaper when dear ties are weighed against closing a gap" {
   weights = Weights { ..exact_weights, tie: each(12_000, 45_000, 55_000, 1_000_000) }
   seconds = [0, 1, 3, 4, 5, 6, 7, 8, 9, 10, 11, 12]
   sections: List<Section> = [Section { meter: meter(1, 4), bars: 1 }]
-  piece = Piece { times: seconds.map(second => second * 1_000_000), tempo: 60, sections }
+  piece = Piece { times: seconds.map(second => second * 1_000_000), timing: steady(60), sections }
   limits = world([], 8, 1, [(3, 2)]).limits
   expect_cheapest(piece, limits, weights)
 }
@@ -166,9 +185,9 @@ test "each default tuplet is found in each other one, down to a pulse of 1/32" {
   }
 
   section = Section { meter: Meter { count: outer_time, unit: pulse }, bars: 1 }
-  tempo = grid.Rate.units(15_000 * outer_time * pulse / 256)
+  tempo = Rate.units(15_000 * outer_time * pulse / 256)
   limits = world([], 32, 2, default_ratios).limits
-  expect_cheapest(Piece { times, tempo, sections: [section] }, limits, Weights {
+  expect_cheapest(Piece { times, timing: steady(tempo), sections: [section] }, limits, Weights {
     ..exact_weights,
     error: 50,
   })
@@ -181,7 +200,7 @@ test "short and nested tuplets are used where they're the cheapest" {
   )
 
   sections: List<Section> = [Section { meter: meter(2, 4), bars: 1 }]
-  piece = Piece { times: milliseconds.map(ms => ms * 1000), tempo: 60, sections }
+  piece = Piece { times: milliseconds.map(ms => ms * 1000), timing: steady(60), sections }
   limits = world([], 32, 2, default_ratios).limits
   expect found(piece, limits, exact_weights) == (i128(thousandths) * 1000, 1)
   expect_cheapest(piece, limits, exact_weights)

@@ -1,9 +1,10 @@
 // What timing errors and complications cost, and the bill for a whole rhythm.
-import ./grid { Grid, Micros }
+import ./grid { Grid }
 import ./piece { Piece }
 import ./reading { Reading, beams_on }
 import ./timeline
 import ./rhythm { Bar, Item, Length, Plain, Ratio, ticks_per_whole, total_length }
+import ./timing { Micros }
 
 pub type Points = Decimal(3)
 pub type Weight = Points where 0 <= it <= 1_000_000, "has to be from 0 to 1000000"
@@ -181,5 +182,5 @@ pub fn Bill.total(self) -> Cost {
 pub fn Weights.of_rhythm(self, bars: [Bar], piece: Piece) -> Cost {
   claim result == reading.total_cost(bars, piece, self)
 
-  @bill(tally(bars, piece.times, Grid.new(piece.tempo))).total()
+  @bill(tally(bars, piece.times, Grid.new(piece.timing))).total()
 }

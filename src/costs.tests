@@ -1,4 +1,4 @@
-import ./samples { held, meter, onset, tuplet }
+import ./samples { grid_at, held, meter, onset, tuplet }
 
 const point = 1_000_000
 
@@ -15,7 +15,7 @@ const weights = Weights {
 test "a rhythm is billed for each of its parts" {
   // At 60, the first note is played 10 ms early, and the third is 20 ms late.
   times = [990_000, 2_500_000, 4_353_333, 4_600_000]
-  counts = tally(samples.two_bars(), times, Grid.new(60))
+  counts = tally(samples.two_bars(), times, grid_at(60))
   expect counts == Tally {
     error: 30_000,
     ties: 3,
@@ -38,7 +38,7 @@ test "a rhythm is billed for each of its parts" {
 test "only a tuplet's items pay for starting between pulses" {
   triplet = tuplet(3, 2, [onset(3, 16), onset(1, 16), onset(1, 16), held(1, 16)])
   bar = Bar.new(meter(2, 4), [onset(1, 8), onset(1, 8), triplet])
-  expect weights.bill(tally([bar], [], Grid.new(60))).subdivisions == 2 * 3 * point
+  expect weights.bill(tally([bar], [], grid_at(60))).subdivisions == 2 * 3 * point
 }
 
 test "a note costs its dot and its beams" {

@@ -1,9 +1,9 @@
 // Reads the times, meters, tuplets and note lengths that the user wrote.
 //
 // The largest numbers are far beyond any music, and keep the exact times of grid.stet in 128 bits.
-import ./grid { Micros }
 import ./piece { Section, Sections }
 import ./rhythm { Meter, Plain, Ratio, ticks_per_whole }
+import ./timing { Micros }
 
 pub type Invalid { pub readonly message: Text }
 
@@ -39,10 +39,7 @@ pub fn times(text: Str) -> List<Micros> {
   var found = List<Micros>()
   for index, line in with_line_feeds(text).lines() {
     for word in line.cut('#').0.words() {
-      time = micros(word) else fail Invalid {
-        message: "line {index + 1}: '{word}' isn't a number of seconds from -{max_seconds} to {max_seconds}",
-      }
-
+      time = micros(word) else fail Invalid { message: "line {index + 1}: {not_a_time(word)}" }
       if found.last() is some(previous) and time < previous {
         fail Invalid { message: "line {index + 1}: {word} is earlier than the note before it" }
       }
@@ -52,6 +49,15 @@ pub fn times(text: Str) -> List<Micros> {
   }
 
   found
+}
+
+// Reads the moment when the first bar begins.
+pub fn start(text: Str) -> Micros {
+  micros(text) else fail Invalid { message: "--start: {not_a_time(text)}" }
+}
+
+fn not_a_time(word: Str) -> Text {
+  "'{word}' isn't a number of seconds from -{max_seconds} to {max_seconds}"
 }
 
 // Other programs print times such as 0.30000000000000004, so extra digits are rounded off.

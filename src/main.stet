@@ -5,19 +5,21 @@ import cli
 import io
 import system
 import ./costs { ErrorWeight, Weight, Weights }
-import ./grid { Grid, Tempo }
+import ./grid { Grid }
 import ./input
 import ./limits { Depth, Limits }
 import ./notation
 import ./piece { Piece }
 import ./report
 import ./search
+import ./timing { Tempo, Timing }
 
 // Turns the times when notes began into written rhythm. FILE, or else standard input, has the times
-// in seconds from the start of the first bar.
+// in seconds.
 data Options {
   file: cli.FileOrDash?,
   tempo: Tempo,                   // quarter notes per minute
+  start: Text = "0",              // when the first bar begins
   meters: Text = "4/4",           // each bar's meter, as in 4/4x8,6/8,3/4, where the last goes on
   max_depth: Depth = 2,           // how deeply tuplets may nest: 0 for no tuplets, 1 for no nesting
   tuplets: Text = "3:2,5:4,7:4",  // the tuplets that may be used
@@ -35,6 +37,7 @@ data Options {
 Options is cli.Cli {
   file as "FILE",
   tempo as "-t --tempo BPM",
+  start as "--start SECONDS",
   meters as "-m --meters LIST",
   max_depth as "-d --max-depth",
   tuplets as "--tuplets LIST",
@@ -59,13 +62,14 @@ fn transcribe(options: Options) -> Text {
   limits = Limits { max_depth: options.max_depth, shortest, ratios: input.ratios(options.tuplets) }
   sections = input.sections(options.meters, shortest)
   weights = options.weights()
+  timing = Timing { start: input.start(options.start), tempo: options.tempo }
 
   reader = io.reader_or_stdin(options.file?.path())
   times = input.times(reader.read_all().utf8_lossy())
-  piece = Piece { times, tempo: options.tempo, sections }
+  piece = Piece { times, timing, sections }
 
   bars = search.quantize(piece, limits, weights)
-  counts = costs.tally(bars, piece.times, Grid.new(piece.tempo))
+  counts = costs.tally(bars, piece.times, Grid.new(piece.timing))
   var parts = List<Text>()
   if not bars.is_empty() { parts.push(notation.write_bars(bars)) }
   if options.notes { parts.push(report.write_notes(piece.times, counts.onsets)) }

@@ -54,6 +54,20 @@ test "--notes shows an early note moving into the next bar" with scenarios {
   })
 }
 
+test "--start says when the first bar begins, and earlier notes are written in it" with scenarios {
+  with_tool(() => {
+    expect bars("-t 120 --start 12.4 -m 3/4", "12.37 12.9 13.15 13.41 13.88")
+      == "1  3/4  | 1/4 1/8 1/8 1/4 |\n2  3/4  | 3/4 |"
+    expect run_command("-t 120 --start -2.0000004 --notes", input: "-900 -1.51").stdout.contains("""
+      note  bar   played (s)  written (s)  moved (ms)
+         1    1  -900.000000    -2.000000  898000.000
+         2    1    -1.510000    -1.500000      10.000
+      """)
+    expect run_command("-t 120 --start soon melody")
+      == refusal("--start: 'soon' isn't a number of seconds from -1000000 to 1000000")
+  })
+}
+
 test "each limit changes what may be written" with scenarios {
   nested = "0 0.667 1.333 1.556 1.778"
   with_tool(() => {

@@ -1,5 +1,6 @@
 // A slow, plain model of what README.md allows and what it costs. It lists every way to write each
 // bar, and tries every played note on every written one. It calls nothing of the program's.
+import ./clock
 import ./costs { Weights }
 import ./limits { Limits }
 import ./piece { Piece }
@@ -130,11 +131,7 @@ pub fn least_cost(piece: Piece, limits: Limits, weights: Weights, max_bars: Int)
     for shape in model.shapes(meter, origin, parts_per_tick, 0) {
       var after = costs.map(cost => cost + shape.cost)
       for start in shape.starts {
-        seconds_at_one_a_minute = i128(start) * 240
-        micros = (seconds_at_one_a_minute * 1_000_000_000).div_round(
-          i128(piece.tempo.units) * 1024 * parts_per_tick,
-          :half_up,
-        ) else panic("it fits")
+        micros = clock.micros(piece, start, parts_per_tick)
         for done in reverse 0..=count {
           after[done] += weights.tie.units * 1000
           if done > 0 {

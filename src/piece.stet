@@ -1,6 +1,6 @@
-// What's to be written down: a performance, with its tempo and its meters.
-import ./grid { Micros, Tempo }
+// What's to be written down: a performance, with its timing and its meters.
 import ./rhythm { Meter }
+import ./timing { Micros, Timing }
 
 // Some bars in a row that have the same meter.
 pub data Section { meter: Meter, bars: Int } where bars >= 1
@@ -9,7 +9,7 @@ pub data Section { meter: Meter, bars: Int } where bars >= 1
 pub type Sections = List<Section> where it.size > 0
 
 // `times` has the moment when each note began.
-pub data Piece { times: List<Micros>, tempo: Tempo, sections: Sections } where times.is_sorted()
+pub data Piece { times: List<Micros>, timing: Timing, sections: Sections } where times.is_sorted()
 
 spec fn bars_in(sections: [Section]) -> Int { sections.sum(section => section.bars) }
 

@@ -1,6 +1,7 @@
 // A second model of what README.md allows and what it costs, for limits at which there are too many
 // rhythms to list. It tries every played note on every written one, in every tuplet, so it has none
 // of the search's shortcuts. It calls nothing of the program's.
+import ./clock
 import ./costs { Weights }
 import ./limits { Limits }
 import ./model { beam_count, may_stand, plain_lengths }
@@ -20,11 +21,7 @@ type PlainSearch { piece: Piece, limits: Limits, weights: Weights }
 fn millionths(weight: costs.Points) -> i128 { i128(weight.units) * 1000 }
 
 fn PlainSearch.micros(self, place: Place, tick: Int) -> i128 {
-  seconds_at_one_a_minute = (place.start + tick * place.tick) * 240
-  (seconds_at_one_a_minute * 1_000_000_000).div_round(
-    place.parts * 1024 * @piece.tempo.units,
-    :half_up,
-  ) else panic("it fits")
+  clock.micros(@piece, place.start + tick * place.tick, place.parts)
 }
 
 // Returns the costs after one more note that's written at `time`, as a tie or as a played note.

@@ -2,16 +2,17 @@
 import decimal
 import server/scenarios { run_command }
 import ./costs { Weight, Weights }
-import ./grid { Grid }
 import ./input
 import ./limits { Limits }
 import ./main
 import ./piece { Piece }
 import ./plain_search
 import ./rhythm { Ratio }
+import ./samples { grid_at, steady }
+import ./timing { Rate, Tempo }
 
 // What the user types, apart from the costs.
-type Case { times: Str, tempo: grid.Tempo, meters: Str, shortest: Str, tuplets: Str, depth: Int }
+type Case { times: Str, tempo: Tempo, meters: Str, shortest: Str, tuplets: Str, depth: Int }
 
 // Expects the command to print the cost and the number of bars that the plain search finds. Every
 // complication costs `weight`.
@@ -25,7 +26,7 @@ fn expect_exact(case: Case, error: costs.ErrorWeight, weight: Weight) {
   shortest = input.shortest(case.shortest)
   piece = Piece {
     times: input.times(case.times),
-    tempo: case.tempo,
+    timing: steady(case.tempo),
     sections: input.sections(case.meters, shortest),
   }
 
@@ -66,15 +67,14 @@ test "the earliest and the latest time, in the slowest and longest bars" with sc
 
 test "the most and the shortest pulses, at the slowest and the fastest tempo" with scenarios {
   set_time_limit(120s)
-  (tempo, times) =
-    each((grid.Rate(1), "0.1 0.3 234"), (grid.Rate(10_000), "0.00001 0.00003 0.0234"))
+  (tempo, times) = each((Rate(1), "0.1 0.3 234"), (Rate(10_000), "0.00001 0.00003 0.0234"))
   case = Case { times, tempo, meters: "999/1024", shortest: "1/1024", tuplets: "3:2", depth: 1 }
   expect_exact(case, 1_000_000, each(0.001, 1_000_000))
 }
 
 test "the largest tuplets, nested as deeply as they may be" with scenarios {
   set_time_limit(120s)
-  (tempo, times) = each((grid.Rate(1.001), "0 0.1 0.2"), (grid.Rate(9999.999), "0 0.00001 0.00002"))
+  (tempo, times) = each((Rate(1.001), "0 0.1 0.2"), (Rate(9999.999), "0 0.00001 0.00002"))
   case = Case { times, tempo, meters: "31/1024", shortest: "1/1024", tuplets: "32:31", depth: 8 }
   expect_exact(case, each(0.001, 1_000_000), each(0, 0.001, 1_000_000))
 }
@@ -83,7 +83,7 @@ test "the largest tuplets, nested as deeply as they may be" with scenarios {
 // so test/far.sh runs it.
 test "a time is exact inside eight of the largest tuplets, at the end of the fastest piece" {
   bars = 41_709
-  var grid = Grid.new(10_000).starting_at(bars * 999 * 1024)
+  var grid = grid_at(10_000).starting_at(bars * 999 * 1024)
   for _ in 0..8 { grid = grid.inside(0, Ratio { count: 32, in_time_of: 31 }) }
 
   // A whole note lasts 24 ms, and 32 of them inside the tuplets last 768 * (31/32)^8 ms.
@@ -95,6 +95,8 @@ test "a number that's just past the end of its range is refused" with scenarios 
   (options, times) = each(
     ("-t 60", "1000000.000001"),
     ("-t 60", "-1000000.000001"),
+    ("-t 60 --start 1000000.000001", "0"),
+    ("-t 60 --start -1000000.000001", "0"),
     ("-t 0.999", "0"),
     ("-t 10000.001", "0"),
     ("-t 60.0001", "0"),

@@ -2,7 +2,7 @@
 import decimal
 import unicode
 import ./costs { Cost, Onset, Tally, Weights }
-import ./grid { Micros }
+import ./timing { Micros }
 
 pub fn write_notes(times: [Micros], onsets: [Onset]) -> Text {
   var rows: List<List<Text>> = [["note", "bar", "played (s)", "written (s)", "moved (ms)"]]

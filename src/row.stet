@@ -1,10 +1,10 @@
 // What the search knows about one written moment: for each number of notes that may be done by
 // then, the cheapest way to get there.
 import ./costs { Cost }
-import ./grid { Micros }
 import ./limits { Limits, Symbol }
 import ./relaxed { Way, Window }
 import ./rhythm { Meter, Note, Plain, Ratio }
+import ./timing { Micros }
 
 // The last step of such a way.
 pub type Step =

@@ -1,5 +1,11 @@
-// Short ways to build rhythms in tests.
+// Short ways to build rhythms and timings in tests.
+import ./grid { Grid }
 import ./rhythm { Bar, Item, Meter, Note, Ratio, Tuplet, ticks_per_whole }
+import ./timing { Tempo, Timing }
+
+pub fn steady(tempo: Tempo) -> Timing { Timing { start: 0, tempo } }
+
+pub fn grid_at(tempo: Tempo) -> Grid { Grid.new(steady(tempo)) }
 
 pub fn meter(count: Int, denominator: Int) -> Meter {
   Meter { count, unit: ticks_per_whole / denominator }

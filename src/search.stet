@@ -21,7 +21,7 @@ part proofs/bars, proofs/groups, proofs/notes, proofs/tuplets
 
 import ./ceiling { Ceiling, is_beaten }
 import ./costs { Cost, Weights }
-import ./grid { Grid, Micros }
+import ./grid { Grid }
 import ./limits { Limits, Symbol }
 import ./piece { Piece, has_meter, meter_of }
 import ./reading { Reading, total_cost }
@@ -31,6 +31,7 @@ import ./rhythm {
 }
 import ./row { Row }
 import ./timeline
+import ./timing { Micros }
 
 // Any first reach gives a cheapest rhythm. This one is long enough for most playing.
 const first_reach = 200_000
@@ -90,7 +91,7 @@ pub fn quantize(piece: Piece, limits: Limits, weights: Weights) -> List<Bar> {
 
   // A note from before the first bar has to move as far as the bar in any rhythm, so only the rest
   // of its move is searched. Otherwise it would lengthen the reach for the whole piece.
-  from_first_bar = Piece { ..piece, times: piece.times.map(time => max(time, 0)) }
+  from_first_bar = Piece { ..piece, times: piece.times.map(time => max(time, piece.timing.start)) }
 
   var reach = first_reach, tie_limit = weights.of_error(first_tie_worth)
   loop {
@@ -201,7 +202,7 @@ fn Search.cheapest_bar_lines(self) -> (List<BarLine>, Cost)? {
       and every line in lines { @is_row_at(line.row, line.grid.timeline().time(0)) }
   }
 
-  var grid = Grid.new(@piece.tempo), row = @new_row(0)
+  var grid = Grid.new(@piece.timing), row = @new_row(grid.time(0))
   row.offer(0, 0, :begin)
   row.offer_skips()
   proof first_bar_line(self, grid, row)

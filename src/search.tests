@@ -1,7 +1,7 @@
 import random
 import ./notation
 import ./piece { Section }
-import ./samples { meter }
+import ./samples { meter, steady }
 
 const usual_weights = Weights {
   error: 1,
@@ -27,7 +27,11 @@ fn written(
   weights: Weights = usual_weights,
 ) -> Text {
   sections = meters.map(each_meter => Section { meter: each_meter, bars: 1 })
-  bars = quantize(Piece { times: times.map(ms => ms * 1000), tempo: 60, sections }, limits, weights)
+  bars = quantize(
+    Piece { times: times.map(ms => ms * 1000), timing: steady(60), sections },
+    limits,
+    weights,
+  )
   notation.write_bars(bars).lines().map(line => line.cut('|').1 else "").join("").trim()
 }
 

@@ -1,14 +1,19 @@
 // When each written tick sounds, in numbers of any size. Claims use this, and the code uses a Grid.
-import ./grid { Tempo }
 import ./rhythm { Plain, Ratio }
+import ./timing { Timing }
 
-// Tick n sounds (origin + n * step) / divisor microseconds after the first bar starts.
-pub spec data Timeline { origin: Int, step: Int, divisor: Int }
+// Tick n sounds (origin + n * step) / divisor microseconds after `start`.
+pub spec data Timeline { start: Int, origin: Int, step: Int, divisor: Int }
   where origin >= 0 and step > 0 and divisor > 0
 
 // A quarter has 256 ticks, and lasts a minute divided by the tempo, whose units are thousandths.
-pub spec fn at_tempo(tempo: Tempo) -> Timeline {
-  Timeline { origin: 0, step: 4 * 60_000_000_000, divisor: 4 * 256 * tempo.units }
+pub spec fn of(timing: Timing) -> Timeline {
+  Timeline {
+    start: timing.start,
+    origin: 0,
+    step: 4 * 60_000_000_000,
+    divisor: 4 * 256 * timing.tempo.units,
+  }
 }
 
 pub spec fn Timeline.starting_at(self, tick: Int) -> Timeline {
@@ -26,6 +31,7 @@ pub spec fn Timeline.inside(self, tick: Int, ratio: Ratio) -> Timeline {
   require tick >= 0
 
   Timeline {
+    ..self,
     origin: (@origin + tick * @step) * ratio.count,
     step: @step * ratio.in_time_of,
     divisor: @divisor * ratio.count,
@@ -36,9 +42,9 @@ pub spec fn Timeline.inside(self, tick: Int, ratio: Ratio) -> Timeline {
 pub spec fn Timeline.time(self, tick: Int) -> Int {
   opaque
 
-  claim if tick >= 0 { result >= 0 }
+  claim if tick >= 0 { result >= @start }
 
-  (2 * (@origin + tick * @step) + @divisor) / (2 * @divisor)
+  @start + (2 * (@origin + tick * @step) + @divisor) / (2 * @divisor)
 }
 
 // A later tick never sounds earlier.
@@ -68,7 +74,7 @@ pub proof fn tuplet_keeps_time(timeline: Timeline, start: Int, ratio: Ratio, uni
 }
 
 proof fn same_time(a: Timeline, a_tick: Int, b: Timeline, b_tick: Int, factor: Int) {
-  require a_tick >= 0, b_tick >= 0, factor > 0, b.divisor == a.divisor * factor
+  require a_tick >= 0, b_tick >= 0, factor > 0, a.start == b.start, b.divisor == a.divisor * factor
   require b.origin + b_tick * b.step == (a.origin + a_tick * a.step) * factor
   claim a.time(a_tick) == b.time(b_tick)
 

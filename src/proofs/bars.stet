@@ -4,7 +4,7 @@
 // what the search pays to end there, and one that goes on past the last line has already lost.
 part of search
 
-spec fn Search.start(self) -> timeline.Timeline { timeline.at_tempo(@piece.tempo) }
+spec fn Search.start(self) -> timeline.Timeline { timeline.of(@piece.timing) }
 
 spec fn Search.way_through(self, bars: [Bar]) -> Way {
   @problem().after(Way { done: 0, cost: 0 }, reading.of_bars(bars, @start()))
@@ -37,7 +37,7 @@ spec fn Search.is_best_up_to(self, count: Int, cost: Int, size: Int) -> Bool {
 
 proof fn first_bar_line(search: Search, grid: Grid, row: Row) {
   require grid.timeline() == search.start(),
-    search.is_row_at(row, 0),
+    search.is_row_at(row, grid.timeline().time(0)),
     row.covers(Way { done: 0, cost: 0 })
   claim search.is_bar_line(0, grid, row)
 }
@@ -251,13 +251,13 @@ proof fn more_bars_gain_nothing(
 // From the search's piece to the user's
 
 spec fn is_from_first_bar(moved: Piece, played: Piece) -> Bool {
-  moved.tempo == played.tempo
+  moved.timing == played.timing
     and moved.sections == played.sections
-    and moved.times == played.times.map(time => max(time, 0))
+    and moved.times == played.times.map(time => max(time, played.timing.start))
 }
 
-spec fn time_before_first_bar(times: [Int]) -> Int {
-  range_list(0, times.size).sum(note => max(-times[note], 0))
+spec fn time_before_first_bar(times: [Int], start: Int) -> Int {
+  range_list(0, times.size).sum(note => max(start - times[note], 0))
 }
 
 proof fn every_rhythm_pays_for_early_notes(
@@ -269,12 +269,14 @@ proof fn every_rhythm_pays_for_early_notes(
 ) {
   require is_from_first_bar(moved, played), is_allowed(bars, played, allowed)
   claim total_cost(bars, played, weights)
-    == total_cost(bars, moved, weights) + weights.error.units * time_before_first_bar(played.times)
+    == total_cost(bars, moved, weights)
+      + weights.error.units * time_before_first_bar(played.times, played.timing.start)
 
-  starts = reading.of_bars(bars, timeline.at_tempo(played.tempo)).starts
-  reading.starts_lie_within_bars(bars, timeline.at_tempo(played.tempo))
+  starts = reading.of_bars(bars, timeline.of(played.timing)).starts
+  reading.starts_lie_within_bars(bars, timeline.of(played.timing))
   prove reading.timing_error(starts, played.times)
-    == reading.timing_error(starts, moved.times) + time_before_first_bar(played.times)
+    == reading.timing_error(starts, moved.times)
+      + time_before_first_bar(played.times, played.timing.start)
 }
 
 proof fn early_notes_change_no_choice(
@@ -328,7 +330,7 @@ proof fn last_bar_starts_a_note(bars: [Bar], played: Piece, allowed: Limits, wei
   claim if bars.last() is some(bar) { onsets(bar.items) > 0 }
 
   if bars.last() is some(bar) and onsets(bar.items) <= 0 {
-    start = timeline.at_tempo(played.tempo)
+    start = timeline.of(played.timing)
     shorter = bars[..bars.size - 1]
     reading.starts_lie_within_bars(bars, start)
     reading.starts_lie_within_bars(shorter, start)

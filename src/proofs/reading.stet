@@ -66,7 +66,7 @@ pub proof fn starts_lie_within_item(
 pub proof fn starts_lie_within_bars(bars: [Bar], timeline: Timeline) {
   spec starts = of_bars(bars, timeline).starts
   claim starts.size == bars.sum(bar => onsets(bar.items))
-  claim every start in starts { 0 <= start <= timeline.time(ticks_in(bars)) }
+  claim every start in starts { timeline.time(0) <= start <= timeline.time(ticks_in(bars)) }
 
   if bars.size > 0 {
     starts_lie_within_bars(bars[..bars.size - 1], timeline)
