@@ -9,7 +9,7 @@ import ./plain_search
 import ./rhythm { Meter, Ratio }
 import ./samples { meter, steady }
 import ./search
-import ./timing { Rate, Timing }
+import ./timing { Passage, Rate, Timing }
 
 type World { meters: List<Meter>, limits: Limits }
 
@@ -105,7 +105,12 @@ test "no allowed rhythm is cheaper than the one that's found" {
 // The first bar may begin before the first note, or after several.
 fn any_timing(edit rng: random.Rng) -> Timing {
   start = rng.below(1_500_000) - 1_000_000
-  Timing { start, tempo: Rate.units(pick(edit rng, [60_000, 97_500, 144_000])) }
+  passages = List.filled_by(1 + rng.below(4), _ => Passage {
+    tempo: Rate.units(pick(edit rng, [40_000, 70_000, 70_000, 97_500, 144_000, 333_333])),
+    bars: 1 + rng.below(2),
+  })
+
+  Timing { start, passages }
 }
 
 test "none is cheaper by the timing that the player gave" {

@@ -1,11 +1,49 @@
 // A slow, plain model of when a written place sounds, by the rules in NOTES.md. It calls nothing of
 // the program's.
 import ./piece { Piece }
-import ./timing { Tempo }
+import ./rhythm { Meter }
+import ./timing { Passage, Tempo }
 
 // Returns the time in microseconds of the place that's `top / bottom` 1024th notes into the piece.
 pub fn micros(piece: Piece, top: i128, bottom: i128) -> i128 {
-  piece.timing.start + duration(top, bottom, piece.timing.tempo)
+  by_tempos(piece, piece.timing.start, piece.timing.passages, top, bottom)
+}
+
+fn by_tempos(piece: Piece, start: Int, passages: [Passage], top: i128, bottom: i128) -> i128 {
+  // The latest change of tempo was at `changed_tick`, and at `changed_time`.
+  var changed_tick = 0, changed_time = i128(start), end = 0, bar = 0
+  loop {
+    tempo = tempo_of(passages, bar)
+    end += meter_of(piece, bar).count * meter_of(piece, bar).unit
+    if top < end * bottom {
+      return changed_time + duration(top - changed_tick * bottom, bottom, tempo)
+    }
+
+    bar += 1
+    if tempo_of(passages, bar) != tempo {
+      changed_time += duration(end - changed_tick, 1, tempo)
+      changed_tick = end
+    }
+  }
+}
+
+fn meter_of(piece: Piece, bar: Int) -> Meter {
+  piece.sections[index_of(piece.sections.map(section => section.bars), bar)].meter
+}
+
+fn tempo_of(passages: [Passage], bar: Int) -> Tempo {
+  passages[index_of(passages.map(passage => passage.bars), bar)].tempo
+}
+
+// Returns which entry of a list applies to a bar, given how many bars each entry is for.
+fn index_of(repeats: [Int], bar: Int) -> Int {
+  var index = 0, left = bar
+  while index < repeats.size - 1 and left >= repeats[index] {
+    left -= repeats[index]
+    index += 1
+  }
+
+  index
 }
 
 fn duration(top: i128, bottom: i128, tempo: Tempo) -> i128 {

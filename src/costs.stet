@@ -182,5 +182,5 @@ pub fn Bill.total(self) -> Cost {
 pub fn Weights.of_rhythm(self, bars: [Bar], piece: Piece) -> Cost {
   claim result == reading.total_cost(bars, piece, self)
 
-  @bill(tally(bars, piece.times, Grid.new(piece.timing))).total()
+  @bill(tally(bars, piece.times, Grid.new(piece.timing, piece.sections))).total()
 }

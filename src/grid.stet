@@ -1,29 +1,23 @@
 // When each written tick sounds.
-import ./rhythm { Ratio, ticks_per_whole }
+import ./piece { Sections }
+import ./rhythm { Ratio }
+import ./tempo_map { TempoMap }
 import ./timeline { Timeline }
 import ./timing { Micros, Timing }
 
-// Evenly spaced ticks. Tick n sounds (origin + n * step) / divisor after `start`. That is kept as
-// an exact fraction so that no rounding builds up over a long piece or a deep tuplet.
-pub type Grid { start: Micros, origin: i128, step: i128, divisor: i128 }
+// Evenly spaced ticks. Tick n is (origin + n * step) / divisor ticks into the piece, which is kept
+// as an exact fraction so that no rounding builds up over a long piece or a deep tuplet.
+pub type Grid { map: Frozen<TempoMap>, origin: i128, step: i128, divisor: i128 }
   claim @origin >= 0 and @step > 0 and @divisor > 0
 
 pub spec fn Grid.timeline(self) -> Timeline {
-  Timeline { start: @start, origin: @origin, step: @step, divisor: @divisor }
+  Timeline { paces: @map.paces(), origin: @origin, step: @step, divisor: @divisor }
 }
 
-const micros_per_minute = 60_000_000
+pub fn Grid.new(timing: Timing, sections: Sections) -> Grid {
+  claim result.timeline() == timeline.of(timing, sections)
 
-pub fn Grid.new(timing: Timing) -> Grid {
-  claim result.timeline() == timeline.of(timing)
-
-  // A tempo's units are thousandths.
-  Grid {
-    start: timing.start,
-    origin: 0,
-    step: 4 * micros_per_minute * 1000,
-    divisor: timing.tempo.units * ticks_per_whole,
-  }
+  Grid { map: Frozen.of(TempoMap.new(timing, sections)), origin: 0, step: 1, divisor: 1 }
 }
 
 // Returns the same grid, counted from `tick`.
@@ -51,5 +45,5 @@ pub fn Grid.inside(self, tick: Int, ratio: Ratio) -> Grid {
 pub fn Grid.time(self, tick: Size) -> Micros {
   claim result == @timeline().time(tick)
 
-  @start + Int((@origin + tick * @step + @divisor / 2) / @divisor)
+  @map.time_at(@origin + tick * @step, @divisor)
 }

@@ -11,6 +11,6 @@ test "a nested tuplet's ticks are scaled by both ratios" {
 
 test "rounding doesn't build up from bar to bar" {
   var grid = grid_at(70)
-  for _ in 0..7000 { grid = grid.starting_at(ticks_per_whole) }
+  for _ in 0..7000 { grid = grid.starting_at(rhythm.ticks_per_whole) }
   expect grid.time(0) == 24_000_000_000
 }

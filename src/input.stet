@@ -1,9 +1,9 @@
-// Reads the times, meters, tuplets and note lengths that the user wrote.
+// Reads the times, tempos, meters, tuplets and note lengths that the user wrote.
 //
 // The largest numbers are far beyond any music, and keep the exact times of grid.stet in 128 bits.
 import ./piece { Section, Sections }
 import ./rhythm { Meter, Plain, Ratio, ticks_per_whole }
-import ./timing { Micros }
+import ./timing { Micros, Passage, Passages, Rate, Tempo }
 
 pub type Invalid { pub readonly message: Text }
 
@@ -66,6 +66,26 @@ fn micros(word: Str) -> Micros? {
   if -max_seconds <= seconds <= max_seconds { seconds.units } else { none }
 }
 
+// Reads a list such as "90x16,72", where x16 means sixteen bars.
+pub fn passages(text: Str) -> Passages {
+  var found = List<Passage>()
+  for part in text.split(',') {
+    word = part.trim()
+    found.push(passage(word) else fail Invalid {
+      message: "--tempo: '{word}' isn't a tempo such as 72, or 90x16 for sixteen bars. A tempo is from 1 to 10000, with at most 3 decimal places",
+    })
+  }
+
+  found
+}
+
+fn passage(word: Str) -> Passage? {
+  (rate, repeats) = word.cut('x')
+  Passage { tempo: try Tempo.of(try Rate.read(rate)), bars: try bar_count(repeats) }
+}
+
+fn bar_count(repeats: Str?) -> Int? { number(repeats else "1", Int.max_value()) }
+
 // Reads a list such as "4/4x8,6/8,3/4", where x8 means eight bars.
 pub fn sections(text: Str, shortest: Plain) -> Sections {
   var found = List<Section>()
@@ -92,7 +112,7 @@ fn section(word: Str) -> Section? {
   (upper, some(lower)) = signature.cut('/') else return none
   Section {
     meter: Meter { count: try number(upper, max_pulses), unit: try note_length(lower) },
-    bars: try number(repeats else "1", Int.max_value()),
+    bars: try bar_count(repeats),
   }
 }
 

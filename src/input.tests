@@ -62,6 +62,33 @@ test "a time has to be a number in range" {
 
 expect times("1\n0.5") fails Invalid { message: "line 2: 0.5 is earlier than the note before it" }
 
+expect passages("90x16, 72.5")
+  == [Passage { tempo: 90, bars: 16 }, Passage { tempo: 72.5, bars: 1 }]
+
+test "a tempo may be written as any decimal number" {
+  expect passages(each("120", "+120", "120.", "120.0000", "1.2e2", "0120"))
+    == [Passage { tempo: 120, bars: 1 }]
+}
+
+test "each tempo of a list is in range, and lasts a bar or more" {
+  text = each(
+    "",
+    "fast",
+    "90,",
+    ",90",
+    "90x",
+    "x4",
+    "90x0",
+    "90x-1",
+    "90x1.5",
+    "90x2x2",
+    "90,0.999",
+    "90,10000.001",
+    "90,60.0001",
+  )
+  expect passages(text) fails Invalid { .. }
+}
+
 expect sections("4/4x8, 7/16", 32)
   == [Section { meter: meter(4, 4), bars: 8 }, Section { meter: meter(7, 16), bars: 1 }]
 
@@ -87,6 +114,8 @@ test "the shortest note is a plain one" {
 
 test "no text makes a reader panic" (text: Text) {
   _ = times(text) catch _ {}
+  _ = start(text) catch _ {}
+  _ = passages(text) catch _ {}
   _ = sections(text, 32) catch _ {}
   _ = ratios(text) catch _ {}
   _ = shortest(text) catch _ {}

@@ -1,4 +1,4 @@
-// quantize --tempo BPM [OPTIONS] [FILE]
+// quantize --tempo LIST [OPTIONS] [FILE]
 //
 // Reads the moments when notes began, and prints the cheapest written rhythm with its costs.
 import cli
@@ -12,13 +12,13 @@ import ./notation
 import ./piece { Piece }
 import ./report
 import ./search
-import ./timing { Tempo, Timing }
+import ./timing { Timing }
 
 // Turns the times when notes began into written rhythm. FILE, or else standard input, has the times
 // in seconds.
 data Options {
   file: cli.FileOrDash?,
-  tempo: Tempo,                   // quarter notes per minute
+  tempo: Text,                    // quarter notes per minute, as in 90, or 90x16,72 for a change
   start: Text = "0",              // when the first bar begins
   meters: Text = "4/4",           // each bar's meter, as in 4/4x8,6/8,3/4, where the last goes on
   max_depth: Depth = 2,           // how deeply tuplets may nest: 0 for no tuplets, 1 for no nesting
@@ -36,7 +36,7 @@ data Options {
 
 Options is cli.Cli {
   file as "FILE",
-  tempo as "-t --tempo BPM",
+  tempo as "-t --tempo LIST",
   start as "--start SECONDS",
   meters as "-m --meters LIST",
   max_depth as "-d --max-depth",
@@ -62,14 +62,14 @@ fn transcribe(options: Options) -> Text {
   limits = Limits { max_depth: options.max_depth, shortest, ratios: input.ratios(options.tuplets) }
   sections = input.sections(options.meters, shortest)
   weights = options.weights()
-  timing = Timing { start: input.start(options.start), tempo: options.tempo }
+  timing = Timing { start: input.start(options.start), passages: input.passages(options.tempo) }
 
   reader = io.reader_or_stdin(options.file?.path())
   times = input.times(reader.read_all().utf8_lossy())
   piece = Piece { times, timing, sections }
 
   bars = search.quantize(piece, limits, weights)
-  counts = costs.tally(bars, piece.times, Grid.new(piece.timing))
+  counts = costs.tally(bars, piece.times, Grid.new(piece.timing, piece.sections))
   var parts = List<Text>()
   if not bars.is_empty() { parts.push(notation.write_bars(bars)) }
   if options.notes { parts.push(report.write_notes(piece.times, counts.onsets)) }

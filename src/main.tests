@@ -68,6 +68,16 @@ test "--start says when the first bar begins, and earlier notes are written in i
   })
 }
 
+test "--tempo takes a list" with scenarios {
+  with_tool(() => {
+    expect bars("-t 120x2,60 -m 2/4", "0 0.5 1 1.5 2 3 4")
+      == "1  2/4  | 1/4 1/4 |\n2  2/4  | 1/4 1/4 |\n3  2/4  | 1/4 1/4 |\n4  2/4  | 1/2 |"
+    expect run_command("-t 90x16,0 melody") == refusal(
+      "--tempo: '0' isn't a tempo such as 72, or 90x16 for sixteen bars. A tempo is from 1 to 10000, with at most 3 decimal places"
+    )
+  })
+}
+
 test "each limit changes what may be written" with scenarios {
   nested = "0 0.667 1.333 1.556 1.778"
   with_tool(() => {

@@ -47,11 +47,46 @@ pub fn meter_of(sections: [Section], bar: Size) -> Meter {
   sections[sections.size - 1].meter
 }
 
+pub spec fn meter_at(sections: [Section], bar: Int) -> Meter {
+  require sections.size > 0
+  claim if bar >= 0 { has_meter(sections, bar, result) }
+
+  earlier = sections[..sections.size - 1]
+  if earlier.size > 0 and bar < bars_in(earlier) { return meter_at(earlier, bar) }
+  sections[sections.size - 1].meter
+}
+
+// How many ticks there are before a bar.
+pub spec fn bar_line(sections: [Section], bar: Int) -> Int {
+  require sections.size > 0
+  claim result >= 0
+
+  if bar <= 0 { return 0 }
+  meter = meter_at(sections, bar - 1)
+  bar_line(sections, bar - 1) + meter.count * meter.unit
+}
+
+// A count of bars may be as large as an Int, so this takes a section at a time.
+pub fn ticks_before(sections: [Section], bar: i128) -> i128 {
+  require sections.size > 0, bar >= 0
+  claim result == bar_line(sections, bar)
+
+  var ticks: i128 = 0, left = bar
+  for section in sections[..sections.size - 1] {
+    bars = min(left, section.bars)
+    ticks += bars * section.meter.length()
+    left -= bars
+  }
+
+  ticks + left * sections[sections.size - 1].meter.length()
+}
+
 test "the last meter goes on" {
   sections = [(4, 2), (3, 1), (5, 1)].map(((count, bars)) => Section {
     meter: Meter { count, unit: 256 },
     bars,
   })
 
+  expect [0, 1, 2, 3, 4, 5].map(bar => ticks_before(sections, bar) / 256) == [0, 4, 8, 11, 16, 21]
   expect [0, 1, 2, 3, 4, 99].map(bar => meter_of(sections, bar).count) == [4, 4, 3, 5, 5, 5]
 }

@@ -91,6 +91,17 @@ test "a time is exact inside eight of the largest tuplets, at the end of the fas
   expect grid.time(32 * 1024) - grid.time(0) == 595_738
 }
 
+// A command line has no room for a longer list.
+test "tempos may change long after the last note, however many bars they're given" with scenarios {
+  most = Int.max_value()
+  tempos = "1x{most},1.001x{most},".repeat(3000) + "60"
+  scenarios.run(main.main, autostart: false, () => {
+    listed = run_command("-t {tempos} -m 999/1x{most},999/1 --shortest 1/1 -d 0", input: "0 480")
+    expect listed.exit_code == 0
+    expect listed == run_command("-t 1 -m 999/1 --shortest 1/1 -d 0", input: "0 480")
+  })
+}
+
 test "a number that's just past the end of its range is refused" with scenarios {
   (options, times) = each(
     ("-t 60", "1000000.000001"),

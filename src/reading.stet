@@ -38,7 +38,7 @@ pub spec fn Reading.then(self, next: Reading) -> Reading {
 
 // The total cost of writing a piece as these bars, in millionths of a point.
 pub spec fn total_cost(bars: [Bar], piece: Piece, weights: Weights) -> Int {
-  reading = of_bars(bars, timeline.of(piece.timing))
+  reading = of_bars(bars, timeline.of(piece.timing, piece.sections))
   weights.error.units * timing_error(reading.starts, piece.times) + notation_cost(reading, weights)
 }
 

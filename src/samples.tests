@@ -1,11 +1,16 @@
 // Short ways to build rhythms and timings in tests.
 import ./grid { Grid }
+import ./piece { Section }
 import ./rhythm { Bar, Item, Meter, Note, Ratio, Tuplet, ticks_per_whole }
-import ./timing { Tempo, Timing }
+import ./timing { Passage, Tempo, Timing }
 
-pub fn steady(tempo: Tempo) -> Timing { Timing { start: 0, tempo } }
+pub fn steady(tempo: Tempo) -> Timing {
+  Timing { start: 0, passages: [Passage { tempo, bars: 1 }] }
+}
 
-pub fn grid_at(tempo: Tempo) -> Grid { Grid.new(steady(tempo)) }
+pub fn grid_at(tempo: Tempo) -> Grid {
+  Grid.new(steady(tempo), [Section { meter: meter(4, 4), bars: 1 }])
+}
 
 pub fn meter(count: Int, denominator: Int) -> Meter {
   Meter { count, unit: ticks_per_whole / denominator }

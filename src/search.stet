@@ -202,7 +202,7 @@ fn Search.cheapest_bar_lines(self) -> (List<BarLine>, Cost)? {
       and every line in lines { @is_row_at(line.row, line.grid.timeline().time(0)) }
   }
 
-  var grid = Grid.new(@piece.timing), row = @new_row(grid.time(0))
+  var grid = Grid.new(@piece.timing, @piece.sections), row = @new_row(grid.time(0))
   row.offer(0, 0, :begin)
   row.offer_skips()
   proof first_bar_line(self, grid, row)

@@ -1,19 +1,15 @@
 // When each written tick sounds, in numbers of any size. Claims use this, and the code uses a Grid.
+import ./pace { Pace, are_joined }
+import ./piece { Sections }
 import ./rhythm { Plain, Ratio }
 import ./timing { Timing }
 
-// Tick n sounds (origin + n * step) / divisor microseconds after `start`.
-pub spec data Timeline { start: Int, origin: Int, step: Int, divisor: Int }
-  where origin >= 0 and step > 0 and divisor > 0
+// Tick n is (origin + n * step) / divisor ticks into the piece, and `paces` says when that sounds.
+pub spec data Timeline { paces: List<Pace>, origin: Int, step: Int, divisor: Int }
+  where are_joined(paces) and origin >= 0 and step > 0 and divisor > 0
 
-// A quarter has 256 ticks, and lasts a minute divided by the tempo, whose units are thousandths.
-pub spec fn of(timing: Timing) -> Timeline {
-  Timeline {
-    start: timing.start,
-    origin: 0,
-    step: 4 * 60_000_000_000,
-    divisor: 4 * 256 * timing.tempo.units,
-  }
+pub spec fn of(timing: Timing, sections: Sections) -> Timeline {
+  Timeline { paces: pace.paces_of(timing, sections), origin: 0, step: 1, divisor: 1 }
 }
 
 pub spec fn Timeline.starting_at(self, tick: Int) -> Timeline {
@@ -38,13 +34,12 @@ pub spec fn Timeline.inside(self, tick: Int, ratio: Ratio) -> Timeline {
   }
 }
 
-// It's rounded to the nearest microsecond, and a half is rounded up.
 pub spec fn Timeline.time(self, tick: Int) -> Int {
   opaque
 
-  claim if tick >= 0 { result >= @start }
+  claim if tick >= 0 { result >= @paces[0].time }
 
-  @start + (2 * (@origin + tick * @step) + @divisor) / (2 * @divisor)
+  pace.time_at(@paces, @origin + tick * @step, @divisor)
 }
 
 // A later tick never sounds earlier.
@@ -74,7 +69,7 @@ pub proof fn tuplet_keeps_time(timeline: Timeline, start: Int, ratio: Ratio, uni
 }
 
 proof fn same_time(a: Timeline, a_tick: Int, b: Timeline, b_tick: Int, factor: Int) {
-  require a_tick >= 0, b_tick >= 0, factor > 0, a.start == b.start, b.divisor == a.divisor * factor
+  require a_tick >= 0, b_tick >= 0, factor > 0, a.paces == b.paces, b.divisor == a.divisor * factor
   require b.origin + b_tick * b.step == (a.origin + a_tick * a.step) * factor
   claim a.time(a_tick) == b.time(b_tick)
 

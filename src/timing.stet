@@ -5,7 +5,13 @@ pub type Micros = Int
 
 // Quarter notes per minute.
 pub type Rate = Decimal(3)
-pub type Tempo = Rate where 1 <= it <= 10_000, "has to be from 1 to 10000"
+pub type Tempo = Rate where 1 <= it <= 10_000
+
+// Some bars in a row that have the same tempo.
+pub data Passage { tempo: Tempo, bars: Int } where bars >= 1
+
+// The last passage's tempo goes on for as long as the piece does.
+pub type Passages = List<Passage> where it.size > 0
 
 // The first bar begins at `start`.
-pub data Timing { start: Micros, tempo: Tempo }
+pub data Timing { start: Micros, passages: Passages }

@@ -4,7 +4,7 @@
 // what the search pays to end there, and one that goes on past the last line has already lost.
 part of search
 
-spec fn Search.start(self) -> timeline.Timeline { timeline.of(@piece.timing) }
+spec fn Search.start(self) -> timeline.Timeline { timeline.of(@piece.timing, @piece.sections) }
 
 spec fn Search.way_through(self, bars: [Bar]) -> Way {
   @problem().after(Way { done: 0, cost: 0 }, reading.of_bars(bars, @start()))
@@ -272,8 +272,8 @@ proof fn every_rhythm_pays_for_early_notes(
     == total_cost(bars, moved, weights)
       + weights.error.units * time_before_first_bar(played.times, played.timing.start)
 
-  starts = reading.of_bars(bars, timeline.of(played.timing)).starts
-  reading.starts_lie_within_bars(bars, timeline.of(played.timing))
+  starts = reading.of_bars(bars, timeline.of(played.timing, played.sections)).starts
+  reading.starts_lie_within_bars(bars, timeline.of(played.timing, played.sections))
   prove reading.timing_error(starts, played.times)
     == reading.timing_error(starts, moved.times)
       + time_before_first_bar(played.times, played.timing.start)
@@ -330,7 +330,7 @@ proof fn last_bar_starts_a_note(bars: [Bar], played: Piece, allowed: Limits, wei
   claim if bars.last() is some(bar) { onsets(bar.items) > 0 }
 
   if bars.last() is some(bar) and onsets(bar.items) <= 0 {
-    start = timeline.of(played.timing)
+    start = timeline.of(played.timing, played.sections)
     shorter = bars[..bars.size - 1]
     reading.starts_lie_within_bars(bars, start)
     reading.starts_lie_within_bars(shorter, start)
