@@ -38,7 +38,7 @@ spec fn is_in_block(fourth: Plain, start: Int, end: Int) -> Bool {
 }
 
 // Meters such as 6/8 and 12/8 are counted in beats of three pulses.
-fn is_compound(meter: Meter) -> Bool { meter.count > 3 and meter.count % 3 == 0 }
+pub fn is_compound(meter: Meter) -> Bool { meter.count > 3 and meter.count % 3 == 0 }
 
 // Whether a reader can still see the beat if one note or bracket runs from `start` to `end`.
 pub fn shows_the_beat(meter: Meter, start: Int, end: Int) -> Bool {

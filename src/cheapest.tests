@@ -9,7 +9,7 @@ import ./plain_search
 import ./rhythm { Meter, Ratio }
 import ./samples { meter, steady }
 import ./search
-import ./timing { Passage, Rate, Timing }
+import ./timing { Passage, Rate, Tapped, Timing }
 
 type World { meters: List<Meter>, limits: Limits }
 
@@ -102,21 +102,37 @@ test "no allowed rhythm is cheaper than the one that's found" {
   }
 }
 
-// The first bar may begin before the first note, or after several.
+// The first bar may begin before the first note, or after several. Taps may run out before the
+// notes do, and one gap may be many times as long as the next.
 fn any_timing(edit rng: random.Rng) -> Timing {
   start = rng.below(1_500_000) - 1_000_000
+  if rng.below(3) > 0 {
+    (tapped, usual) = if rng.below(2) == 0 {
+      (Tapped.beats, 300_000)
+    } else {
+      (Tapped.downbeats, 1_000_000)
+    }
+
+    var times: List<Int> = [start]
+    for tap in 0..1 + rng.below(8) {
+      times.push(times[tap] + usual / 3 + rng.below(pick(edit rng, [1, usual, 4 * usual])))
+    }
+
+    return :taps(tapped, times)
+  }
+
   passages = List.filled_by(1 + rng.below(4), _ => Passage {
     tempo: Rate.units(pick(edit rng, [40_000, 70_000, 70_000, 97_500, 144_000, 333_333])),
     bars: 1 + rng.below(2),
   })
 
-  Timing { start, passages }
+  :tempos(start, passages)
 }
 
 test "none is cheaper by the timing that the player gave" {
   set_time_limit(120s)
   chosen = worlds()[each(0..7)]
-  for seed in 0..80 {
+  for seed in 0..150 {
     var rng = random.new(u64(seed))
     piece = Piece { ..any_piece(edit rng, chosen.meters), timing: any_timing(edit rng) }
     expect_both_models_agree(piece, chosen.limits, any_weights(edit rng))
@@ -160,6 +176,14 @@ test "none is cheaper at the default limits, or at wider ones" {
       if seed % 2 == 0 { exact_weights } else { any_weights(edit rng) },
     )
   }
+}
+
+test "none is cheaper by the timing that the player gave, at the default limits" {
+  set_time_limit(120s)
+  chosen = world([(4, 4), (3, 4), (6, 8), (7, 8), (2, 2)], 32, 2, default_ratios)
+  var rng = random.new(u64(each(0..24)))
+  piece = Piece { ..any_piece(edit rng, chosen.meters), timing: any_timing(edit rng) }
+  expect_cheapest(piece, chosen.limits, exact_weights)
 }
 
 // The search first tries these at a discount, at which a tie is cheaper than moving ten notes.

@@ -2,11 +2,38 @@
 // the program's.
 import ./piece { Piece }
 import ./rhythm { Meter }
-import ./timing { Passage, Tempo }
+import ./timing { Passage, Tapped, Tempo }
 
 // Returns the time in microseconds of the place that's `top / bottom` 1024th notes into the piece.
 pub fn micros(piece: Piece, top: i128, bottom: i128) -> i128 {
-  by_tempos(piece, piece.timing.start, piece.timing.passages, top, bottom)
+  match piece.timing {
+    :tempos(start, passages) => by_tempos(piece, start, passages, top, bottom)
+    :taps(tapped, times) => by_taps(piece, tapped, times, top, bottom)
+  }
+}
+
+fn by_taps(piece: Piece, tapped: Tapped, times: [Int], top: i128, bottom: i128) -> i128 {
+  var tap = 0, tick = 0, bar = 0
+  loop {
+    meter = meter_of(piece, bar)
+    gap = meter.count * meter.unit / taps_in(meter, tapped)
+    for _ in 0..taps_in(meter, tapped) {
+      if top < (tick + gap) * bottom or tap == times.size - 2 {
+        return times[tap]
+          + nearest((top - tick * bottom) * (times[tap + 1] - times[tap]), gap * bottom)
+      }
+
+      tap += 1
+      tick += gap
+    }
+
+    bar += 1
+  }
+}
+
+pub fn taps_in(meter: Meter, tapped: Tapped) -> Int {
+  if tapped is :downbeats { return 1 }
+  if meter.count != 3 and meter.count % 3 == 0 { meter.count / 3 } else { meter.count }
 }
 
 fn by_tempos(piece: Piece, start: Int, passages: [Passage], top: i128, bottom: i128) -> i128 {

@@ -1,9 +1,10 @@
-// Reads the times, tempos, meters, tuplets and note lengths that the user wrote.
+// Reads the times, taps, tempos, meters, tuplets and note lengths that the user wrote.
 //
 // The largest numbers are far beyond any music, and keep the exact times of grid.stet in 128 bits.
 import ./piece { Section, Sections }
 import ./rhythm { Meter, Plain, Ratio, ticks_per_whole }
-import ./timing { Micros, Passage, Passages, Rate, Tempo }
+import ./taps
+import ./timing { Micros, Passage, Passages, Rate, Tapped, Taps, Tempo, is_a_tempo, max_tempo }
 
 pub type Invalid { pub readonly message: Text }
 
@@ -31,24 +32,71 @@ fn with_line_feeds(text: Str) -> Text {
   plain
 }
 
-// Reads times in seconds, with spaces or line breaks between them. A # starts a comment.
+// A word of a file of times, with the number of its line.
+type Word { text: Str, line: Int }
+
+// Spaces or line feeds stand between the words. A # starts a comment.
+fn words(text: Str) -> List<Word> {
+  var found = List<Word>()
+  for index, line in text.lines() {
+    for word in line.cut('#').0.words() { found.push(Word { text: word, line: index + 1 }) }
+  }
+
+  found
+}
+
+// Reads the times of the notes, in seconds.
 pub fn times(text: Str) -> List<Micros> {
   // The notes are in the order that they were played.
   claim if succeeds { result.is_sorted() }
 
+  plain = with_line_feeds(text)
   var found = List<Micros>()
-  for index, line in with_line_feeds(text).lines() {
-    for word in line.cut('#').0.words() {
-      time = micros(word) else fail Invalid { message: "line {index + 1}: {not_a_time(word)}" }
-      if found.last() is some(previous) and time < previous {
-        fail Invalid { message: "line {index + 1}: {word} is earlier than the note before it" }
-      }
-
-      found.push(time)
+  for word in words(plain) {
+    time = micros(word.text)
+      else fail Invalid { message: "line {word.line}: {not_a_time(word.text)}" }
+    if found.last() is some(previous) and time < previous {
+      fail Invalid { message: "line {word.line}: {word.text} is earlier than the note before it" }
     }
+
+    found.push(time)
   }
 
   found
+}
+
+// Reads the times of the taps, which are laid out as those of the notes are.
+pub fn tap_times(text: Str, tapped: Tapped, sections: Sections) -> Taps {
+  plain = with_line_feeds(text)
+  listed = words(plain)
+  ticks = taps.ticks(sections, tapped, listed.size)
+  var found = List<Micros>()
+  for tap, word in listed {
+    place = "line {word.line}"
+    time = micros(word.text) else fail bad_taps(tapped, "{place}: {not_a_time(word.text)}")
+    if found.last() is some(previous) {
+      if time <= previous {
+        fail bad_taps(tapped, "{place}: {word.text} isn't later than the tap before it")
+      }
+
+      if not is_a_tempo(ticks[tap] - ticks[tap - 1], time - previous) {
+        fail bad_taps(
+          tapped,
+          "{place}: the gap before {word.text} means a tempo outside 1 to {max_tempo}",
+        )
+      }
+    }
+
+    found.push(time)
+  }
+
+  if found.size < 2 { fail bad_taps(tapped, "there have to be two taps or more") }
+  found
+}
+
+// Names the option that gave the taps.
+pub fn bad_taps(tapped: Tapped, problem: Str) -> Invalid {
+  Invalid { message: "--{tapped.name}: {problem}" }
 }
 
 // Reads the moment when the first bar begins.
@@ -72,7 +120,7 @@ pub fn passages(text: Str) -> Passages {
   for part in text.split(',') {
     word = part.trim()
     found.push(passage(word) else fail Invalid {
-      message: "--tempo: '{word}' isn't a tempo such as 72, or 90x16 for sixteen bars. A tempo is from 1 to 10000, with at most 3 decimal places",
+      message: "--tempo: '{word}' isn't a tempo such as 72, or 90x16 for sixteen bars. A tempo is from 1 to {max_tempo}, with at most 3 decimal places",
     })
   }
 

@@ -62,6 +62,35 @@ test "a time has to be a number in range" {
 
 expect times("1\n0.5") fails Invalid { message: "line 2: 0.5 is earlier than the note before it" }
 
+fn beats(text: Str, meters: Str = "4/4") -> Taps { tap_times(text, :beats, sections(meters, 1)) }
+
+expect beats("\u{feff}-1 # one\r-0.5000004\t2e-1\n") == [-1_000_000, -500_000, 200_000]
+
+test "a faulty tap is refused with its line" {
+  (text, problem) = each(
+    ("0\n\nsoon", "line 3: 'soon' isn't a number of seconds from -1000000 to 1000000"),
+    ("0 1\r1.0000001", "line 2: 1.0000001 isn't later than the tap before it"),
+    ("0 1\r\n0.5 2\nsoon", "line 2: 0.5 isn't later than the tap before it"),
+    ("0\n1\n1.005999", "line 3: the gap before 1.005999 means a tempo outside 1 to 10000"),
+    ("0\n60.000001", "line 2: the gap before 60.000001 means a tempo outside 1 to 10000"),
+    ("", "there have to be two taps or more"),
+    ("1 # 2", "there have to be two taps or more"),
+  )
+
+  expect beats(text) fails Invalid { message: "--beats: {problem}" }
+}
+
+test "a gap's tempo is judged by the meter of the bar that it's in" {
+  // A quarter, two halves and two dotted quarters, at the slowest and the fastest tempo.
+  meters = "1/4,2/2,6/8"
+  expect beats("0 60 180 300 390 480", meters).size == 6
+  expect beats("0 0.006 0.018 0.030 0.039 0.048", meters).size == 6
+  expect beats(
+    each("0 61", "0 60 180 300 391", "0 0.006 0.017", "0 0.006 0.018 0.030 0.038"),
+    meters,
+  ) fails Invalid { .. }
+}
+
 expect passages("90x16, 72.5")
   == [Passage { tempo: 90, bars: 16 }, Passage { tempo: 72.5, bars: 1 }]
 
@@ -114,6 +143,7 @@ test "the shortest note is a plain one" {
 
 test "no text makes a reader panic" (text: Text) {
   _ = times(text) catch _ {}
+  _ = beats(text) catch _ {}
   _ = start(text) catch _ {}
   _ = passages(text) catch _ {}
   _ = sections(text, 32) catch _ {}

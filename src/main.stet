@@ -1,4 +1,4 @@
-// quantize --tempo LIST [OPTIONS] [FILE]
+// quantize (--tempo LIST | --beats FILE | --downbeats FILE) [OPTIONS] [FILE]
 //
 // Reads the moments when notes began, and prints the cheapest written rhythm with its costs.
 import cli
@@ -9,17 +9,19 @@ import ./grid { Grid }
 import ./input
 import ./limits { Depth, Limits }
 import ./notation
-import ./piece { Piece }
+import ./piece { Piece, Sections }
 import ./report
 import ./search
-import ./timing { Timing }
+import ./timing { Tapped, Timing }
 
 // Turns the times when notes began into written rhythm. FILE, or else standard input, has the times
 // in seconds.
 data Options {
   file: cli.FileOrDash?,
-  tempo: Text,                    // quarter notes per minute, as in 90, or 90x16,72 for a change
-  start: Text = "0",              // when the first bar begins
+  tempo: Text?,                   // quarter notes per minute, as in 90, or 90x16,72 for a change
+  start: Text?,                   // when the first bar begins, with --tempo (0 by default)
+  beats: cli.File?,               // in place of --tempo, a file with the time of every beat
+  downbeats: cli.File?,           // in place of --tempo, a file with the time of every bar line
   meters: Text = "4/4",           // each bar's meter, as in 4/4x8,6/8,3/4, where the last goes on
   max_depth: Depth = 2,           // how deeply tuplets may nest: 0 for no tuplets, 1 for no nesting
   tuplets: Text = "3:2,5:4,7:4",  // the tuplets that may be used
@@ -33,6 +35,10 @@ data Options {
   subdivision_cost: Weight = 25,  // for each note or bracket that starts between a tuplet's pulses
   notes: Bool,                    // also list each note, with how far it was moved
 }
+  where [tempo is not none, beats is not none, downbeats is not none].count(given => given) == 1,
+    "exactly one of --tempo, --beats and --downbeats is needed",
+    start is none or tempo is not none,
+    "--start can't be given with --beats or --downbeats, since the first tap starts the first bar"
 
 Options is cli.Cli {
   file as "FILE",
@@ -56,13 +62,25 @@ fn Options.weights(self) -> Weights {
   }
 }
 
+fn Options.timing(self, sections: Sections) -> Timing {
+  if @beats is some(file) { return read_taps(file.path(), :beats, sections) }
+  if @downbeats is some(file) { return read_taps(file.path(), :downbeats, sections) }
+  tempos = @tempo else panic("one of the three is given")
+  :tempos(input.start(@start else "0"), input.passages(tempos))
+}
+
+fn read_taps(file: Path, tapped: Tapped, sections: Sections) -> Timing {
+  contents = io.reader(file).read_all() catch e { fail input.bad_taps(tapped, "{e}") }
+  :taps(tapped, input.tap_times(contents.utf8_lossy(), tapped, sections))
+}
+
 // Returns all that the command prints. The options are checked before any input is waited for.
 fn transcribe(options: Options) -> Text {
   shortest = input.shortest(options.shortest)
   limits = Limits { max_depth: options.max_depth, shortest, ratios: input.ratios(options.tuplets) }
   sections = input.sections(options.meters, shortest)
   weights = options.weights()
-  timing = Timing { start: input.start(options.start), passages: input.passages(options.tempo) }
+  timing = options.timing(sections)
 
   reader = io.reader_or_stdin(options.file?.path())
   times = input.times(reader.read_all().utf8_lossy())

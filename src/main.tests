@@ -1,5 +1,5 @@
 // These tests run the real main on a simulated machine.
-import server/scenarios { CommandResult, run_command, start_command }
+import server/scenarios { CommandResult, run_command, start_command, write_file }
 
 const melody = "0.01 0.51 0.66 0.84 1.0 1.73 2.97\n"
 
@@ -75,6 +75,59 @@ test "--tempo takes a list" with scenarios {
     expect run_command("-t 90x16,0 melody") == refusal(
       "--tempo: '0' isn't a tempo such as 72, or 90x16 for sixteen bars. A tempo is from 1 to 10000, with at most 3 decimal places"
     )
+  })
+}
+
+test "a note moves across a tap, and a tuplet spans one" with scenarios {
+  with_tool(() => {
+    write_file("taps", "2 2.5 3 3.6 4.4")
+    expect bars("--beats taps", "2 2.47 3.03 3.4 3.87") == "1  4/4  | 1/4 1/4 3:2[1/4 1/4 1/4] |"
+  })
+}
+
+test "spare taps add no bars" with scenarios {
+  with_tool(() => {
+    write_file("taps", "1 3 6 7 8")
+    expect bars("--downbeats taps", "1 2 3") == "1  4/4  | 1/2 1/2 |\n2  4/4  | 1/1 |"
+  })
+}
+
+test "the timing has to come from just one option" with scenarios {
+  with_tool(() => {
+    write_file("taps", "0 0.5 1")
+    for options in [
+      "",
+      "--start 1",
+      "-t 60 --beats taps",
+      "-t 60 --downbeats taps",
+      "--beats taps --downbeats taps",
+      "-t 60 --beats taps --downbeats taps",
+    ] {
+      expect run_command("melody {options}")
+        == refusal("exactly one of --tempo, --beats and --downbeats is needed (see --help)")
+    }
+
+    for option in ["--beats", "--downbeats"] {
+      expect run_command("{option} taps --start 0", input: "0 1") == refusal(
+        "--start can't be given with --beats or --downbeats, since the first tap starts the first bar (see --help)"
+      )
+    }
+  })
+}
+
+test "bad taps are refused with their option, even spare ones" with scenarios {
+  with_tool(() => {
+    write_file("bounced", "0\n0.5\n0.504 # the key bounced\n1\n")
+    write_file("single", "# only one\n0.25\n")
+    write_file("spare", "0 2 4 6 8\n249")
+    expect run_command("--beats bounced", input: "0 1\n")
+      == refusal("--beats: line 3: the gap before 0.504 means a tempo outside 1 to 10000")
+    expect run_command("--downbeats single", input: "0 1\n")
+      == refusal("--downbeats: there have to be two taps or more")
+    expect run_command("--downbeats spare", input: "0 1\n")
+      == refusal("--downbeats: line 2: the gap before 249 means a tempo outside 1 to 10000")
+    expect run_command("--beats missing melody")
+      == refusal("--beats: \"missing\": no such file or folder")
   })
 }
 

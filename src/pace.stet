@@ -3,7 +3,8 @@
 //
 // A place is `top / bottom` ticks after the start of the first bar.
 import ./piece { Sections, bar_line }
-import ./timing { Passage, Tempo, Timing }
+import ./taps
+import ./timing { Passage, Tapped, Taps, Tempo, Timing }
 
 // The place `tick` sounds at `time`, and from there on every `ticks` ticks last `micros`.
 pub spec data Pace { tick: Int, time: Int, micros: Int, ticks: Int } where micros > 0 and ticks > 0
@@ -39,7 +40,28 @@ pub spec fn are_joined(paces: [Pace]) -> Bool {
 pub spec fn paces_of(timing: Timing, sections: Sections) -> List<Pace> {
   claim are_joined(result)
 
-  of_passages(timing.start, timing.passages, sections)
+  match timing {
+    :tempos(start, passages) => of_passages(start, passages, sections)
+    :taps(tapped, times) => of_taps(tapped, times, sections, times.size - 1)
+  }
+}
+
+// The paces of the first `count` gaps between taps. In each, written time passes evenly. The last
+// tap starts no pace, so the last gap's goes on.
+pub spec fn of_taps(tapped: Tapped, times: Taps, sections: Sections, count: Int) -> List<Pace> {
+  require 0 <= count < times.size
+  claim result.size == count
+
+  if count == 0 { return [] }
+  tick = taps.tick_of(sections, tapped, count - 1)
+  of_taps(tapped, times, sections, count - 1) + [
+    Pace {
+      tick,
+      time: times[count - 1],
+      micros: times[count] - times[count - 1],
+      ticks: taps.tick_of(sections, tapped, count) - tick,
+    },
+  ]
 }
 
 // A new tempo counts from the rounded time of its bar line. Equal neighbors are no change.

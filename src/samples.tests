@@ -4,9 +4,7 @@ import ./piece { Section }
 import ./rhythm { Bar, Item, Meter, Note, Ratio, Tuplet, ticks_per_whole }
 import ./timing { Passage, Tempo, Timing }
 
-pub fn steady(tempo: Tempo) -> Timing {
-  Timing { start: 0, passages: [Passage { tempo, bars: 1 }] }
-}
+pub fn steady(tempo: Tempo) -> Timing { :tempos(0, [Passage { tempo, bars: 1 }]) }
 
 pub fn grid_at(tempo: Tempo) -> Grid {
   Grid.new(steady(tempo), [Section { meter: meter(4, 4), bars: 1 }])

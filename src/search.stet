@@ -91,7 +91,10 @@ pub fn quantize(piece: Piece, limits: Limits, weights: Weights) -> List<Bar> {
 
   // A note from before the first bar has to move as far as the bar in any rhythm, so only the rest
   // of its move is searched. Otherwise it would lengthen the reach for the whole piece.
-  from_first_bar = Piece { ..piece, times: piece.times.map(time => max(time, piece.timing.start)) }
+  from_first_bar = Piece {
+    ..piece,
+    times: piece.times.map(time => max(time, piece.timing.start())),
+  }
 
   var reach = first_reach, tie_limit = weights.of_error(first_tie_worth)
   loop {

@@ -2,8 +2,8 @@
 // bar.
 import ./pace { Pace, are_joined }
 import ./piece { Sections, ticks_before }
-import ./rhythm { ticks_per_whole }
-import ./timing { Micros, Passages, Tempo, Timing }
+import ./taps
+import ./timing { Micros, Passages, Tapped, Taps, Tempo, Timing, micros_per_tick }
 
 // Time passes evenly in a span. Its place `tick` sounds at `time`, and from there on every `ticks`
 // ticks last `micros`. A list of tempos may change far beyond any note, hence the wide numbers.
@@ -30,11 +30,30 @@ pub spec fn TempoMap.paces(self) -> List<Pace> { @spans.map(span => span.pace())
 pub fn TempoMap.new(timing: Timing, sections: Sections) -> TempoMap {
   claim result.paces() == pace.paces_of(timing, sections)
 
-  TempoMap { spans: of_passages(timing.start, timing.passages, sections) }
+  spans = match timing {
+    :tempos(start, passages) => of_passages(start, passages, sections)
+    :taps(tapped, times) => of_taps(tapped, times, sections)
+  }
+
+  TempoMap { spans }
 }
 
-// How long a tick would last at the smallest unit of tempo, a thousandth of a quarter per minute.
-const micros_per_tick = 60_000_000 * 1000 / (ticks_per_whole / 4)
+fn of_taps(tapped: Tapped, times: Taps, sections: Sections) -> List<Span> {
+  claim result.map(span => span.pace()) == pace.of_taps(tapped, times, sections, times.size - 1)
+
+  ticks = taps.ticks(sections, tapped, times.size)
+  var spans = List<Span>()
+  for tap in 0..times.size - 1 {
+    spans.push(Span {
+      tick: ticks[tap],
+      time: times[tap],
+      micros: times[tap + 1] - times[tap],
+      ticks: ticks[tap + 1] - ticks[tap],
+    })
+  }
+
+  spans
+}
 
 fn at_tempo(tick: i128, time: i128, tempo: Tempo) -> Span {
   Span { tick, time, micros: micros_per_tick, ticks: tempo.units }

@@ -6,9 +6,7 @@ fn quarters(timing: Timing, meters: Str, places: [Int]) -> List<Micros> {
   places.map(quarter => map.time_at(quarter * 256, 1))
 }
 
-fn tempos(list: Str, start: Micros = 0) -> Timing {
-  Timing { start, passages: input.passages(list) }
-}
+fn tempos(list: Str, start: Micros = 0) -> Timing { :tempos(start, input.passages(list)) }
 
 test "tempos and meters count their bars separately" {
   expect quarters(tempos("60x2,120x2,30"), "1/4,2/4x2,3/4", [1, 3, 5, 8, 9])
@@ -27,4 +25,14 @@ test "equal neighbors are no change of tempo" {
 test "half a microsecond goes later, even before second 0" {
   // A quarter lasts 117,187.5 microseconds.
   expect quarters(tempos("512", start: -200_000), "4/4", [1, 3]) == [-82_812, 151_563]
+}
+
+test "written time passes evenly between two taps" {
+  expect quarters(:taps(:downbeats, [-1000, 2000, 2400]), "3/4,2/2", [0, 1, 3, 4, 7])
+    == [-1000, 0, 2000, 2100, 2400]
+}
+
+test "after the last tap, a quarter keeps its exact length in any meter" {
+  expect quarters(:taps(:downbeats, [0, 5000, 6000]), "3/4x2,1/4x2,6/8", [7, 8, 11, 3006])
+    == [6333, 6667, 7667, 1_006_000]
 }

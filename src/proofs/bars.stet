@@ -253,7 +253,7 @@ proof fn more_bars_gain_nothing(
 spec fn is_from_first_bar(moved: Piece, played: Piece) -> Bool {
   moved.timing == played.timing
     and moved.sections == played.sections
-    and moved.times == played.times.map(time => max(time, played.timing.start))
+    and moved.times == played.times.map(time => max(time, played.timing.start()))
 }
 
 spec fn time_before_first_bar(times: [Int], start: Int) -> Int {
@@ -270,13 +270,13 @@ proof fn every_rhythm_pays_for_early_notes(
   require is_from_first_bar(moved, played), is_allowed(bars, played, allowed)
   claim total_cost(bars, played, weights)
     == total_cost(bars, moved, weights)
-      + weights.error.units * time_before_first_bar(played.times, played.timing.start)
+      + weights.error.units * time_before_first_bar(played.times, played.timing.start())
 
   starts = reading.of_bars(bars, timeline.of(played.timing, played.sections)).starts
   reading.starts_lie_within_bars(bars, timeline.of(played.timing, played.sections))
   prove reading.timing_error(starts, played.times)
     == reading.timing_error(starts, moved.times)
-      + time_before_first_bar(played.times, played.timing.start)
+      + time_before_first_bar(played.times, played.timing.start())
 }
 
 proof fn early_notes_change_no_choice(
