@@ -12,6 +12,7 @@ import ./notation
 import ./piece { Piece, Sections }
 import ./report
 import ./search
+import ./tempo_map { TempoMap }
 import ./timing { Tapped, Timing }
 
 // Turns the times when notes began into written rhythm. FILE, or else standard input, has the times
@@ -33,6 +34,7 @@ data Options {
   tuplet_cost: Weight = 12,       // for each tuplet, times its first number
   nesting_cost: Weight = 20,      // for each tuplet, times the number of tuplets around it
   subdivision_cost: Weight = 25,  // for each note or bracket that starts between a tuplet's pulses
+  bars: Bool,                     // also list each bar, with its start and its tempo
   notes: Bool,                    // also list each note, with how far it was moved
 }
   where [tempo is not none, beats is not none, downbeats is not none].count(given => given) == 1,
@@ -90,6 +92,10 @@ fn transcribe(options: Options) -> Text {
   counts = costs.tally(bars, piece.times, Grid.new(piece.timing, piece.sections))
   var parts = List<Text>()
   if not bars.is_empty() { parts.push(notation.write_bars(bars)) }
+  if options.bars {
+    parts.push(report.write_bar_lines(bars, TempoMap.new(piece.timing, piece.sections)))
+  }
+
   if options.notes { parts.push(report.write_notes(piece.times, counts.onsets)) }
   parts.push(report.write_costs(counts, weights))
   parts.join("\n")

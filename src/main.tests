@@ -85,6 +85,10 @@ test "a note moves across a tap, and a tuplet spans one" with scenarios {
   })
 }
 
+test "with no notes, --bars has only its heading" with scenarios {
+  with_tool(() => { expect bars("-t 60 --bars", "") == "bar  starts (s)  tempo" })
+}
+
 test "spare taps add no bars" with scenarios {
   with_tool(() => {
     write_file("taps", "1 3 6 7 8")

@@ -1,8 +1,25 @@
-// The tables that say what a rhythm costs, and how far it moves each note.
+// The tables that say what a rhythm costs, when its bars start, and how far it moves each note.
 import decimal
 import unicode
 import ./costs { Cost, Onset, Tally, Weights }
+import ./rhythm { Bar }
+import ./tempo_map { TempoMap }
 import ./timing { Micros }
+
+pub fn write_bar_lines(bars: [Bar], map: TempoMap) -> Text {
+  var rows: List<List<Text>> = [["bar", "starts (s)", "tempo"]], start = 0
+  for index, bar in bars {
+    end = start + bar.meter.length()
+    rows.push([
+      "{index + 1}",
+      decimal.text(map.time_at(start, 1), 6),
+      map.tempo_between(start, end).text(),
+    ])
+    start = end
+  }
+
+  unicode.format_table(rows, [:right; 3])
+}
 
 pub fn write_notes(times: [Micros], onsets: [Onset]) -> Text {
   var rows: List<List<Text>> = [["note", "bar", "played (s)", "written (s)", "moved (ms)"]]

@@ -3,7 +3,7 @@
 import ./pace { Pace, are_joined }
 import ./piece { Sections, ticks_before }
 import ./taps
-import ./timing { Micros, Passages, Tapped, Taps, Tempo, Timing, micros_per_tick }
+import ./timing { Micros, Passages, Rate, Tapped, Taps, Tempo, Timing, micros_per_tick }
 
 // Time passes evenly in a span. Its place `tick` sounds at `time`, and from there on every `ticks`
 // ticks last `micros`. A list of tempos may change far beyond any note, hence the wide numbers.
@@ -85,3 +85,18 @@ pub fn TempoMap.time_at(self, top: i128, bottom: i128) -> Micros {
 
   Int(@span_at(top / bottom).time_at(top, bottom))
 }
+
+// Returns the quarters between two bar lines, divided by the exact minutes between them. A half of
+// the last decimal goes up.
+pub fn TempoMap.tempo_between(self, from: Int, to: Int) -> Rate {
+  require 0 <= from < to
+
+  // The times aren't rounded, so they're fractions over the product of their spans' ticks.
+  (first, last) = (@span_at(from), @span_at(to - 1))
+  length = last.scaled_time(to) * first.ticks - first.scaled_time(from) * last.ticks
+  at_one_unit = i128(to - from) * micros_per_tick * first.ticks * last.ticks
+  Rate.units(Int((at_one_unit + length / 2) / length))
+}
+
+// Returns when a whole tick sounds, multiplied by `ticks` to keep it exact.
+fn Span.scaled_time(self, tick: Int) -> i128 { @time * @ticks + (tick - @tick) * @micros }

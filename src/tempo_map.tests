@@ -36,3 +36,18 @@ test "after the last tap, a quarter keeps its exact length in any meter" {
   expect quarters(:taps(:downbeats, [0, 5000, 6000]), "3/4x2,1/4x2,6/8", [7, 8, 11, 3006])
     == [6333, 6667, 7667, 1_006_000]
 }
+
+fn tempo_of_quarter(timing: Timing, meters: Str, quarter: Int) -> Rate {
+  TempoMap.new(timing, input.sections(meters, 1)).tempo_between(quarter * 256, (quarter + 1) * 256)
+}
+
+test "a bar's tempo is the one given, however its bar lines are rounded" {
+  expect [0, 1, 2].map(bar => tempo_of_quarter(tempos("9999.999x2,1.001"), "1/4", bar))
+    == [9999.999, 9999.999, 1.001]
+}
+
+test "with taps, a bar's tempo comes from its exact length, and a half goes up" {
+  // A quarter lasts 6,333 and a third microseconds, and then 7.68 s, which means 7.8125.
+  expect tempo_of_quarter(:taps(:downbeats, [0, 19_000]), "3/4,1/4", each(3..6)) == 9473.684
+  expect tempo_of_quarter(:taps(:beats, [0, 7_680_000]), "1/4", 0) == 7.813
+}

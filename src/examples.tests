@@ -1,0 +1,207 @@
+// Whole runs that follow the player's tempo, as the owner worked them out.
+import server/scenarios { CommandResult, run_command }
+import ./main
+
+fn expect_run(options: Str, taps: Str, times: Str, printed: Str) {
+  scenarios.run(main.main, autostart: false, files: [("taps.txt", taps)], () => {
+    expect run_command(options, input: times) == CommandResult { stdout: printed }
+  })
+}
+
+test "a late start, with one tempo" with scenarios {
+  printed = """
+    1  3/4  | 1/4 1/8 1/8 1/4 |
+    2  3/4  | 3/4 |
+
+    bar  starts (s)    tempo
+      1   12.400000  120.000
+      2   13.900000  120.000
+
+    note  bar  played (s)  written (s)  moved (ms)
+       1    1   12.370000    12.400000      30.000
+       2    1   12.900000    12.900000       0.000
+       3    1   13.150000    13.150000       0.000
+       4    1   13.410000    13.400000     -10.000
+       5    2   13.880000    13.900000      20.000
+
+                       amount  each  cost
+    timing error (ms)      60     1    60
+    ties and rests          0    15     0
+    dots                    1     5     5
+    beams                   2    10    20
+    tuplet numbers          0    12     0
+    nesting                 0    20     0
+    subdivisions            0    25     0
+    total                              85
+
+    """
+
+  expect_run(
+    "--tempo 120 --start 12.4 --meters 3/4 --bars --notes",
+    "",
+    "12.37 12.9 13.15 13.41 13.88\n",
+    printed,
+  )
+}
+
+test "changes of tempo that don't line up with those of meter" with scenarios {
+  printed = """
+    1  2/4  | 1/4 1/4 |
+    2  2/4  | 1/4 1/4 |
+    3  2/4  | 1/4 1/4 |
+    4  3/8  | ~1/8 1/8 1/8 |
+    5  2/4  | 1/4 1/4 |
+
+    bar  starts (s)   tempo
+      1    0.000000  70.000
+      2    1.714286  70.000
+      3    3.428571  90.000
+      4    4.761904  90.000
+      5    5.761904  52.500
+
+    note  bar  played (s)  written (s)  moved (ms)
+       1    1    0.000000     0.000000       0.000
+       2    1    0.860000     0.857143      -2.857
+       3    2    1.710000     1.714286       4.286
+       4    2    2.580000     2.571429      -8.571
+       5    3    3.430000     3.428571      -1.429
+       6    3    4.100000     4.095238      -4.762
+       7    4    5.095000     5.095238       0.238
+       8    4    5.430000     5.428571      -1.429
+       9    5    5.760000     5.761904       1.904
+      10    5    6.900000     6.904761       4.761
+
+                       amount  each    cost
+    timing error (ms)  30.237     1  30.237
+    ties and rests          1    15      15
+    dots                    0     5       0
+    beams                   3    10      30
+    tuplet numbers          0    12       0
+    nesting                 0    20       0
+    subdivisions            0    25       0
+    total                            75.237
+
+    """
+
+  expect_run(
+    "--tempo 70,70,90x2,52.5 --meters 2/4x3,3/8,2/4 --bars --notes",
+    "",
+    "0 0.86 1.71 2.58 3.43 4.1 5.095 5.43 5.76 6.9\n",
+    printed,
+  )
+}
+
+test "beats that slow down, with a triplet across a tap" with scenarios {
+  printed = """
+    1  4/4  | 1/4 1/8 1/8 3:2[1/4 1/4 1/4] |
+    2  4/4  | 1/4 3/4 |
+
+    bar  starts (s)    tempo
+      1    2.000000  100.000
+      2    4.400000   48.000
+
+    note  bar  played (s)  written (s)  moved (ms)
+       1    1    2.000000     2.000000       0.000
+       2    1    2.500000     2.500000       0.000
+       3    1    2.750000     2.750000       0.000
+       4    1    3.000000     3.000000       0.000
+       5    1    3.400000     3.400000       0.000
+       6    1    3.870000     3.866667      -3.333
+       7    2    4.410000     4.400000     -10.000
+       8    2    5.400000     5.400000       0.000
+
+                       amount  each    cost
+    timing error (ms)  13.333     1  13.333
+    ties and rests          0    15       0
+    dots                    1     5       5
+    beams                   2    10      20
+    tuplet numbers          3    12      36
+    nesting                 0    20       0
+    subdivisions            0    25       0
+    total                            74.333
+
+    """
+
+  expect_run(
+    "--beats taps.txt --bars --notes",
+    "2 2.5 3 3.6 # slowing down\n4.4 5.4 6.6 8\n",
+    "2 2.5 2.75 3 3.4 3.87 4.41 5.4\n",
+    printed,
+  )
+}
+
+test "beats that run out before a change of meter" with scenarios {
+  printed = """
+    1  6/8  | 1/8 1/8 1/8 3/8 |
+    2  6/8  | 1/8 1/4 3/8 |
+    3  2/4  | ~1/8 1/8 1/4 |
+    4  2/4  | 1/2 |
+
+    bar  starts (s)    tempo
+      1   -1.000000  100.000
+      2    0.800000   75.000
+      3    3.200000   75.000
+      4    4.800000   75.000
+
+    note  bar  played (s)  written (s)  moved (ms)
+       1    1   -1.000000    -1.000000       0.000
+       2    1   -0.700000    -0.700000       0.000
+       3    1   -0.400000    -0.400000       0.000
+       4    1   -0.100000    -0.100000       0.000
+       5    2    0.800000     0.800000       0.000
+       6    2    1.200000     1.200000       0.000
+       7    2    2.000000     2.000000       0.000
+       8    3    3.600000     3.600000       0.000
+       9    3    4.010000     4.000000     -10.000
+      10    4    4.800000     4.800000       0.000
+
+                       amount  each  cost
+    timing error (ms)      10     1    10
+    ties and rests          1    15    15
+    dots                    2     5    10
+    beams                   6    10    60
+    tuplet numbers          0    12     0
+    nesting                 0    20     0
+    subdivisions            0    25     0
+    total                              95
+
+    """
+
+  expect_run(
+    "--beats taps.txt --meters 6/8x2,2/4 --bars --notes",
+    "-1\n-0.1\n0.8\n2\n",
+    "-1 -0.7 -0.4 -0.1 0.8 1.2 2 3.6 4.01 4.8\n",
+    printed,
+  )
+}
+
+test "downbeats, with a nested tuplet" with scenarios {
+  printed = """
+    1  7/8  | 1/4 1/4 3/8 |
+    2  3/4  | 1/4 3:2[1/8 1/8 3:2[1/16 1/16 1/16]] 1/4 |
+    3  3/4  | 1/4 1/2 |
+
+    bar  starts (s)    tempo
+      1    1.000000  100.000
+      2    3.100000   60.000
+      3    6.100000   54.545
+
+                       amount  each     cost
+    timing error (ms)  49.999     1   49.999
+    ties and rests          0    15        0
+    dots                    1     5        5
+    beams                   8    10       80
+    tuplet numbers          6    12       72
+    nesting                 1    20       20
+    subdivisions            0    25        0
+    total                            226.999
+
+    """
+
+  expect_run(
+    "--downbeats taps.txt --meters 7/8,3/4 --bars",
+    "1 3.1 6.1 9.4\n",
+    "1 1.6 2.2 3.1 4.1 4.43 4.77 4.88 4.99 5.1 6.06 7.2\n",
+    printed,
+  )
+}
