@@ -46,6 +46,8 @@ Options is cli.Cli {
   file as "FILE",
   tempo as "-t --tempo LIST",
   start as "--start SECONDS",
+  beats as "--beats FILE",
+  downbeats as "--downbeats FILE",
   meters as "-m --meters LIST",
   max_depth as "-d --max-depth",
   tuplets as "--tuplets LIST",
