@@ -83,6 +83,9 @@ pub fn TempoMap.time_at(self, top: i128, bottom: i128) -> Micros {
   require top >= 0, bottom > 0
   claim result == pace.time_at(@paces(), top, bottom)
 
+  // The search calls this for every row, so with one tempo it saves the lookup and its division.
+  if @spans is [only] { return Int(only.time_at(top, bottom)) }
+
   Int(@span_at(top / bottom).time_at(top, bottom))
 }
 
