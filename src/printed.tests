@@ -2,10 +2,15 @@
 // rules on what was printed.
 import decimal
 import random
-import server/scenarios { run_command }
+import server/scenarios { run_command, write_file }
+import ./clock
+import ./input
 import ./main
 import ./model
+import ./piece { Piece }
 import ./rhythm { Meter }
+import ./samples { steady }
+import ./timing { Tapped, Timing }
 
 data Fraction { top: Int, bottom: Int }
 
@@ -134,10 +139,37 @@ fn Reader.expect_bill(self, bill: Str, error: Int, error_cost: Int) {
 
 const signatures: List<Text> = ["4/4", "3/4", "2/2", "6/8", "7/8", "5/16", "12/8", "1/4"]
 
+// Returns a kind of timing, and the options that give it. Any taps go in a file.
+fn give_timing(kind: Int, edit rng: random.Rng) -> (Timing, Text) {
+  if kind == 0 { return (steady(80), "-t 80") }
+
+  start = rng.below(2_000_000) - 1_000_000
+  if kind == 1 {
+    list = "70x{1 + rng.below(3)},70,{40 + rng.below(100)}.125x2,{40 + rng.below(100)}"
+    return (:tempos(start, input.passages(list)), "-t {list} --start {start}e-6")
+  }
+
+  (tapped, least_gap) = if kind == 2 {
+    (Tapped.beats, 300_000)
+  } else {
+    (Tapped.downbeats, 900_000)
+  }
+
+  var times: List<Int> = [start]
+  for tap in 0..1 + rng.below(15) {
+    times.push(times[tap] + least_gap + rng.below(2 * least_gap))
+  }
+
+  write_file("taps", in_seconds(times))
+  (:taps(tapped, times), "--{tapped.name} taps")
+}
+
+fn in_seconds(times: [Int]) -> Text { times.map(time => "{time}e-6").join(" ") }
+
 test "what's printed adds up, starts each note once, keeps the limits and has that cost"
     with scenarios {
   set_time_limit(120s)
-  seed = each(0..24)
+  (seed, kind) = (each(0..24), each(0..4))
   var rng = random.new(u64(seed)), played = List<Int>(), time = rng.below(3000) - 100
   for _ in 0..1 + rng.below(30) {
     played.push(time)
@@ -154,9 +186,11 @@ test "what's printed adds up, starts each note once, keeps the limits and has th
   }
 
   (max_depth, error_cost) = (seed % 4, 1 + seed % 3 * 10)
-  options = "-t 80 -m {sections.join(",")} -d {max_depth} --error-cost {error_cost} --notes"
+  options = "-m {sections.join(",")} -d {max_depth} --error-cost {error_cost} --notes"
   scenarios.run(main.main, autostart: false, () => {
-    output = run_command(options, input: played.map(ms => "{ms}e-3").join(" ")).stdout
+    (timing, given) = give_timing(kind, edit rng)
+    piece = Piece { times: [], timing, sections: input.sections(meters.join(","), 1) }
+    output = run_command("{given} {options}", input: played.map(ms => "{ms}e-3").join(" ")).stdout
     [bars, notes, bill] = output.split_text("\n\n") else panic("not three tables: {output}")
     var reader = Reader { max_depth }, bar_of_note = List<Int>()
     for index, line in bars.lines() {
@@ -170,7 +204,7 @@ test "what's printed adds up, starts each note once, keeps the limits and has th
     expect bar_of_note.last() == bars.lines().size  // The last note starts in the last bar.
     var error = 0, listed = List<List<Int>>()
     for index, onset in reader.onsets {
-      micros = onset.top.mul_div(3_000_000, onset.bottom, :half_up) else panic("it fits")
+      micros = Int(clock.micros(piece, 1024 * onset.top, onset.bottom))
       moved = micros - played[index] * 1000
       error += moved.abs()
       listed.push([
@@ -184,5 +218,40 @@ test "what's printed adds up, starts each note once, keeps the limits and has th
 
     expect numbers(notes, 6) == listed
     reader.expect_bill(bill, error, error_cost)
+  })
+}
+
+// This doesn't use the clock's model. A note is played on every tap, and each gap is split into up
+// to five equal parts, so that most taps have a tuplet beside them.
+test "a note that's played on a tap is written at just that time, and so is each bar line"
+    with scenarios {
+  set_time_limit(120s)
+  tapped = each(Tapped.all)
+  var rng = random.new(u64(each(0..6))), tap = rng.below(2_000_000) - 1_000_000
+  var meters = List<Text>(), taps = List<Int>(), played = List<Int>(), bar_rows = List<List<Int>>()
+  for bar in 1..=12 {
+    signature = signatures[rng.below(signatures.size)]
+    meters.push(signature)
+    (count, denominator) = two_numbers(signature, '/')
+    start = tap
+    for _ in 0..clock.taps_in(Meter { count, unit: 1024 / denominator }, tapped) {
+      (gap, parts) =
+        (600_000 + rng.below(900_000), 1 + rng.below(if denominator < 16 { 5 } else { 2 }))
+      taps.push(tap)
+      for part in 0..parts { played.push(tap + gap * part / parts) }
+      tap += gap
+    }
+
+    thousandths = (4 * count).mul_div(60_000_000_000, denominator * (tap - start), :half_up)
+      else panic("it fits")
+    bar_rows.push([bar * 1_000_000, start, thousandths * 1000])
+  }
+
+  options = "--{tapped.name} taps -m {meters.join(",")} --error-cost 10 --bars --notes"
+  scenarios.run(main.main, autostart: false, files: [("taps", in_seconds(taps + [tap]))], () => {
+    output = run_command(options, input: in_seconds(played)).stdout
+    [_, bars, notes, _] = output.split_text("\n\n") else panic("not four tables: {output}")
+    expect numbers(bars, 6) == bar_rows
+    expect numbers(notes, 6).filter(row => taps.has(row[2])).map(row => row[3]) == taps
   })
 }

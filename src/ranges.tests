@@ -2,6 +2,7 @@
 import decimal
 import server/scenarios { run_command }
 import ./costs { Weight, Weights }
+import ./grid { Grid }
 import ./input
 import ./limits { Limits }
 import ./main
@@ -9,7 +10,7 @@ import ./piece { Piece }
 import ./plain_search
 import ./rhythm { Ratio }
 import ./samples { grid_at, steady }
-import ./timing { Rate, Tempo }
+import ./timing { Rate, Tempo, Timing }
 
 // What the user types, apart from the costs.
 type Case { times: Str, tempo: Tempo, meters: Str, shortest: Str, tuplets: Str, depth: Int }
@@ -89,6 +90,18 @@ test "a time is exact inside eight of the largest tuplets, at the end of the fas
   // A whole note lasts 24 ms, and 32 of them inside the tuplets last 768 * (31/32)^8 ms.
   expect grid.time(0) == bars * 999 * 24_000
   expect grid.time(32 * 1024) - grid.time(0) == 595_738
+}
+
+test "a time is exact inside eight of the largest tuplets, across the whole range of taps" {
+  // The gaps are a microsecond from the shortest and the longest that a bar of 999/1 may have.
+  (gap, bars) = each((23_976_001, 83_417), (239_759_999_999, 8))
+  start = -1_000_000_000_000
+  timing: Timing = :taps(:downbeats, [start, start + gap])
+  var grid = Grid.new(timing, input.sections("999/1", 1)).starting_at(bars * 999 * 1024)
+  for _ in 0..8 { grid = grid.inside(0, Ratio { count: 32, in_time_of: 31 }) }
+
+  expect grid.time(0) == start + bars * gap
+  expect grid.time(32 * 1024) - grid.time(0) == if bars == 8 { 5957375076 } else { 595738 }
 }
 
 // A command line has no room for a longer list.
