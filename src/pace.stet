@@ -2,6 +2,8 @@
 // this, and the code uses a TempoMap.
 //
 // A place is `top / bottom` ticks after the start of the first bar.
+part proofs/pace
+
 import ./piece { Sections, bar_line }
 import ./taps
 import ./timing { Passage, Tapped, Taps, Tempo, Timing }
@@ -38,30 +40,34 @@ pub spec fn are_joined(paces: [Pace]) -> Bool {
 }
 
 pub spec fn paces_of(timing: Timing, sections: Sections) -> List<Pace> {
-  claim are_joined(result)
+  claim are_joined(result) and result[0].time == timing.start() by {
+    match timing {
+      :tempos(start, passages) => passages_are_joined(start, passages, sections)
+      :taps(tapped, times) => taps_are_joined(tapped, times, sections)
+    }
+  }
 
   match timing {
     :tempos(start, passages) => of_passages(start, passages, sections)
-    :taps(tapped, times) => of_taps(tapped, times, sections, times.size - 1)
+    :taps(tapped, times) => of_taps(tapped, times, sections)
   }
 }
 
-// The paces of the first `count` gaps between taps. In each, written time passes evenly. The last
-// tap starts no pace, so the last gap's goes on.
-pub spec fn of_taps(tapped: Tapped, times: Taps, sections: Sections, count: Int) -> List<Pace> {
-  require 0 <= count < times.size
-  claim result.size == count
+// The last tap starts no pace, so the last gap's goes on.
+pub spec fn of_taps(tapped: Tapped, times: Taps, sections: Sections) -> List<Pace> {
+  range_list(0, times.size - 1).map(tap => of_gap(tapped, times, sections, tap))
+}
 
-  if count == 0 { return [] }
-  tick = taps.tick_of(sections, tapped, count - 1)
-  of_taps(tapped, times, sections, count - 1) + [
-    Pace {
-      tick,
-      time: times[count - 1],
-      micros: times[count] - times[count - 1],
-      ticks: taps.tick_of(sections, tapped, count) - tick,
-    },
-  ]
+// Written time passes evenly from a tap to the next.
+pub spec fn of_gap(tapped: Tapped, times: Taps, sections: Sections, tap: Int) -> Pace {
+  require 0 <= tap < times.size - 1
+
+  Pace {
+    tick: taps.tick_of(sections, tapped, tap),
+    time: times[tap],
+    micros: times[tap + 1] - times[tap],
+    ticks: taps.gap_after(sections, tapped, tap),
+  }
 }
 
 // A new tempo counts from the rounded time of its bar line. Equal neighbors are no change.

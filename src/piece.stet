@@ -37,6 +37,9 @@ pub proof fn one_meter(sections: [Section], bar: Int, a: Meter, b: Meter) {
 pub fn meter_of(sections: [Section], bar: Size) -> Meter {
   require sections.size > 0
   claim has_meter(sections, bar, result)
+  claim result == meter_at(sections, bar) by {
+    one_meter(sections, bar, result, meter_at(sections, bar))
+  }
 
   var left: Int = bar
   for section in sections {
@@ -66,18 +69,50 @@ pub spec fn bar_line(sections: [Section], bar: Int) -> Int {
   bar_line(sections, bar - 1) + meter.count * meter.unit
 }
 
+pub proof fn bar_lines_rise(sections: [Section], earlier: Int, later: Int) {
+  require sections.size > 0, 0 <= earlier < later
+  decreases later
+  claim bar_line(sections, earlier) < bar_line(sections, later)
+
+  if earlier < later - 1 { bar_lines_rise(sections, earlier, later - 1) }
+}
+
+// The first `count` bars of a section are all as long as each other.
+proof fn bars_of_section(sections: [Section], index: Int, count: Int) {
+  require 0 <= index < sections.size, count >= 0
+  require count <= sections[index].bars or index == sections.size - 1
+  decreases count
+
+  spec first = bars_in(sections[..index])
+  spec meter = sections[index].meter
+  claim bar_line(sections, first + count)
+    == bar_line(sections, first) + count * (meter.count * meter.unit)
+
+  if count > 0 {
+    bar = first + count - 1
+    bars_of_section(sections, index, count - 1)
+    prove is_in_section(sections, bar, index)
+    one_meter(sections, bar, meter, meter_at(sections, bar))
+  }
+}
+
 // A count of bars may be as large as an Int, so this takes a section at a time.
 pub fn ticks_before(sections: [Section], bar: i128) -> i128 {
   require sections.size > 0, bar >= 0
   claim result == bar_line(sections, bar)
 
   var ticks: i128 = 0, left = bar
-  for section in sections[..sections.size - 1] {
+  for index, section in sections[..sections.size - 1] {
+    invariant left == max(bar - bars_in(sections[..index]), 0)
+      and ticks == bar_line(sections, bar - left)
+
     bars = min(left, section.bars)
+    proof bars_of_section(sections, index, bars)
     ticks += bars * section.meter.length()
     left -= bars
   }
 
+  proof bars_of_section(sections, sections.size - 1, left)
   ticks + left * sections[sections.size - 1].meter.length()
 }
 

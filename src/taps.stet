@@ -38,13 +38,26 @@ pub spec fn tick_of(sections: Sections, tapped: Tapped, tap: Int) -> Int {
   bar_line(sections, mark.bar) + mark.pulse * meter_at(sections, mark.bar).unit
 }
 
+// How many ticks there are from a tap to the next.
+pub spec fn gap_after(sections: Sections, tapped: Tapped, tap: Int) -> Int {
+  require tap >= 0
+  claim result > 0
+
+  tick_of(sections, tapped, tap + 1) - tick_of(sections, tapped, tap)
+}
+
 // Returns how many ticks there are before each of the first `count` taps.
 pub fn ticks(sections: Sections, tapped: Tapped, count: Size) -> List<Int> {
   claim result.size == count
   claim every tap, tick in result { tick == tick_of(sections, tapped, tap) }
 
   var found = List<Int>(), bar: Size = 0, meter = meter_of(sections, 0), start = 0, pulse = 0
-  for _ in 0..count {
+  for tap in 0..count {
+    invariant found.size == tap
+    invariant every earlier, tick in found { tick == tick_of(sections, tapped, earlier) }
+    invariant Mark { bar, pulse } == mark_of(sections, tapped, tap)
+    invariant meter == meter_at(sections, bar) and start == bar_line(sections, bar)
+
     found.push(start + pulse * meter.unit)
     pulse += pulses_between(meter, tapped)
     if pulse >= meter.count {
@@ -59,6 +72,8 @@ pub fn ticks(sections: Sections, tapped: Tapped, count: Size) -> List<Int> {
 }
 
 fn pulses_between(meter: Meter, tapped: Tapped) -> Length {
+  claim result == pulses_per_tap(meter, tapped)
+
   match tapped {
     :beats => if is_compound(meter) { 3 } else { 1 }
     :downbeats => meter.count

@@ -14,7 +14,7 @@ spec fn Span.pace(self) -> Pace {
 }
 
 fn Span.time_at(self, top: i128, bottom: i128) -> i128 {
-  require bottom > 0
+  proved require bottom > 0 and top >= @tick * bottom
   claim result == @pace().time_at(top, bottom)
 
   divisor = bottom * @ticks
@@ -39,11 +39,14 @@ pub fn TempoMap.new(timing: Timing, sections: Sections) -> TempoMap {
 }
 
 fn of_taps(tapped: Tapped, times: Taps, sections: Sections) -> List<Span> {
-  claim result.map(span => span.pace()) == pace.of_taps(tapped, times, sections, times.size - 1)
+  claim result.map(span => span.pace()) == pace.of_taps(tapped, times, sections)
 
   ticks = taps.ticks(sections, tapped, times.size)
   var spans = List<Span>()
   for tap in 0..times.size - 1 {
+    invariant spans.size == tap
+    invariant every at, span in spans { span.pace() == pace.of_gap(tapped, times, sections, at) }
+
     spans.push(Span {
       tick: ticks[tap],
       time: times[tap],
@@ -64,6 +67,10 @@ fn of_passages(start: Micros, passages: Passages, sections: Sections) -> List<Sp
 
   var spans: List<Span> = [at_tempo(0, start, passages[0].tempo)], bar: i128 = 0
   for at in 1..passages.size {
+    invariant bar == passages[..at - 1].sum(passage => passage.bars)
+    invariant spans.map(span => span.pace()) == pace.of_passages(start, passages[..at], sections)
+
+    proof pace.passages_are_joined(start, passages[..at], sections)
     bar += passages[at - 1].bars
     if passages[at].tempo == passages[at - 1].tempo { continue }
 
@@ -74,8 +81,15 @@ fn of_passages(start: Micros, passages: Passages, sections: Sections) -> List<Sp
   spans
 }
 
-fn TempoMap.span_at(self, tick: i128) -> Span {
-  @spans[@spans.partition_point(span => span.tick <= tick) - 1]
+fn TempoMap.span_at(self, top: i128, bottom: i128) -> Span {
+  proved require top >= 0 and bottom > 0
+  claim result.tick * bottom <= top
+  claim result.pace().time_at(top, bottom) == pace.time_at(@paces(), top, bottom)
+
+  tick = top / bottom
+  at = @spans.partition_point(span => span.tick <= tick) - 1
+  proof pace.timed_by(@paces(), at, top, bottom)
+  @spans[at]
 }
 
 // Returns when the place sounds, to the nearest microsecond.
@@ -86,7 +100,7 @@ pub fn TempoMap.time_at(self, top: i128, bottom: i128) -> Micros {
   // The search calls this for every row, so with one tempo it saves the lookup and its division.
   if @spans is [only] { return Int(only.time_at(top, bottom)) }
 
-  Int(@span_at(top / bottom).time_at(top, bottom))
+  Int(@span_at(top, bottom).time_at(top, bottom))
 }
 
 // Returns the quarters between two bar lines, divided by the exact minutes between them. A half of
@@ -95,7 +109,7 @@ pub fn TempoMap.tempo_between(self, from: Int, to: Int) -> Rate {
   require 0 <= from < to
 
   // The times aren't rounded, so they're fractions over the product of their spans' ticks.
-  (first, last) = (@span_at(from), @span_at(to - 1))
+  (first, last) = (@span_at(from, 1), @span_at(to - 1, 1))
   length = last.scaled_time(to) * first.ticks - first.scaled_time(from) * last.ticks
   at_one_unit = i128(to - from) * micros_per_tick * first.ticks * last.ticks
   Rate.units(Int((at_one_unit + length / 2) / length))

@@ -37,15 +37,27 @@ pub spec fn Timeline.inside(self, tick: Int, ratio: Ratio) -> Timeline {
 pub spec fn Timeline.time(self, tick: Int) -> Int {
   opaque
 
-  claim if tick >= 0 { result >= @paces[0].time }
-
   pace.time_at(@paces, @origin + tick * @step, @divisor)
+}
+
+// The first bar begins at the start that was given, or at the first tap.
+pub proof fn starts_as_given(timing: Timing, sections: Sections) {
+  claim of(timing, sections).time(0) == timing.start()
+
+  pace.starts_on_time(pace.paces_of(timing, sections), 0)
 }
 
 // A later tick never sounds earlier.
 pub proof fn time_goes_on(timeline: Timeline, earlier: Int, later: Int) {
   require 0 <= earlier <= later
   claim timeline.time(earlier) <= timeline.time(later)
+
+  pace.never_goes_back(
+    timeline.paces,
+    timeline.origin + earlier * timeline.step,
+    timeline.origin + later * timeline.step,
+    timeline.divisor,
+  )
 }
 
 // Counting from a bar line changes no time.
@@ -73,10 +85,5 @@ proof fn same_time(a: Timeline, a_tick: Int, b: Timeline, b_tick: Int, factor: I
   require b.origin + b_tick * b.step == (a.origin + a_tick * a.step) * factor
   claim a.time(a_tick) == b.time(b_tick)
 
-  same_quotient(2 * (a.origin + a_tick * a.step) + a.divisor, 2 * a.divisor, factor)
-}
-
-proof fn same_quotient(top: Int, bottom: Int, factor: Int) {
-  require top >= 0, bottom > 0, factor > 0
-  claim top * factor / (bottom * factor) == top / bottom
+  pace.same_place(a.paces, a.origin + a_tick * a.step, a.divisor, factor)
 }

@@ -274,6 +274,7 @@ proof fn every_rhythm_pays_for_early_notes(
 
   starts = reading.of_bars(bars, timeline.of(played.timing, played.sections)).starts
   reading.starts_lie_within_bars(bars, timeline.of(played.timing, played.sections))
+  timeline.starts_as_given(played.timing, played.sections)
   prove reading.timing_error(starts, played.times)
     == reading.timing_error(starts, moved.times)
       + time_before_first_bar(played.times, played.timing.start())

@@ -71,6 +71,7 @@ pub proof fn starts_lie_within_bars(bars: [Bar], timeline: Timeline) {
   if bars.size > 0 {
     starts_lie_within_bars(bars[..bars.size - 1], timeline)
     last_bar_apart(bars, timeline)
+    time_goes_on(timeline, 0, ticks_in(bars[..bars.size - 1]))
   }
 }
 
