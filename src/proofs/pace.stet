@@ -132,3 +132,18 @@ proof fn taps_are_joined(tapped: Tapped, times: Taps, sections: Sections) {
     pace_ends_on_time(paces[at - 1])
   }
 }
+
+pub proof fn tap_is_on_time(tapped: Tapped, times: Taps, sections: Sections, tap: Int) {
+  require 0 <= tap < times.size
+
+  spec paces = of_taps(tapped, times, sections)
+  claim time_at(paces, taps.tick_of(sections, tapped, tap), 1) == times[tap]
+
+  taps_are_joined(tapped, times, sections)
+  if tap < paces.size {
+    starts_on_time(paces, tap)
+  } else {
+    timed_by(paces, tap - 1, taps.tick_of(sections, tapped, tap), 1)
+    pace_ends_on_time(paces[tap - 1])
+  }
+}
