@@ -94,7 +94,6 @@ proof fn bar_line_is_marked(bars: [Bar], tapped: Tapped, sections: Sections) {
     bar_line_is_marked(earlier, tapped, sections)
     piece.one_meter(sections, earlier.size, last.meter, meter_at(sections, earlier.size))
     beats_are_marked(tapped, sections, earlier.size, tap - count, count - 1)
-    taps_fill_the_bar(last.meter, tapped)
   }
 }
 
@@ -109,6 +108,5 @@ proof fn beats_are_marked(tapped: Tapped, sections: Sections, bar: Int, first: I
   claim mark_of(sections, tapped, first + index)
     == Mark { bar, pulse: index * pulses_per_tap(meter, tapped) }
 
-  taps_fill_the_bar(meter, tapped)
   if index > 0 { beats_are_marked(tapped, sections, bar, first, index - 1) }
 }

@@ -88,12 +88,7 @@ proof fn bars_of_section(sections: [Section], index: Int, count: Int) {
   claim bar_line(sections, first + count)
     == bar_line(sections, first) + count * (meter.count * meter.unit)
 
-  if count > 0 {
-    bar = first + count - 1
-    bars_of_section(sections, index, count - 1)
-    prove is_in_section(sections, bar, index)
-    one_meter(sections, bar, meter, meter_at(sections, bar))
-  }
+  if count > 0 { bars_of_section(sections, index, count - 1) }
 }
 
 // A count of bars may be as large as an Int, so this takes a section at a time.

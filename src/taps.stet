@@ -54,7 +54,6 @@ pub fn ticks(sections: Sections, tapped: Tapped, count: Size) -> List<Int> {
   var found = List<Int>(), bar: Size = 0, meter = meter_of(sections, 0), start = 0, pulse = 0
   for tap in 0..count {
     invariant found.size == tap
-    invariant every earlier, tick in found { tick == tick_of(sections, tapped, earlier) }
     invariant Mark { bar, pulse } == mark_of(sections, tapped, tap)
     invariant meter == meter_at(sections, bar) and start == bar_line(sections, bar)
 

@@ -45,7 +45,6 @@ fn of_taps(tapped: Tapped, times: Taps, sections: Sections) -> List<Span> {
   var spans = List<Span>()
   for tap in 0..times.size - 1 {
     invariant spans.size == tap
-    invariant every at, span in spans { span.pace() == pace.of_gap(tapped, times, sections, at) }
 
     spans.push(Span {
       tick: ticks[tap],

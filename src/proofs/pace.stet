@@ -8,17 +8,8 @@ proof fn pace_goes_on(pace: Pace, earlier: Int, later: Int, bottom: Int) {
   claim pace.time <= pace.time_at(earlier, bottom) <= pace.time_at(later, bottom)
 }
 
-proof fn pace_starts_on_time(pace: Pace) { claim pace.time_at(pace.tick, 1) == pace.time }
-
 proof fn pace_ends_on_time(pace: Pace) {
   claim pace.time_at(pace.tick + pace.ticks, 1) == pace.time + pace.micros
-
-  division_is_unique(
-    2 * pace.ticks * pace.micros + pace.ticks,
-    2 * pace.ticks,
-    pace.micros,
-    pace.ticks,
-  )
 }
 
 proof fn same_place_in_pace(pace: Pace, top: Int, bottom: Int, factor: Int) {
@@ -44,7 +35,6 @@ pub proof fn same_place(paces: [Pace], top: Int, bottom: Int, factor: Int) {
   claim time_at(paces, top * factor, bottom * factor) == time_at(paces, top, bottom)
 
   if paces.last() is some(last) {
-    prove (last.tick * (bottom * factor) <= top * factor) == (last.tick * bottom <= top)
     if last.tick * bottom <= top {
       same_place_in_pace(last, top, bottom, factor)
     } else {
@@ -60,15 +50,12 @@ pub proof fn never_goes_back(paces: [Pace], earlier: Int, later: Int, bottom: In
   last = paces[paces.size - 1]
   change = last.tick * bottom
   if change <= earlier { pace_goes_on(last, earlier, later, bottom) }
-  if change <= later { pace_goes_on(last, later, later, bottom) }
   if paces.size > 1 {
     before = paces[..paces.size - 1]
     previous = paces[paces.size - 2]
-    prove are_joined(before)
     prove previous.tick < last.tick and previous.time_at(last.tick, 1) == last.time
     same_place_in_pace(previous, last.tick, 1, bottom)
     ticks_rise(paces, 0, paces.size - 1)
-    prove time_at(before, change, bottom) == last.time
     never_goes_back(before, min(earlier, change), min(later, change), bottom)
   }
 }
@@ -89,8 +76,6 @@ pub proof fn timed_by(paces: [Pace], at: Int, top: Int, bottom: Int) {
 
   if at < paces.size - 1 {
     ticks_rise(paces, at + 1, paces.size - 1)
-    prove top < paces[paces.size - 1].tick * bottom
-    prove are_joined(paces[..paces.size - 1])
     timed_by(paces[..paces.size - 1], at, top, bottom)
   }
 }
@@ -100,7 +85,6 @@ pub proof fn starts_on_time(paces: [Pace], at: Int) {
   claim time_at(paces, paces[at].tick, 1) == paces[at].time
 
   timed_by(paces, at, paces[at].tick, 1)
-  pace_starts_on_time(paces[at])
 }
 
 // The paces that a timing gives
@@ -143,6 +127,7 @@ pub proof fn tap_is_on_time(tapped: Tapped, times: Taps, sections: Sections, tap
   if tap < paces.size {
     starts_on_time(paces, tap)
   } else {
+    // The last tap starts no pace, and is timed by the gap that it ends.
     timed_by(paces, tap - 1, taps.tick_of(sections, tapped, tap), 1)
     pace_ends_on_time(paces[tap - 1])
   }
