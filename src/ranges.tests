@@ -81,7 +81,7 @@ test "the largest tuplets, nested as deeply as they may be" with scenarios {
 }
 
 // These are the largest numbers that a grid has to hold. The search is slow to get this far,
-// so test/far.sh runs it.
+// so slow/far.sh runs it.
 test "a time is exact inside eight of the largest tuplets, at the end of the fastest piece" {
   bars = 41_709
   var grid = grid_at(10_000).starting_at(bars * 999 * 1024)
