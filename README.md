@@ -23,13 +23,16 @@ The last note was played 40 ms before the third bar, and has moved into it. `--n
 each note moved.
 
 ## Input
-A file, or standard input, has the times in seconds from the start of the first bar, in order, with
-spaces or line breaks between them. A `#` starts a comment, which ends with its line. Each note
-lasts until the next, and the last one until the end of its bar.
+A file, or standard input, has the times in seconds, in order, with spaces or line breaks between
+them. A `#` starts a comment, which ends with its line. Each note lasts until the next, and the last
+one until the end of its bar. Give exactly one of `--tempo`, `--beats` and `--downbeats`.
 
 | Option | Default | Meaning |
 |-|-|-|
-| `-t`, `--tempo` | required | Quarter notes per minute, in every meter |
+| `-t`, `--tempo` | | Quarter notes per minute, in every meter. `90x16,72` is sixteen bars at 90, and 72 from then on |
+| `--start` | 0 | With `--tempo`, the second at which bar 1 begins. It may be negative |
+| `--beats` | | A file with the time of every beat |
+| `--downbeats` | | A file with the time of every bar line |
 | `-m`, `--meters` | `4/4` | Each bar's meter. `4/4x8,6/8,3/4` is eight bars of 4/4, one of 6/8, and 3/4 from then on |
 | `-d`, `--max-depth` | 2 | How deeply tuplets may nest: 0 for no tuplets, 1 for no nesting, up to 8 |
 | `--tuplets` | `3:2,5:4,7:4` | The tuplets that may be used. Others are `2:3`, `5:3` and `11:8` |
@@ -45,6 +48,31 @@ lasts until the next, and the last one until the end of its bar.
 For a plainer rhythm, lower `--error-cost`, and for a more exact one, raise it. The exit code is 2
 for a bad option or bad input, 3 if the output couldn't be written, and 141 if its reader has gone,
 as after `| head`.
+
+## Following your tempo
+If you didn't play to a click, tap along with the recording, and give the taps in a file that's laid
+out as the notes are, on the same clock. The first tap starts bar 1. A beat is the meter's pulse, so
+7/8 has seven and 2/2 has two, but in meters of 6, 9, 12 and so on it's three pulses.
+
+    $ echo 2 2.5 3 3.6 4.4 5.4 6.6 8 > taps
+    $ echo 2 2.5 2.75 3 3.4 3.87 4.41 5.4 | out/quantize --beats taps --bars
+    1  4/4  | 1/4 1/8 1/8 3:2[1/4 1/4 1/4] |
+    2  4/4  | 1/4 3/4 |
+
+    bar  starts (s)    tempo
+      1    2.000000  100.000
+      2    4.400000   48.000
+    …
+
+`--bars` lists each bar's start and tempo. Look there for a missed tap, which makes one bar too slow
+and shifts all that follows.
+
+- Between two taps, written time passes evenly, even inside a note or a tuplet. After the last tap,
+  a quarter keeps the length that it had in the last gap.
+- Where a list of tempos changes, that bar line's time is rounded to the microsecond, and the new
+  tempo counts from there. Equal neighbors are no change.
+- Written times are otherwise exact, and then rounded to the microsecond, with a half going later.
+- A note from before bar 1 is written in bar 1 or later.
 
 ## Notation
 Each line is a bar, with its number and its meter. Lengths are fractions of a whole note.
@@ -75,30 +103,37 @@ Proved, of any rhythm that the search returns:
 - No tuplet is nested too deeply or missing from your list. Every note is plain or has one dot, and
   no note, dot or tuplet's pulse is shorter than `--shortest`.
 - Every note and bracket leaves the beat in view, by the rules under Notation.
-- The bill's amounts and its total are the rhythm's own, with each written time worked out exactly
-  and then rounded to the microsecond. src/reading.stet defines them, apart from the code.
+- The bill's amounts and its total are the rhythm's own, with each written time worked out from your
+  start and tempos, or your taps, by the rules above. src/reading.stet and src/pace.stet define
+  them, apart from the code.
+- Every beat or bar line that you tapped is written at exactly its tap's time, in any meter and
+  inside any tuplet (src/drift.stet).
 
 **That the cost is the lowest** is proved, but for one step that's checked at run time:
 - Proved: the search works out a figure, and no rhythm that keeps the rules above costs less,
-  however many bars it has and however far it moves a note. None with fewer bars costs as little.
+  however many bars it has and however far it moves a note, even across a tap or a change of tempo.
+  None with fewer bars costs as little.
 - Checked on every call: the rhythm that's written out costs just that figure. If it didn't, the
   program would panic and print no rhythm.
 - Proved from those two: the piece ends with the bar in which its last note starts.
 
-The proofs start from the times and options as they were read, and stop before anything is turned
+The proofs start from the times, taps and options as they were read, and stop before anything is turned
 into text. They say nothing of a run that panics or never ends. So these are only tested:
 - That the search finishes, and passes its check. It's compared with a model that tries every rhythm
-  on about a thousand small pieces, and with a plain search at the default limits and wider ones.
-  Those also test the definitions that the proofs rest on.
+  on about two thousand small pieces, half of them with a start, tempos or taps, and with a plain
+  search at the default limits and wider ones. Those also test the definitions that the proofs rest
+  on.
 - That the arithmetic fits, on pieces at the ends of the ranges in NOTES.md. An overflow would be a
-  panic, and not a wrong answer.
-- Reading the times and options, and passing them to the search.
+  panic, and not a wrong answer. The longest pieces are in slow/far.sh, which is run by hand.
+- Reading the times, taps and options, refusing bad ones, and passing them to the search.
+- The table of `--bars`, and working out a bar's tempo for it.
 - That the printed text and costs match the rhythm. A separate reader adds up the printed fractions
   and works out each line of the bill and of `--notes` again.
 
 ## Speed
-With the defaults, a thousand notes take a second or two, and the time grows in step with the piece.
-The search never settles for less than the cheapest rhythm, so these take longer:
+With the defaults, a thousand notes take a second or two, with one tempo or a thousand taps, and the
+time grows in step with the piece. The search never settles for less than the cheapest rhythm, so
+these take longer:
 
 | What | For example, at 120 |
 |-|-|
@@ -107,5 +142,6 @@ The search never settles for less than the cheapest rhythm, so these take longer
 | A shorter `--shortest` | Each halving doubles the time |
 | Deeper nesting | At `-d 8`, a thousand notes take 15 s |
 | Deep nesting that costs next to nothing | With free tuplets or `--error-cost 1000000`, each level takes about six times as long. At `-d 8`, four notes take over five minutes |
-| More notes than the limits have room for | 250 notes that are 20 ms apart take 8 s. A hundred at one moment make the whole piece over ten times as slow |
+| More notes than the limits have room for | 250 notes that are 20 ms apart take 8 s. A hundred at one moment, or before bar 1, make the whole piece over ten times as slow |
 | A very long silence, with dear ties | At `--tie-cost 5000`, an hour of it takes 15 s |
+| A very long list of meters, with as many tempos or far more taps | 20,000 meters add 10 s with 20,000 tempos, and 30 s with two million taps |
