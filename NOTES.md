@@ -1,19 +1,24 @@
 # Notes
 
 ## Open questions about the spec
-None.
+1. May `--end` change how the notes before it are written? The ticket says that bars are added, and
+   rule 3 that no rhythm costs less. I kept rule 3, so the rhythm is the cheapest of those that reach
+   the end. A last note that's a little early may move into the next bar, now that it saves a tie
+   there, and very dear ties spread the last few notes over the added bars.
 
 ## Rules that must always hold
 1. Every bar adds up to its meter exactly, and so does every tuplet to its bracket.
 2. Each note that I played starts once, in the order that I played it, even if it's tied across a
    change of meter.
 3. No rhythm within my limits costs less than the one that I get, by the timing that I gave, even
-   one that moves a note into another bar, or across a tap or a change of tempo.
+   one that moves a note into another bar, or across a tap or a change of tempo. If I gave an end,
+   that's of the rhythms that keep rule 7.
 4. I never get a tuplet that's nested deeper than I allowed, a tuplet that I didn't list, or a note
    that's shorter than I allowed.
 5. The cost that's printed is the cost of the rhythm that's printed.
 6. Every beat or bar line that I tapped is written at exactly its tap's time, so no drift builds up,
    whatever the meters and tuplets.
+7. If I played any notes, the bars reach the bar line that's nearest to my end.
 
 ## Other rules
 - The limits are the tuplets' depth, the list of tuplets and the shortest note. Where a note may
@@ -42,7 +47,14 @@ None.
   exact length in minutes, to three decimals, with a half going up.
 - A line ends at LF, CR LF, CR or any other of Unicode's line breaks.
 - A time that's earlier than the one before it is refused, with its line number.
-- The piece ends with the bar in which its last note starts. No notes give no bars, and a cost of 0.
+- The piece ends with the bar in which its last note starts, or at the bar line that's nearest to
+  `--end`, if that's later. No notes give no bars, and a cost of 0, whatever the end.
+- The nearest bar line goes by the times that `--bars` shows, and of two it's the later. The start of
+  bar 1 counts as one.
+- The last note is tied through the bars that `--end` adds, which are billed like any others. The end
+  itself costs nothing, and changes nothing if the piece gets that far anyway.
+- `--end` is read and rounded as a note's time is. It's refused, by name, if it's then earlier than
+  the last note was played. With no notes, any valid time will do.
 - If several rhythms cost the same, one with the fewest bars is printed, and always the same one.
 - `--error-cost` can't be 0, since the rhythm would then ignore the performance. Other costs can.
 - A meter whose pulse is shorter than `--shortest` is refused.
