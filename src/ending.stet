@@ -1,0 +1,34 @@
+// How far a piece has to go, for its last note to be held until the player let go.
+import ./piece { Sections, bar_line, meter_of }
+import ./tempo_map { TempoMap }
+import ./timeline
+import ./timing { Micros, Timing }
+
+// When a bar line sounds. Line 0 starts the piece, and line n ends its nth bar.
+pub spec fn time_of_line(timing: Timing, sections: Sections, line: Int) -> Int {
+  timeline.of(timing, sections).time(bar_line(sections, line))
+}
+
+// Whether no bar line is nearer to `end` than this one, and no later one is as near.
+pub spec fn is_nearest(timing: Timing, sections: Sections, end: Int, line: Int) -> Bool {
+  distance = (time_of_line(timing, sections, line) - end).abs()
+  line >= 0 and every other: Size {
+    other_distance = (time_of_line(timing, sections, other) - end).abs()
+    other_distance > distance or (other_distance == distance and other <= line)
+  }
+}
+
+pub fn nearest_bar_line(timing: Timing, sections: Sections, end: Micros) -> Size {
+  claim is_nearest(timing, sections, end, result)
+
+  map = TempoMap.new(timing, sections)
+  var line: Size = 0, tick = 0, time = map.time_at(0, 1)
+  loop {
+    tick += meter_of(sections, line).length()
+    next = map.time_at(tick, 1)
+    if (next - end).abs() > (time - end).abs() { return line }
+
+    line += 1
+    time = next
+  }
+}
