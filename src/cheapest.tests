@@ -1,9 +1,11 @@
 // Compares the search with two models: one that tries every rhythm, on pieces that are small
 // enough, and a plain search with no shortcuts, at the limits that people use.
 import random
+import ./clock
 import ./costs { Weights }
 import ./limits { Limits }
 import ./model
+import ./notation
 import ./piece { Piece, Section }
 import ./plain_search
 import ./rhythm { Meter, Ratio }
@@ -139,6 +141,46 @@ test "none is cheaper by the timing that the player gave" {
   }
 }
 
+// The player lets go at once, soon after the last note, or some bars later.
+fn any_held_piece(edit rng: random.Rng, meters: [Meter]) -> Piece {
+  piece = Piece { ..any_piece(edit rng, meters), timing: any_timing(edit rng) }
+  held = rng.below(pick(edit rng, [1, 1_000_000, 3_000_000, 6_000_000]))
+  Piece { ..piece, end: (piece.times.last() else 0) + held }
+}
+
+test "none that reaches the end is cheaper" {
+  set_time_limit(120s)
+  chosen = worlds()[each(0..7)]
+  for seed in 0..100 {
+    var rng = random.new(u64(seed))
+    piece = any_held_piece(edit rng, chosen.meters)
+    expect_both_models_agree(piece, chosen.limits, any_weights(edit rng))
+  }
+}
+
+// This compares whole rhythms, since several may cost the same.
+test "an end changes nothing if the piece gets that far anyway, and otherwise adds bars" {
+  set_time_limit(120s)
+  chosen = worlds()[each(0..7)]
+  var unchanged = 0, lengthened = 0
+  for seed in 0..200 {
+    var rng = random.new(u64(seed))
+    piece = any_held_piece(edit rng, chosen.meters)
+    weights = any_weights(edit rng)
+    held = search.quantize(piece, chosen.limits, weights)
+    plain = search.quantize(Piece { ..piece, end: none }, chosen.limits, weights)
+    if plain.size >= clock.bars_to_end(piece) {
+      expect (piece, notation.write_bars(held)) == (piece, notation.write_bars(plain))
+      unchanged += 1
+    } else {
+      expect held.size >= clock.bars_to_end(piece)
+      lengthened += 1
+    }
+  }
+
+  expect unchanged >= 20 and lengthened >= 20
+}
+
 // Of the cheapest rhythms, the one that's found also has the fewest bars.
 fn expect_cheapest(piece: Piece, limits: Limits, weights: Weights) {
   (cost, bar_count) = found(piece, limits, weights)
@@ -184,6 +226,13 @@ test "none is cheaper by the timing that the player gave, at the default limits"
   var rng = random.new(u64(each(0..24)))
   piece = Piece { ..any_piece(edit rng, chosen.meters), timing: any_timing(edit rng) }
   expect_cheapest(piece, chosen.limits, exact_weights)
+}
+
+test "none that reaches the end is cheaper, at the default limits" {
+  set_time_limit(120s)
+  chosen = world([(4, 4), (3, 4), (6, 8), (7, 8), (2, 2)], 32, 2, default_ratios)
+  var rng = random.new(u64(each(0..12)))
+  expect_cheapest(any_held_piece(edit rng, chosen.meters), chosen.limits, exact_weights)
 }
 
 // The search first tries these at a discount, at which a tie is cheaper than moving ten notes.

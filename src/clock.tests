@@ -12,6 +12,23 @@ pub fn micros(piece: Piece, top: i128, bottom: i128) -> i128 {
   }
 }
 
+// Returns how many bars the piece needs to reach its end. It lists the bar lines until two are past
+// the end, and picks the last of the nearest.
+pub fn bars_to_end(piece: Piece) -> Int {
+  end = piece.end else return 0
+  if piece.times.is_empty() { return 0 }
+
+  var lines = List<i128>(), tick = 0
+  while lines.count(time => time > end) < 2 {
+    meter = meter_of(piece, lines.size)
+    lines.push(micros(piece, tick, 1))
+    tick += meter.count * meter.unit
+  }
+
+  distances = lines.map(time => (time - end).abs())
+  distances.find_last_where(distance => distance == distances.min()) else panic("there are lines")
+}
+
 fn by_taps(piece: Piece, tapped: Tapped, times: [Int], top: i128, bottom: i128) -> i128 {
   var tap = 0, tick = 0, bar = 0
   loop {

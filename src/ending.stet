@@ -1,5 +1,5 @@
 // How far a piece has to go, for its last note to be held until the player let go.
-import ./piece { Sections, bar_line, meter_of }
+import ./piece { Piece, Sections, bar_line, meter_of }
 import ./tempo_map { TempoMap }
 import ./timeline
 import ./timing { Micros, Timing }
@@ -18,7 +18,23 @@ pub spec fn is_nearest(timing: Timing, sections: Sections, end: Int, line: Int) 
   }
 }
 
-pub fn nearest_bar_line(timing: Timing, sections: Sections, end: Micros) -> Size {
+// Whether `count` bars get as far as the bar line that's nearest to the end. With no end, or no
+// note to hold, any number will do.
+pub spec fn reaches_end(count: Int, piece: Piece) -> Bool {
+  end = piece.end else return true
+  piece.times.is_empty()
+    or any line in 0..=count { is_nearest(piece.timing, piece.sections, end, line) }
+}
+
+// Returns how many bars it takes to reach the end.
+pub fn fewest_bars(piece: Piece) -> Size {
+  claim every count: Size { reaches_end(count, piece) == (count >= result) }
+
+  end = piece.end else return 0
+  if piece.times.is_empty() { 0 } else { nearest_bar_line(piece.timing, piece.sections, end) }
+}
+
+fn nearest_bar_line(timing: Timing, sections: Sections, end: Micros) -> Size {
   claim is_nearest(timing, sections, end, result)
 
   map = TempoMap.new(timing, sections)

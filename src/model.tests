@@ -124,6 +124,7 @@ pub fn least_cost(piece: Piece, limits: Limits, weights: Weights, max_bars: Int)
 
   // For each number of notes, the least cost of the bars so far if they start just those notes.
   var costs = List.filled_by(count + 1, done => if done == 0 { 0 } else { unreached })
+  fewest_bars = clock.bars_to_end(piece)
   var best = costs[count], origin = 0
   for bar in 0..max_bars {
     meter = meters[min(bar, meters.size - 1)]
@@ -145,7 +146,7 @@ pub fn least_cost(piece: Piece, limits: Limits, weights: Weights, max_bars: Int)
     }
 
     costs = next
-    best = min(best, costs[count])
+    if bar + 1 >= fewest_bars { best = min(best, costs[count]) }
     origin += meter.count * meter.unit * parts_per_tick
   }
 

@@ -8,8 +8,9 @@ pub data Section { meter: Meter, bars: Int } where bars >= 1
 // The last section's meter goes on for as long as the piece does.
 pub type Sections = List<Section> where it.size > 0
 
-// `times` has the moment when each note began.
-pub data Piece { times: List<Micros>, timing: Timing, sections: Sections } where times.is_sorted()
+// `times` has the moment when each note began, and `end` the moment when the last one was let go.
+pub data Piece { times: List<Micros>, timing: Timing, sections: Sections, end: Micros? = none }
+  where times.is_sorted()
 
 spec fn bars_in(sections: [Section]) -> Int { sections.sum(section => section.bars) }
 

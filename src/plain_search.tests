@@ -88,13 +88,14 @@ pub fn cheapest(piece: Piece, limits: Limits, weights: Weights, max_bars: Int) -
   meters =
     piece.sections.flat_map(section => List.filled(min(section.bars, max_bars), section.meter))
   count = piece.times.size
+  fewest_bars = clock.bars_to_end(piece)
 
   var costs: Costs = List.filled_by(count + 1, done => if done == 0 { 0 } else { unreached })
   var best = (costs[count], 0), start: i128 = 0
   for bar in 0..max_bars {
     meter = meters[min(bar, meters.size - 1)]
     costs = search.after_meter(costs, meter, Place { start, tick: 1, parts: 1, depth: 0 })
-    if costs[count] < best.0 { best = (costs[count], bar + 1) }
+    if bar + 1 >= fewest_bars and costs[count] < best.0 { best = (costs[count], bar + 1) }
     start += meter.count * meter.unit
   }
 

@@ -21,6 +21,7 @@ part proofs/bars, proofs/groups, proofs/notes, proofs/tuplets
 
 import ./ceiling { Ceiling, is_beaten }
 import ./costs { Cost, Weights }
+import ./ending { reaches_end }
 import ./grid { Grid }
 import ./limits { Limits, Symbol }
 import ./piece { Piece, has_meter, meter_of }
@@ -46,10 +47,12 @@ pub spec fn keeps_limits(bars: [Bar], piece: Piece, limits: Limits) -> Bool {
   }
 }
 
-// An allowed rhythm also starts every played note once, and nothing else. That its bars and tuplets
-// add up is a claim of their types.
+// An allowed rhythm also starts every played note once, and nothing else, and it reaches any end
+// that was given. That its bars and tuplets add up is a claim of their types.
 pub spec fn is_allowed(bars: [Bar], piece: Piece, limits: Limits) -> Bool {
-  keeps_limits(bars, piece, limits) and bars.sum(bar => onsets(bar.items)) == piece.times.size
+  keeps_limits(bars, piece, limits)
+    and bars.sum(bar => onsets(bar.items)) == piece.times.size
+    and reaches_end(bars.size, piece)
 }
 
 // Whether no allowed rhythm costs less than `cost`, or as little with fewer than `size` bars.
@@ -86,8 +89,11 @@ pub fn quantize(piece: Piece, limits: Limits, weights: Weights) -> List<Bar> {
   //   is checked on every call, in `write_bars`.
   claim none_beats(total_cost(result, piece, weights), result.size, piece, limits, weights)
 
-  // The piece ends with the bar in which its last note starts.
-  claim if result.last() is some(bar) { onsets(bar.items) > 0 }
+  // The piece ends with the bar in which its last note starts, unless it takes more to reach the
+  // end.
+  claim if result.last() is some(bar) {
+    onsets(bar.items) > 0 or not reaches_end(result.size - 1, piece)
+  }
 
   // A note from before the first bar has to move as far as the bar in any rhythm, so only the rest
   // of its move is searched. Otherwise it would lengthen the reach for the whole piece.
@@ -108,7 +114,7 @@ pub fn quantize(piece: Piece, limits: Limits, weights: Weights) -> List<Bar> {
           and discounted.of_rhythm(bars, piece) == weights.of_rhythm(bars, piece) {
         proof early_notes_change_no_choice(bars, piece, from_first_bar, limits, discounted)
         proof unused_discount_changes_no_choice(bars, piece, limits, discounted, weights)
-        proof last_bar_starts_a_note(bars, piece, limits, weights)
+        proof last_bar_is_needed(bars, piece, limits, weights)
         return bars
       }
 
@@ -202,6 +208,7 @@ fn Search.write_bars(self) -> List<Bar>? {
 fn Search.cheapest_bar_lines(self) -> (List<BarLine>, Cost)? {
   claim if result is some((lines, cost)) {
     none_beats(cost, lines.size, @piece, @limits, @weights)
+      and reaches_end(lines.size, @piece)
       and every line in lines { @is_row_at(line.row, line.grid.timeline().time(0)) }
   }
 
@@ -213,8 +220,11 @@ fn Search.cheapest_bar_lines(self) -> (List<BarLine>, Cost)? {
   var lines = List<BarLine>(), best_cost = @cost_of_ending(row), best_size = 0
   var notes_in_reach = row.last()
 
-  while @may_gain_after(row, best_cost) {
-    invariant @is_bar_line(lines.size, grid, row) and 0 <= best_size <= lines.size
+  // No rhythm may stop short of the end, so until then each bar line replaces the best so far.
+  fewest_bars = ending.fewest_bars(@piece)
+  while lines.size < fewest_bars or @may_gain_after(row, best_cost) {
+    invariant @is_bar_line(lines.size, grid, row)
+    invariant min(fewest_bars, lines.size) <= best_size <= lines.size
     invariant every line in lines { @is_row_at(line.row, line.grid.timeline().time(0)) }
 
     // No rhythm with this many bars, or fewer, beats the best so far.
@@ -229,7 +239,7 @@ fn Search.cheapest_bar_lines(self) -> (List<BarLine>, Cost)? {
 
     cost = @cost_of_ending(row)
     proof ending_is_least(self, lines.size, grid, row, cost)
-    if cost < best_cost {
+    if lines.size <= fewest_bars or cost < best_cost {
       best_cost = cost
       best_size = lines.size
       notes_in_reach = row.last()

@@ -25,10 +25,16 @@ fn written(
   meters: [Meter],
   limits: Limits = usual_limits,
   weights: Weights = usual_weights,
+  end: Int? = none,
 ) -> Text {
   sections = meters.map(each_meter => Section { meter: each_meter, bars: 1 })
   bars = quantize(
-    Piece { times: times.map(ms => ms * 1000), timing: steady(60), sections },
+    Piece {
+      times: times.map(ms => ms * 1000),
+      timing: steady(60),
+      sections,
+      end: end.map(ms => ms * 1000),
+    },
     limits,
     weights,
   )
@@ -118,4 +124,36 @@ test "no price for what a long piece doesn't need changes its rhythm, or stalls 
   expect written(times, [meter(2, 4)], weights: weights) == expected.join(" ")
 }
 
-test "no notes need no bars" { expect written([], [meter(4, 4)]) == "" }
+test "no notes need no bars" {
+  expect written([], [meter(4, 4)]) == ""
+  expect written([], [meter(4, 4)], end: 9000) == ""
+}
+
+test "the last note is tied to the end, as it would be to a later note" {
+  meters = [meter(2, 4), meter(5, 8), meter(3, 4)]
+  expect written([0, 1000], meters, end: 7400) + " 3/4 |" == written([0, 1000, 7500], meters)
+}
+
+// Staying costs 95 and moving 105, until the added bar charges the one that stays 15 for its tie.
+test "an early last note moves into an added bar, where that saves a tie" {
+  expect written([0, 1895], [meter(2, 4)]) == "3/8 ~3/32 1/32 |"
+  expect written([0, 1895], [meter(2, 4)], end: 4000) == "1/2 | 1/2 |"
+}
+
+test "the end is reached even if ties are free, or priced out" {
+  expect written(
+    [0],
+    [meter(2, 4)],
+    weights: Weights { ..usual_weights, tie: each(0, 1_000_000) },
+    end: 6000,
+  ) == "1/2 | ~1/2 | ~1/2 |"
+}
+
+test "notes that crowd together may go on past the end" {
+  quarters = Limits { max_depth: 0, shortest: 256, ratios: [] }
+  expect written([0; 5], [meter(2, 4)], quarters, end: 2000) == "1/4 1/4 | 1/4 1/4 | 1/2 |"
+}
+
+test "a note that was let go before the first bar is still written in it" {
+  expect written([-9000], [meter(2, 4)], end: -8000) == "1/2 |"
+}

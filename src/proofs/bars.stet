@@ -253,6 +253,7 @@ proof fn more_bars_gain_nothing(
 spec fn is_from_first_bar(moved: Piece, played: Piece) -> Bool {
   moved.timing == played.timing
     and moved.sections == played.sections
+    and moved.end == played.end
     and moved.times == played.times.map(time => max(time, played.timing.start()))
 }
 
@@ -324,13 +325,16 @@ proof fn unused_discount_changes_no_choice(
   }
 }
 
-// If the last bar started no note, the rhythm without it would be shorter and no dearer.
-proof fn last_bar_starts_a_note(bars: [Bar], played: Piece, allowed: Limits, weights: Weights) {
+// If the last bar started no note, and the end was reached without it, the rhythm without it would
+// be shorter and no dearer.
+proof fn last_bar_is_needed(bars: [Bar], played: Piece, allowed: Limits, weights: Weights) {
   require is_allowed(bars, played, allowed)
   require none_beats(total_cost(bars, played, weights), bars.size, played, allowed, weights)
-  claim if bars.last() is some(bar) { onsets(bar.items) > 0 }
+  claim if bars.last() is some(bar) {
+    onsets(bar.items) > 0 or not reaches_end(bars.size - 1, played)
+  }
 
-  if bars.last() is some(bar) and onsets(bar.items) <= 0 {
+  if bars.last() is some(bar) and onsets(bar.items) <= 0 and reaches_end(bars.size - 1, played) {
     start = timeline.of(played.timing, played.sections)
     shorter = bars[..bars.size - 1]
     reading.starts_lie_within_bars(bars, start)
