@@ -1,4 +1,4 @@
-// Whole runs that follow the player's tempo, as the owner worked them out.
+// Whole runs that follow the player's tempo or hold the last note, as the owner worked them out.
 import server/scenarios { CommandResult, run_command }
 import ./main
 
@@ -204,4 +204,156 @@ test "downbeats, with a nested tuplet" with scenarios {
     "1 1.6 2.2 3.1 4.1 4.43 4.77 4.88 4.99 5.1 6.06 7.2\n",
     printed,
   )
+}
+
+test "a last note that's held for three bars" with scenarios {
+  printed = """
+    1  4/4  | 1/4 1/4 1/4 1/4 |
+    2  4/4  | 1/1 |
+    3  4/4  | ~1/1 |
+    4  4/4  | ~1/1 |
+
+                       amount  each  cost
+    timing error (ms)      10     1    10
+    ties and rests          2    15    30
+    dots                    0     5     0
+    beams                   0    10     0
+    tuplet numbers          0    12     0
+    nesting                 0    20     0
+    subdivisions            0    25     0
+    total                              40
+
+    """
+
+  expect_run("--tempo 120 --end 7.9", "", "0 0.5 1.01 1.5 2\n", printed)
+}
+
+test "a held note across changes of tempo and meter" with scenarios {
+  printed = """
+    1  4/4  | 1/2 1/4 1/4 |
+    2  3/4  | ~3/4 |
+    3  6/8  | ~3/4 |
+    4  2/4  | ~1/2 |
+
+    bar  starts (s)    tempo
+      1    1.000000  120.000
+      2    3.000000  120.000
+      3    4.500000   60.000
+      4    7.500000   60.000
+
+    note  bar  played (s)  written (s)  moved (ms)
+       1    1    1.000000     1.000000       0.000
+       2    1    2.000000     2.000000       0.000
+       3    1    2.510000     2.500000     -10.000
+
+                       amount  each  cost
+    timing error (ms)      10     1    10
+    ties and rests          3    15    45
+    dots                    2     5    10
+    beams                   0    10     0
+    tuplet numbers          0    12     0
+    nesting                 0    20     0
+    subdivisions            0    25     0
+    total                              65
+
+    """
+
+  expect_run(
+    "--tempo 120x2,60 --meters 4/4,3/4,6/8,2/4 --start 1 --end 9.7 --bars --notes",
+    "",
+    "1 2 2.51\n",
+    printed,
+  )
+}
+
+test "an end that's halfway between two bar lines" with scenarios {
+  printed = """
+    1  2/4  | 1/4 1/4 |
+    2  2/4  | ~1/2 |
+
+                       amount  each  cost
+    timing error (ms)       0     1     0
+    ties and rests          1    15    15
+    dots                    0     5     0
+    beams                   0    10     0
+    tuplet numbers          0    12     0
+    nesting                 0    20     0
+    subdivisions            0    25     0
+    total                              15
+
+    """
+
+  expect_run("--tempo 60 --meters 2/4 --end 3", "", "0 1\n", printed)
+}
+
+test "an end that's just before halfway" with scenarios {
+  printed = """
+    1  2/4  | 1/4 1/4 |
+
+                       amount  each  cost
+    timing error (ms)       0     1     0
+    ties and rests          0    15     0
+    dots                    0     5     0
+    beams                   0    10     0
+    tuplet numbers          0    12     0
+    nesting                 0    20     0
+    subdivisions            0    25     0
+    total                               0
+
+    """
+
+  expect_run("--tempo 60 --meters 2/4 --end 2.999999", "", "0 1\n", printed)
+}
+
+test "a note that's held past the last tap" with scenarios {
+  printed = """
+    1  3/4  | 1/4 1/4 1/4 |
+    2  3/4  | 3/4 |
+    3  3/4  | ~3/4 |
+    4  3/4  | ~3/4 |
+
+    bar  starts (s)    tempo
+      1    1.000000  120.000
+      2    2.500000   75.000
+      3    4.900000   75.000
+      4    7.300000   75.000
+
+                       amount  each  cost
+    timing error (ms)       0     1     0
+    ties and rests          2    15    30
+    dots                    3     5    15
+    beams                   0    10     0
+    tuplet numbers          0    12     0
+    nesting                 0    20     0
+    subdivisions            0    25     0
+    total                              45
+
+    """
+
+  expect_run(
+    "--downbeats taps.txt --meters 3/4 --end 10 --bars",
+    "1 2.5 4.9\n",
+    "1 1.5 2 2.5\n",
+    printed,
+  )
+}
+
+test "an end that the piece reaches anyway" with scenarios {
+  printed = """
+    1  4/4  | 1/2 1/2 |
+    2  4/4  | 1/1 |
+
+                       amount  each  cost
+    timing error (ms)       0     1     0
+    ties and rests          0    15     0
+    dots                    0     5     0
+    beams                   0    10     0
+    tuplet numbers          0    12     0
+    nesting                 0    20     0
+    subdivisions            0    25     0
+    total                               0
+
+    """
+
+  expect_run("--tempo 120 --end 2.2", "", "0 1 2\n", printed)
 }

@@ -1,6 +1,7 @@
 // Reads the times, taps, tempos, meters, tuplets and note lengths that the user wrote.
 //
 // The largest numbers are far beyond any music, and keep the exact times of grid.stet in 128 bits.
+import decimal
 import ./piece { Section, Sections }
 import ./rhythm { Meter, Plain, Ratio, ticks_per_whole }
 import ./taps
@@ -103,6 +104,24 @@ pub fn bad_taps(tapped: Tapped, problem: Str) -> Invalid {
 pub fn start(text: Str) -> Micros {
   micros(text) else fail Invalid { message: "--start: {not_a_time(text)}" }
 }
+
+// Reads the moment when the last note ended.
+pub fn end(text: Str) -> Micros {
+  micros(text) else fail Invalid { message: "--end: {not_a_time(text)}" }
+}
+
+// Refuses an end that's earlier than the last note.
+pub fn check_end(end: Micros, times: [Micros]) {
+  claim fails == (times.last() is some(last) and end < last)
+
+  if times.last() is some(last) and end < last {
+    fail Invalid {
+      message: "--end: {in_seconds(end)} is earlier than the last note, at {in_seconds(last)}",
+    }
+  }
+}
+
+fn in_seconds(time: Micros) -> Text { decimal.text(time, 6).without_trailing_zeros() }
 
 fn not_a_time(word: Str) -> Text {
   "'{word}' isn't a number of seconds from -{max_seconds} to {max_seconds}"

@@ -23,6 +23,7 @@ data Options {
   start: Text?,                   // when the first bar begins, with --tempo (0 by default)
   beats: cli.File?,               // in place of --tempo, a file with the time of every beat
   downbeats: cli.File?,           // in place of --tempo, a file with the time of every bar line
+  end: Text?,                     // when the last note ended, to tie it to the nearest bar line
   meters: Text = "4/4",           // each bar's meter, as in 4/4x8,6/8,3/4, where the last goes on
   max_depth: Depth = 2,           // how deeply tuplets may nest: 0 for no tuplets, 1 for no nesting
   tuplets: Text = "3:2,5:4,7:4",  // the tuplets that may be used
@@ -48,6 +49,7 @@ Options is cli.Cli {
   start as "--start SECONDS",
   beats as "--beats FILE",
   downbeats as "--downbeats FILE",
+  end as "--end SECONDS",
   meters as "-m --meters LIST",
   max_depth as "-d --max-depth",
   tuplets as "--tuplets LIST",
@@ -85,10 +87,12 @@ fn transcribe(options: Options) -> Text {
   sections = input.sections(options.meters, shortest)
   weights = options.weights()
   timing = options.timing(sections)
+  end = options.end.map(text => input.end(text))
 
   reader = io.reader_or_stdin(options.file?.path())
   times = input.times(reader.read_all().utf8_lossy())
-  piece = Piece { times, timing, sections }
+  if end is some(time) { input.check_end(time, times) }
+  piece = Piece { times, timing, sections, end }
 
   bars = search.quantize(piece, limits, weights)
   counts = costs.tally(bars, piece.times, Grid.new(piece.timing, piece.sections))

@@ -96,6 +96,46 @@ test "spare taps add no bars" with scenarios {
   })
 }
 
+test "--end is read as a note's time is, and may be the very moment of the last note"
+    with scenarios {
+  with_tool(() => {
+    expect bars("-t 120 --end 2", "0 1 2") == "1  4/4  | 1/2 1/2 |\n2  4/4  | 1/1 |"
+    expect bars("-t 120 --end 1.9999996", "0 1 2.0000004") == bars("-t 120", "0 1 2")
+    expect bars("-t 120 --start -9 --end -6e0", "-9") == "1  4/4  | 1/1 |\n2  4/4  | ~1/1 |"
+  })
+}
+
+test "--end goes by when the last note was played, and not where it's written" with scenarios {
+  with_tool(() => {
+    expect bars("-t 120 --end 1.98", "0 1.97") == "1  4/4  | 1/1 |\n2  4/4  | 1/1 |"
+    expect bars("-t 120 --start 5 --end 2", "1") == "1  4/4  | 1/1 |"
+    expect run_command("-t 120 --end 2.01", input: "0 2.02")
+      == refusal("--end: 2.01 is earlier than the last note, at 2.02")
+  })
+}
+
+test "an end that's too early or isn't a time is refused" with scenarios {
+  with_tool(() => {
+    for end in ["1.9", "1.999999", "-10", "0"] {
+      expect run_command("--tempo 120 --end {end}", input: "0 1 2\n")
+        == refusal("--end: {end} is earlier than the last note, at 2")
+    }
+
+    times = each("0 1 2\n", "")
+    for end in ["soon", "nan", "inf", "1000000.000001", "-1000000.000001"] {
+      expect run_command("--tempo 120 --end {end}", input: times)
+        == refusal("--end: '{end}' isn't a number of seconds from -1000000 to 1000000")
+    }
+  })
+}
+
+test "with no notes, an end changes nothing" with scenarios {
+  with_tool(() => {
+    expect run_command("-t 10000 --bars --end {each(-1_000_000, 1_000_000)}", input: "")
+      == run_command("-t 10000 --bars", input: "")
+  })
+}
+
 test "the timing has to come from just one option" with scenarios {
   with_tool(() => {
     write_file("taps", "0 0.5 1")
