@@ -255,3 +255,37 @@ test "a note that's played on a tap is written at just that time, and so is each
     expect numbers(notes, 6).filter(row => taps.has(row[2])).map(row => row[3]) == taps
   })
 }
+
+// This doesn't use the clock's model either. A later note makes --bars show the bar lines, and the
+// end is put on each side of the middle between two of them.
+test "the bars reach the nearest of the bar lines that --bars shows, and the added ones are billed"
+    with scenarios {
+  set_time_limit(120s)
+  var rng = random.new(u64(each(0..4)))
+  kind = each(0..4)
+  meters = List.filled_by(4, _ => signatures[rng.below(signatures.size)]).join(",")
+  scenarios.run(main.main, autostart: false, () => {
+    (timing, given) = give_timing(kind, edit rng)
+    options = "{given} -m {meters} --bars"
+    start = timing.start()
+    longer = run_command(options, input: in_seconds([start, start + 60_000_000])).stdout
+    rows = numbers(longer.split_text("\n\n")[1], 6)
+
+    line = 1 + rng.below(5)
+    middle = (rows[line][1] + rows[line + 1][1]).ceil_div(2)
+    for (end, count) in [(middle - 1, line), (middle, line + 1)] {
+      output = run_command("{options} --notes --end {end}e-6", input: in_seconds([start])).stdout
+      [bars, starts, notes, bill] =
+        output.split_text("\n\n") else panic("not four tables: {output}")
+      var reader = Reader { max_depth: 2 }
+      for bar in bars.lines() {
+        words = bar.words().list()
+        reader.read_bar(words[1], words[3..words.size - 1])
+      }
+
+      expect bars.lines().size == count and numbers(starts, 6) == rows[..count]
+      expect reader.onsets.size == 1 and numbers(notes, 6).size == 1
+      reader.expect_bill(bill, 0, 1)
+    }
+  })
+}

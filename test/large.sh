@@ -20,3 +20,8 @@ test "$(grep -cF '3/4  | 1/4 3:2[1/8 1/8 3:2[1/16 1/16 1/16]] 1/4 |' out)" = 150
 test "$(grep -cF '5/8  | 1/4 1/4 1/8 |' out)" = 1500
 test "$(grep -cF '4/4  | ~1/1 |' out)" = 900
 grep -qF '3901  4/4  | 1/1 |' out
+
+# A last note that's held for an hour.
+echo 0 1 2 | "$PROGRAM" --tempo 120 --end 3602.9 > out
+test "$(grep -cF '4/4  | ~1/1 |' out)" = 1799
+grep -qE '^total +26985$' out
