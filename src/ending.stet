@@ -40,11 +40,38 @@ fn nearest_bar_line(timing: Timing, sections: Sections, end: Micros) -> Size {
   map = TempoMap.new(timing, sections)
   var line: Size = 0, tick = 0, time = map.time_at(0, 1)
   loop {
+    invariant tick == bar_line(sections, line) and time == time_of_line(timing, sections, line)
+    invariant every earlier in 0..=line {
+      (time_of_line(timing, sections, earlier) - end).abs() >= (time - end).abs()
+    }
+
     tick += meter_of(sections, line).length()
     next = map.time_at(tick, 1)
-    if (next - end).abs() > (time - end).abs() { return line }
+    if (next - end).abs() > (time - end).abs() {
+      // The next line is past the end, so those after it are further still.
+      proof lines_go_on(timing, sections, line, line + 1)
+      prove every later: Size {
+        if later > line { time_of_line(timing, sections, later) >= next }
+      } by {
+        lines_go_on(timing, sections, line + 1, later)
+      }
+
+      return line
+    }
 
     line += 1
     time = next
   }
+}
+
+proof fn lines_go_on(timing: Timing, sections: Sections, earlier: Int, later: Int) {
+  require 0 <= earlier <= later
+  claim time_of_line(timing, sections, earlier) <= time_of_line(timing, sections, later)
+
+  if earlier < later { piece.bar_lines_rise(sections, earlier, later) }
+  timeline.time_goes_on(
+    timeline.of(timing, sections),
+    bar_line(sections, earlier),
+    bar_line(sections, later),
+  )
 }
