@@ -1,5 +1,7 @@
 // How far a piece has to go, for its last note to be held until the player let go.
-import ./piece { Piece, Sections, bar_line, meter_of }
+import ./piece { Piece, Sections, bar_line, has_meter, meter_at, meter_of }
+import ./reading { ticks_in }
+import ./rhythm { Bar }
 import ./tempo_map { TempoMap }
 import ./timeline
 import ./timing { Micros, Timing }
@@ -24,6 +26,13 @@ pub spec fn reaches_end(count: Int, piece: Piece) -> Bool {
   end = piece.end else return true
   piece.times.is_empty()
     or any line in 0..=count { is_nearest(piece.timing, piece.sections, end, line) }
+}
+
+// Whether the player was still holding a note halfway through the bar that would follow these.
+pub spec fn is_cut_short(bars: [Bar], piece: Piece) -> Bool {
+  stop = timeline.of(piece.timing, piece.sections).time(ticks_in(bars))
+  next = time_of_line(piece.timing, piece.sections, bars.size + 1)
+  not piece.times.is_empty() and piece.end is some(end) and 2 * end >= stop + next
 }
 
 // Returns how many bars it takes to reach the end.
@@ -74,4 +83,30 @@ proof fn lines_go_on(timing: Timing, sections: Sections, earlier: Int, later: In
     bar_line(sections, earlier),
     bar_line(sections, later),
   )
+}
+
+pub proof fn reaching_is_enough(bars: [Bar], played: Piece) {
+  require reaches_end(bars.size, played)
+  require every index, bar in bars { has_meter(played.sections, index, bar.meter) }
+  claim not is_cut_short(bars, played)
+
+  bars_end_at_their_line(bars, played.sections)
+  prove every line in 0..=bars.size {
+    time_of_line(played.timing, played.sections, line)
+      <= time_of_line(played.timing, played.sections, bars.size)
+  } by {
+    lines_go_on(played.timing, played.sections, line, bars.size)
+  }
+
+  lines_go_on(played.timing, played.sections, bars.size, bars.size + 1)
+}
+
+proof fn bars_end_at_their_line(bars: [Bar], sections: Sections) {
+  require every index, bar in bars { has_meter(sections, index, bar.meter) }
+  claim ticks_in(bars) == bar_line(sections, bars.size)
+
+  if bars.last() is some(last) {
+    bars_end_at_their_line(bars[..bars.size - 1], sections)
+    piece.one_meter(sections, bars.size - 1, last.meter, meter_at(sections, bars.size - 1))
+  }
 }

@@ -95,6 +95,9 @@ pub fn quantize(piece: Piece, limits: Limits, weights: Weights) -> List<Bar> {
     onsets(bar.items) > 0 or not reaches_end(result.size - 1, piece)
   }
 
+  // The last note never loses as much as half a bar of the time for which it was held.
+  claim not ending.is_cut_short(result, piece)
+
   // A note from before the first bar has to move as far as the bar in any rhythm, so only the rest
   // of its move is searched. Otherwise it would lengthen the reach for the whole piece.
   from_first_bar = Piece {
@@ -115,6 +118,7 @@ pub fn quantize(piece: Piece, limits: Limits, weights: Weights) -> List<Bar> {
         proof early_notes_change_no_choice(bars, piece, from_first_bar, limits, discounted)
         proof unused_discount_changes_no_choice(bars, piece, limits, discounted, weights)
         proof last_bar_is_needed(bars, piece, limits, weights)
+        proof ending.reaching_is_enough(bars, piece)
         return bars
       }
 
