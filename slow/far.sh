@@ -18,3 +18,10 @@ echo -1000000 -999976.024 > taps
 
 grep -qE '^83417 +999982\.016000 +10000\.000$' out
 grep -qE '^ +2 +83417 +1000000\.000000 +999999\.992000 +-8\.000$' out
+
+# One note that's held for as long has the same bars.
+echo -1000000 | "$PROGRAM" --downbeats taps --meters 999/1 --shortest 1/1 --max-depth 0 --bars \
+  --end 1000000 > out
+
+test "$(grep -c '|' out)" = 83417
+grep -qE '^83417 +999982\.016000 +10000\.000$' out
