@@ -25,7 +25,8 @@ each note moved.
 ## Input
 A file, or standard input, has the times in seconds, in order, with spaces or line breaks between
 them. A `#` starts a comment, which ends with its line. Each note lasts until the next, and the last
-one until the end of its bar. Give exactly one of `--tempo`, `--beats` and `--downbeats`.
+one until the end of its bar, unless `--end` holds it for longer. Give exactly one of `--tempo`,
+`--beats` and `--downbeats`.
 
 | Option | Default | Meaning |
 |-|-|-|
@@ -33,6 +34,7 @@ one until the end of its bar. Give exactly one of `--tempo`, `--beats` and `--do
 | `--start` | 0 | With `--tempo`, the second at which bar 1 begins. It may be negative |
 | `--beats` | | A file with the time of every beat |
 | `--downbeats` | | A file with the time of every bar line |
+| `--end` | | The second at which the last note ended, on the same clock as the notes |
 | `-m`, `--meters` | `4/4` | Each bar's meter. `4/4x8,6/8,3/4` is eight bars of 4/4, one of 6/8, and 3/4 from then on |
 | `-d`, `--max-depth` | 2 | How deeply tuplets may nest: 0 for no tuplets, 1 for no nesting, up to 8 |
 | `--tuplets` | `3:2,5:4,7:4` | The tuplets that may be used. Others are `2:3`, `5:3` and `11:8` |
@@ -74,6 +76,24 @@ and shifts all that follows.
 - Written times are otherwise exact, and then rounded to the microsecond, with a half going later.
 - A note from before bar 1 is written in bar 1 or later.
 
+## Holding the last note
+`--end` says when you let go. The piece then reaches the bar line that's nearest to that moment, by
+the times that `--bars` shows, or the later of two that are equally near.
+
+    $ echo 0 0.5 1.01 1.5 2 | out/quantize --tempo 120 --end 7.9
+    1  4/4  | 1/4 1/4 1/4 1/4 |
+    2  4/4  | 1/1 |
+    3  4/4  | ~1/1 |
+    4  4/4  | ~1/1 |
+    …
+
+- The added bars follow your meters and timing, even past the last tap, and are billed like any
+  others. The end's distance from its bar line costs nothing.
+- You get the cheapest rhythm that reaches that line. So a last note that's a little early may move
+  into an added bar to save a tie, and very dear ties spread the last few notes over those bars.
+- If the piece gets that far anyway, or has no notes, `--end` changes nothing.
+- An end that's earlier than the last note was played is refused.
+
 ## Notation
 Each line is a bar, with its number and its meter. Lengths are fractions of a whole note.
 
@@ -108,6 +128,9 @@ Proved, of any rhythm that the search returns:
   them, apart from the code.
 - Every beat or bar line that you tapped is written at exactly its tap's time, in any meter and
   inside any tuplet (src/drift.stet).
+- If you played any notes and gave an end, the bars reach the bar line that's nearest to it, or the
+  later of two. So they never stop as much as half of the next bar before you let go
+  (src/ending.stet).
 
 **That the cost is the lowest** is proved, but for one step that's checked at run time:
 - Proved: the search works out a figure, and no rhythm that keeps the rules above costs less,
@@ -115,14 +138,16 @@ Proved, of any rhythm that the search returns:
   None with fewer bars costs as little.
 - Checked on every call: the rhythm that's written out costs just that figure. If it didn't, the
   program would panic and print no rhythm.
-- Proved from those two: the piece ends with the bar in which its last note starts.
+- Proved from those two: the piece ends with the bar in which its last note starts, unless it
+  wouldn't reach your end's bar line without its last bar.
 
 The proofs start from the times, taps and options as they were read, and stop before anything is turned
 into text. They say nothing of a run that panics or never ends. So these are only tested:
 - That the search finishes, and passes its check. It's compared with a model that tries every rhythm
-  on about two thousand small pieces, half of them with a start, tempos or taps, and with a plain
-  search at the default limits and wider ones. Those also test the definitions that the proofs rest
-  on.
+  on 2,800 small pieces, most of them with a start, tempos or taps and a quarter with an end, and
+  with a plain search at the default limits and wider ones. Those also test the definitions that the
+  proofs rest on.
+- That an end which the piece reaches anyway leaves the very same rhythm.
 - That the arithmetic fits, on pieces at the ends of the ranges in NOTES.md. An overflow would be a
   panic, and not a wrong answer. The longest pieces are in slow/far.sh, which is run by hand.
 - Reading the times, taps and options, refusing bad ones, and passing them to the search.
@@ -143,5 +168,6 @@ these take longer:
 | Deeper nesting | At `-d 8`, a thousand notes take 15 s |
 | Deep nesting that costs next to nothing | With free tuplets or `--error-cost 1000000`, each level takes about six times as long. At `-d 8`, four notes take over five minutes |
 | More notes than the limits have room for | 250 notes that are 20 ms apart take 8 s. A hundred at one moment, or before bar 1, make the whole piece over ten times as slow |
-| A very long silence, with dear ties | At `--tie-cost 5000`, an hour of it takes 15 s |
+| A very long silence or last note, with dear ties | At `--tie-cost 5000`, an hour of it takes up to 15 s |
+| A very late `--end` | A million added bars take 25 s and 300 MB |
 | A very long list of meters, with as many tempos or far more taps | 20,000 meters add 10 s with 20,000 tempos, and 30 s with two million taps |
