@@ -77,6 +77,7 @@ proof fn lines_go_on(timing: Timing, sections: Sections, earlier: Int, later: In
   require 0 <= earlier <= later
   claim time_of_line(timing, sections, earlier) <= time_of_line(timing, sections, later)
 
+  // A later line is at a later tick, and a later tick never sounds earlier.
   if earlier < later { piece.bar_lines_rise(sections, earlier, later) }
   timeline.time_goes_on(
     timeline.of(timing, sections),

@@ -227,6 +227,7 @@ fn Search.cheapest_bar_lines(self) -> (List<BarLine>, Cost)? {
   // No rhythm may stop short of the end, so until then each bar line replaces the best so far.
   fewest_bars = ending.fewest_bars(@piece)
   while lines.size < fewest_bars or @may_gain_after(row, best_cost) {
+    // The row covers every way to write the bars so far.
     invariant @is_bar_line(lines.size, grid, row)
     invariant min(fewest_bars, lines.size) <= best_size <= lines.size
     invariant every line in lines { @is_row_at(line.row, line.grid.timeline().time(0)) }

@@ -44,8 +44,6 @@ fn of_taps(tapped: Tapped, times: Taps, sections: Sections) -> List<Span> {
   ticks = taps.ticks(sections, tapped, times.size)
   var spans = List<Span>()
   for tap in 0..times.size - 1 {
-    invariant spans.size == tap
-
     spans.push(Span {
       tick: ticks[tap],
       time: times[tap],

@@ -158,7 +158,6 @@ proof fn ending_is_least(search: Search, count: Int, grid: Grid, row: Row, cost:
     notes = search.piece.times.size
     rival_pays(search, rival)
     bars_are_covered(search, grid, row, rival)
-    unfold problem.after(Way { done: 0, cost: 0 }, whole)
     paid_is_no_less(problem, whole.starts, notes)
     prove whole.starts[..notes] == whole.starts
     if row.window().last < notes {
@@ -222,7 +221,6 @@ proof fn longer_rival_loses(
   rival_pays(search, rival)
   bars_are_covered(search, grid, row, rival[..count])
   reading.later_bars_only_add(rival, count, search.start(), search.weights)
-  unfold search.problem().after(Way { done: 0, cost: 0 }, early)
   paid_is_no_less(search.problem(), starts, early.starts.size)
   rest_pays_its_delay(search, row, starts, early.starts.size)
 }

@@ -26,7 +26,6 @@ proof fn only_the_grain_matters(pulse: Plain, is_odd: Bool, start: Int, end: Int
   claim fits_pulses(pulse, is_odd, start, end)
     == (start % (if is_odd { min(4 * grain, pulse) } else { 4 * grain }) + end - start <= 4 * grain)
 
-  prove (pulse / 2).is_power_of_two()
   prove every fourth: Plain {
     if 4 * fourth <= pulse and is_in_block(fourth, start, end) {
       start % min(4 * grain, pulse) + end - start <= min(4 * grain, pulse)

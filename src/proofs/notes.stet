@@ -125,6 +125,8 @@ proof fn offered_is_tried(search: Search, group: Group, rows: [Row], symbol: Sym
       if item is :note(note) {
         value = search.note_cost(group, start, note.length)
         after_note(search, way, note, group, start)
+
+        // The written note is either a tie or the next played note.
         tie_is_covered(search, from, value, row, way)
         onset_is_covered(search, from, value, row, way)
       }

@@ -53,9 +53,7 @@ pub proof fn never_goes_back(paces: [Pace], earlier: Int, later: Int, bottom: In
   if paces.size > 1 {
     before = paces[..paces.size - 1]
     previous = paces[paces.size - 2]
-    prove previous.tick < last.tick and previous.time_at(last.tick, 1) == last.time
     same_place_in_pace(previous, last.tick, 1, bottom)
-    ticks_rise(paces, 0, paces.size - 1)
     never_goes_back(before, min(earlier, change), min(later, change), bottom)
   }
 }
