@@ -123,23 +123,23 @@ Proved, of any rhythm that the search returns:
 - No tuplet is nested too deeply or missing from your list. Every note is plain or has one dot, and
   no note, dot or tuplet's pulse is shorter than `--shortest`.
 - Every note and bracket leaves the beat in view, by the rules under Notation.
-- The bill's amounts and its total are the rhythm's own, with each written time worked out from your
-  start and tempos, or your taps, by the rules above. src/reading.stet and src/pace.stet define
-  them, apart from the code.
-- Every beat or bar line that you tapped is written at exactly its tap's time, in any meter and
-  inside any tuplet (src/drift.stet).
+- The bill's amounts and its total are right for the rhythm, at the tempos or taps that you gave
+  (src/reading.stet and src/pace.stet).
+- Every beat or bar line that you tapped falls at exactly its tap's time, in any meter and inside any
+  tuplet (src/drift.stet). A note that you played on a tap may still be moved, if that's cheaper.
 - If you played any notes and gave an end, the bars reach the bar line that's nearest to it, or the
-  later of two. So they never stop as much as half of the next bar before you let go
+  later of two. So you always let go before the middle of the bar that would come next
   (src/ending.stet).
 
 **That the cost is the lowest** is proved, but for one step that's checked at run time:
-- Proved: the search works out a figure, and no rhythm that keeps the rules above costs less,
+- Proved: the search works out a lowest cost, and no rhythm that keeps the rules above costs less,
   however many bars it has and however far it moves a note, even across a tap or a change of tempo.
-  None with fewer bars costs as little.
-- Checked on every call: the rhythm that's written out costs just that figure. If it didn't, the
-  program would panic and print no rhythm.
-- Proved from those two: the piece ends with the bar in which its last note starts, unless it
-  wouldn't reach your end's bar line without its last bar.
+  None with fewer bars costs as little. A rhythm that breaks the rules under Notation, as
+  `3/16 3/16 1/8` does in 4/4, is never tried, even if it would cost less.
+- Checked on every call: the rhythm that's written out has just that cost. If it didn't, the program
+  would panic and print no rhythm.
+- It follows that there are no spare bars. The piece ends with the bar in which its last note starts,
+  or at the bar line that's nearest to your end, if that's later.
 
 The proofs start from the times, taps and options as they were read, and stop before anything is turned
 into text. They say nothing of a run that panics or never ends. So these are only tested:
