@@ -50,3 +50,55 @@ These follow README.md or NOTES.md, but could hurt a user. None gives a warning.
   options, a folder as a file, one file as both notes and taps, the program piped into itself, a
   full disk, and closed input and output.
 - About 90 timed runs, of up to 10,000 notes or 500,000 bars, mostly four at a time on four cores.
+
+## 2027-01-07, a second look, at 4e238b3
+I found no wrong answer and no panic. There are two more slow runs, and neither needs a very high
+cost. The code hasn't changed since the review above, so its two bugs are still open.
+
+### Bugs
+**1. With a low `--error-cost`, one late note turns seconds into minutes.** README.md suggests a lower
+one for a plainer rhythm. These are a thousand eighths, and a stray note two minutes after them:
+
+    (seq 0 0.25 249.75; echo 370) | tmp/main -t 120 -m 2/4 --error-cost 0.01
+
+- Right: a total of 11157.5 in 253 bars, in seconds. A plain search in C that prunes nothing finds
+  that in 7 s. README.md says that a very low `--error-cost` is slower, but only warns of silences
+  "with dear ties", and these ties have their default cost.
+- Seen: the right total, after 284 s. Without the stray note it takes 8 s, and it's no slower with
+  the pause in the middle, at the start or as an `--end`. With the note at 280 it takes 101 s, and at
+  310 it takes 207 s.
+
+**2. A hole in the taps takes minutes, with every cost and limit at its default.** Here the player
+stops tapping for a minute, and plays on:
+
+    (seq 0 0.5 100; seq 160 0.5 250) > /tmp/taps
+    seq 0 0.25 249.75 | tmp/main --beats /tmp/taps --bars
+
+- Right: a total of 3510336.59 in 96 bars, in seconds. The plain search finds that in 6 s. README.md
+  tells the user to look for missed taps in `--bars`, which only prints when the search is over. It
+  does warn of "more notes than the limits have room for", but with 8 s, or "over ten times as slow".
+- Seen: the right total, after 168 s. A hole of 30 s takes 75 to 98 s, and no hole takes 0.5 s.
+
+### For the owner to decide
+- **Very long bars are slow, and README.md's Speed table doesn't say so.** They're the only way to
+  ask for no bar lines. The thousand eighths above take 215 s at `-t 120 -m 500/4`, but 0.4 s at
+  `-m 501/4`. A thousand unevenly played notes take 5 s in 16/4 and 14 s in 32/4, and I stopped them
+  after 200 s in 998/4.
+- **Limits that are too tight stretch the whole piece, with no warning.** At
+  `-t 120 --shortest 1/4 -d 0`, those eighths become quarters, and the last is 250 s late. That's the
+  cheapest rhythm allowed, and only the bill and `--notes` show what happened.
+
+### What I tried
+- 25,000 pieces made from a known rhythm and played exactly, with up to 157 notes, four levels of
+  nesting, tuplet numbers up to 32, bars of up to 33 pulses and notes down to 1/1024. By a separate
+  reader, each answer kept the limits, had the printed total, and cost no more than the known rhythm.
+  I stopped three more after 10 s. I also read the output for twelve common figures at four tempos.
+- The ticket's second rule, against a build of 0b01fc8, from before `--end`. The output was the same
+  for 2,000 random pieces, and for one of 10,000 notes, which took about as long.
+- Files reached through links, named pipes and `<(…)`, odd file names, 300 MB of comments, and odd
+  ways to write a tempo or a cost.
+- Notes, taps and a reader that each stalled for 400 s, pipes that don't block, a terminal as input,
+  signals while reading and searching, and a limit on the output file's size.
+- About 100 timed runs, mostly four at a time on four cores: chords, grace notes, each note twice,
+  wrong tempos, milliseconds for seconds, eleven tuplets, coarse and fine `--shortest`, and 100,000
+  notes, which take 104 s.
