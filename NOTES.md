@@ -1,11 +1,5 @@
 # Notes
 
-## Open questions about the spec
-1. May `--end` change how the notes before it are written? The ticket says that bars are added, and
-   rule 3 that no rhythm costs less. I kept rule 3, so the rhythm is the cheapest of those that reach
-   the end. A last note that's a little early may move into the next bar, now that it saves a tie
-   there, and very dear ties spread the last few notes over the added bars.
-
 ## Rules that must always hold
 1. Every bar adds up to its meter exactly, and so does every tuplet to its bracket.
 2. Each note that I played starts once, in the order that I played it, even if it's tied across a
@@ -19,6 +13,8 @@
 6. Every beat or bar line that I tapped is written at exactly its tap's time, so no drift builds up,
    whatever the meters and tuplets.
 7. If I played any notes, the bars reach the bar line that's nearest to my end.
+8. At the default limits and in ordinary meters, a hole in my taps, a two-minute pause, or dear ties
+   or beams never turn a thousand notes into minutes of waiting.
 
 ## Other rules
 - The limits are the tuplets' depth, the list of tuplets and the shortest note. Where a note may
@@ -26,7 +22,7 @@
 - Notes that begin at the same moment are written one after another, and pay for the timing error.
 - A tempo always counts quarters, so a change of meter doesn't change the speed.
 - A meter's lower number is a power of two, so 4/3 is refused.
-- A run takes as long as the cheapest rhythm needs.
+- A run takes as long as the cheapest rhythm needs. It's never cut short or refused for being slow.
 - Silence pays for its ties, one or more in each bar. So with a low `--error-cost` or a high
   `--tie-cost`, the cheapest rhythm closes it up.
 - Played and written times are rounded to the microsecond before they're compared, and for a written
@@ -53,6 +49,7 @@
   bar 1 counts as one.
 - The last note is tied through the bars that `--end` adds, which are billed like any others. The end
   itself costs nothing, and changes nothing if the piece gets that far anyway.
+- `--end` may change how earlier notes are written, even ones that were played exactly.
 - `--end` is read and rounded as a note's time is. It's refused, by name, if it's then earlier than
   the last note was played. With no notes, any valid time will do.
 - If several rhythms cost the same, one with the fewest bars is printed, and always the same one.
