@@ -1,4 +1,4 @@
-// Whole runs that follow the player's tempo or hold the last note, as the owner worked them out.
+// Whole runs, as the owner worked them out.
 import server/scenarios { CommandResult, run_command }
 import ./main
 
@@ -356,4 +356,222 @@ test "an end that the piece reaches anyway" with scenarios {
     """
 
   expect_run("--tempo 120 --end 2.2", "", "0 1 2\n", printed)
+}
+
+// Returns the times of `count` eighths at a tempo of 120, with the first at `second`.
+fn eighths(second: Int, count: Size) -> Text {
+  List.filled_by(count, note => "{second + note / 4}.{note % 4 * 25} ").join("")
+}
+
+test "a hole in the taps, which crowds the notes around it" with scenarios {
+  printed = """
+    1  4/4  | 1/8 1/8 1/8 1/8 1/8 1/8 1/8 1/8 |
+    2  4/4  | 1/8 1/8 1/8 1/8 1/8 1/8 1/8 7:4[1/16 1/32 7:4[1/32 1/32 1/32 1/32 1/32 1/32 1/32]] |
+    3  4/4  | 7:4[7:4[1/32 1/32 1/32 1/32 1/32 1/32 1/32] 7:4[1/32 1/32 1/32 1/32 1/32 1/32 1/32] 7:4[1/32 1/32 1/32 1/32 1/32 1/32 1/32] 7:4[1/32 1/32 1/32 1/32 1/32 1/32 1/32] 7:4[1/32 1/32 1/32 1/32 3/32] 1/4] 1/8 1/8 1/8 1/8 |
+    4  4/4  | 1/8 1/8 1/8 1/8 1/8 1/8 1/8 1/8 |
+    5  4/4  | 1/8 3/8 ~1/2 |
+
+    bar  starts (s)    tempo
+      1    0.000000  120.000
+      2    2.000000  120.000
+      3    4.000000   20.870
+      4   15.500000  120.000
+      5   17.500000  120.000
+
+                          amount  each       cost
+    timing error (ms)  40214.284     1  40214.284
+    ties and rests             1    15         15
+    dots                       2     5         10
+    beams                    152    10       1520
+    tuplet numbers            56    12        672
+    nesting                    6    20        120
+    subdivisions               0    25          0
+    total                               42551.284
+
+    """
+
+  expect_run(
+    "--beats taps.txt --bars",
+    "0 0.5 1 1.5 2 2.5 3 3.5 4\n14 14.5 15 15.5 16 16.5 17 17.5 18\n",
+    eighths(0, 72),
+    printed,
+  )
+}
+
+test "a stray last note, when timing costs little" with scenarios {
+  printed = """
+    1  2/4  | 1/8 1/8 1/8 1/8 |
+    2  2/4  | 1/8 1/8 1/8 1/8 |
+    3  2/4  | 1/8 1/8 1/4 |
+    4  2/4  | 1/4 1/4 |
+    5  2/4  | 1/4 1/4 |
+    6  2/4  | 1/2 |
+    7  2/4  | 1/2 |
+
+                       amount  each   cost
+    timing error (ms)   17750  0.01  177.5
+    ties and rests          0    15      0
+    dots                    0     5      0
+    beams                  10    10    100
+    tuplet numbers          0    12      0
+    nesting                 0    20      0
+    subdivisions            0    25      0
+    total                            277.5
+
+    """
+
+  expect_run("--tempo 120 --meters 2/4 --error-cost 0.01", "", eighths(0, 16) + "20", printed)
+}
+
+test "a pause that's closed up, when ties are priced out" with scenarios {
+  printed = """
+    1  4/4  | 1/8 1/8 1/8 1/8 1/8 1/8 1/8 1/8 |
+    2  4/4  | 1/8 1/8 1/8 1/8 1/8 3/8 |
+    3  4/4  | 1/1 |
+    4  4/4  | 1/1 |
+    5  4/4  | 1/1 |
+    6  4/4  | 1/4 1/8 1/8 1/8 1/8 1/8 1/8 |
+    7  4/4  | 1/8 1/8 1/8 1/8 1/8 1/8 1/8 1/8 |
+
+                       amount     each  cost
+    timing error (ms)    5000        1  5000
+    ties and rests          0  1000000     0
+    dots                    1        5     5
+    beams                  27       10   270
+    tuplet numbers          0       12     0
+    nesting                 0       20     0
+    subdivisions            0       25     0
+    total                               5275
+
+    """
+
+  expect_run("--tempo 120 --tie-cost 1000000", "", eighths(0, 16) + eighths(10, 16), printed)
+}
+
+test "eighths in 6/8, when beams are priced out" with scenarios {
+  printed = """
+     1  6/8  | 3/8 3/8 |
+     2  6/8  | 3/8 3/8 |
+     3  6/8  | 3/8 3/8 |
+     4  6/8  | 3/8 3/8 |
+     5  6/8  | 3/8 3/8 |
+     6  6/8  | 3/8 3/8 |
+     7  6/8  | 3/8 3/8 |
+     8  6/8  | 3/8 3/8 |
+     9  6/8  | 3/8 3/8 |
+    10  6/8  | 3/8 3/8 |
+    11  6/8  | 3/8 3/8 |
+    12  6/8  | 3/8 3/8 |
+    13  6/8  | 3/8 3/8 |
+    14  6/8  | 3/8 3/8 |
+    15  6/8  | 3/8 3/8 |
+    16  6/8  | 3/8 3/8 |
+    17  6/8  | 3/8 3/8 |
+    18  6/8  | 3/8 3/8 |
+    19  6/8  | 3/8 3/8 |
+    20  6/8  | 3/8 3/8 |
+    21  6/8  | 3/8 3/8 |
+    22  6/8  | 3/8 3/8 |
+    23  6/8  | 3/8 3/8 |
+    24  6/8  | 3/8 3/8 |
+
+                       amount     each    cost
+    timing error (ms)  564000        1  564000
+    ties and rests          0       15       0
+    dots                   48        5     240
+    beams                   0  1000000       0
+    tuplet numbers          0       12       0
+    nesting                 0       20       0
+    subdivisions            0       25       0
+    total                               564240
+
+    """
+
+  expect_run("--tempo 120 --meters 6/8 --beam-cost 1000000", "", eighths(0, 48), printed)
+}
+
+test "one long bar" with scenarios {
+  printed = """
+    1  16/4  | 1/4 1/4 3:2[1/4 1/4 1/4] 1/1 1/1 1/1 |
+
+                       amount  each    cost
+    timing error (ms)  13.334     1  13.334
+    ties and rests          0    15       0
+    dots                    0     5       0
+    beams                   0    10       0
+    tuplet numbers          3    12      36
+    nesting                 0    20       0
+    subdivisions            0    25       0
+    total                            49.334
+
+    """
+
+  expect_run("--tempo 120 --meters 16/4", "", "0 0.5 1 1.34 1.66 2 4 6\n", printed)
+}
+
+test "dear ties that move exact notes, to reach the end" with scenarios {
+  printed = """
+    1  4/4  | 1/4 3/4 |
+    2  4/4  | 1/1 |
+    3  4/4  | 1/1 |
+    4  4/4  | ~1/1 |
+
+    note  bar  played (s)  written (s)  moved (ms)
+       1    1    0.000000     0.000000       0.000
+       2    1    0.500000     0.500000       0.000
+       3    2    1.000000     2.000000    1000.000
+       4    3    1.500000     4.000000    2500.000
+
+                       amount  each  cost
+    timing error (ms)    3500     1  3500
+    ties and rests          1  5000  5000
+    dots                    1     5     5
+    beams                   0    10     0
+    tuplet numbers          0    12     0
+    nesting                 0    20     0
+    subdivisions            0    25     0
+    total                            8505
+
+    """
+
+  expect_run("--tempo 120 --tie-cost 5000 --end 8 --notes", "", "0 0.5 1 1.5\n", printed)
+}
+
+test "an early last note, with no end" with scenarios {
+  printed = """
+    1  4/4  | 1/4 1/4 1/4 3/16 1/16 |
+
+                       amount  each  cost
+    timing error (ms)      40     1    40
+    ties and rests          0    15     0
+    dots                    1     5     5
+    beams                   3    10    30
+    tuplet numbers          0    12     0
+    nesting                 0    20     0
+    subdivisions            0    25     0
+    total                              75
+
+    """
+
+  expect_run("--tempo 120", "", "0 0.5 1 1.5 1.915\n", printed)
+}
+
+test "the same note, when an end adds a bar" with scenarios {
+  printed = """
+    1  4/4  | 1/4 1/4 1/4 1/4 |
+    2  4/4  | 1/1 |
+
+                       amount  each  cost
+    timing error (ms)      85     1    85
+    ties and rests          0    15     0
+    dots                    0     5     0
+    beams                   0    10     0
+    tuplet numbers          0    12     0
+    nesting                 0    20     0
+    subdivisions            0    25     0
+    total                              85
+
+    """
+
+  expect_run("--tempo 120 --end 4", "", "0 0.5 1 1.5 1.915\n", printed)
 }
