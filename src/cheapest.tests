@@ -245,6 +245,49 @@ test "none is cheaper when dear ties are weighed against closing a gap" {
   expect_cheapest(piece, limits, weights)
 }
 
+// Runs of notes with a silence or two between them, and maybe a hole in the taps or a held last
+// note.
+fn any_long_piece(edit rng: random.Rng, meters: [Meter]) -> Piece {
+  var times = List<Int>(), time = 0
+  usual_gap = pick(edit rng, [20_000, 100_000, 250_000])
+  for _ in 0..20 + rng.below(70) {
+    times.push(time)
+    time += if rng.below(30) == 0 { rng.below(6_000_000) } else { rng.below(2 * usual_gap) }
+  }
+
+  taps = List.filled_by(6, tap => tap * 500_000 + if tap > 2 { 5_000_000 } else { 0 })
+  timing: Timing = if rng.below(3) == 0 { :taps(:beats, taps) } else { steady(120) }
+  end = if rng.below(3) == 0 { some(time + rng.below(8_000_000)) } else { none }
+  Piece { ..any_piece(edit rng, meters), times, timing, end }
+}
+
+// Here many notes are within the search's reach at once, and it takes several tries to find a reach
+// that's long enough.
+test "none is cheaper when many notes have to move a long way" {
+  set_time_limit(120s)
+  chosen = each(
+    world([(4, 4), (3, 4), (6, 8), (7, 8)], 16, 0, []),
+    world([(2, 4), (3, 4), (6, 8), (5, 8)], 16, 1, default_ratios),
+    world([(2, 4), (3, 8), (5, 8)], 8, 2, default_ratios),
+    world([(1, 4), (3, 8)], 8, 3, [(3, 2), (2, 3)]),
+  )
+
+  for seed in 0..30 {
+    var rng = random.new(u64(seed))
+    piece = any_long_piece(edit rng, chosen.meters)
+    weights = match seed % 6 {
+      0 => exact_weights
+      1 => Weights { ..exact_weights, error: 0.01 }
+      2 => Weights { ..exact_weights, error: 1_000_000 }
+      3 => Weights { ..exact_weights, tie: 1_000_000 }
+      4 => Weights { ..exact_weights, beam: 1_000_000 }
+      else => any_weights(edit rng)
+    }
+
+    expect_cheapest(piece, chosen.limits, weights)
+  }
+}
+
 // Random playing seldom calls for a nested tuplet, so these pieces are played from one.
 test "each default tuplet is found in each other one, down to a pulse of 1/32" {
   set_time_limit(120s)
