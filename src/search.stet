@@ -259,18 +259,22 @@ fn Search.cheapest_bar_lines(self) -> (List<BarLine>, Cost)? {
 }
 
 // Whether a rhythm with more bars might cost less than `best_cost`. No cost is negative, and the
-// next note can't start before this bar line. If that went uncounted, free ties would keep the
-// search going for the whole reach, which can be days.
+// notes that are left can't start before this bar line. If any of them went uncounted, cheap ties
+// would keep the search going for the whole reach, which can be days.
 fn Search.may_gain_after(self, row: Row, best_cost: Cost) -> Bool {
-  claim result or @cannot_gain(row, best_cost, row.window().last + 1)
+  claim result or @cannot_gain(row, best_cost, row.first)
 
-  for done in row.first..row.last() + 1 {
-    invariant @cannot_gain(row, best_cost, done)
+  var delays: Cost = 0
+  for done in reverse row.first..row.last() + 1 {
+    invariant delays == @delays(row, done) and @cannot_gain(row, best_cost, done)
 
-    cost = row.cost(done) else continue
-    delay = if @piece.times.get(done) is some(played) { max(row.time - played, 0) } else { 0 }
-    proof delay_is_lateness(self, row.time, done, delay)
-    if cost + @weights.of_error(delay) < best_cost { return true }
+    if done < row.last() {
+      delay = max(row.time - @piece.times[done], 0)
+      proof delay_is_lateness(self, row.time, done, delay)
+      delays += @weights.of_error(delay)
+    }
+
+    if row.cost(done) is some(cost) and cost + delays < best_cost { return true }
   }
 
   false

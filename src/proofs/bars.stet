@@ -171,20 +171,36 @@ proof fn ending_is_least(search: Search, count: Int, grid: Grid, row: Row, cost:
 
 // Going on past the last bar line
 
-spec fn Search.delay_cost(self, time: Int, note: Int) -> Int {
-  if 0 <= note < @piece.times.size { max(@problem().lateness(time, note), 0) } else { 0 }
+// The cost of moving the late notes of the row's window up to the row, from `note` on.
+spec fn Search.delays(self, row: Row, note: Int) -> Int {
+  decreases row.window().last - note
+
+  if note >= row.window().last { return 0 }
+  max(@problem().lateness(row.time, note), 0) + @delays(row, note + 1)
 }
 
-spec fn Search.cannot_gain(self, row: Row, best_cost: Int, up_to: Int) -> Bool {
-  every done in row.first..up_to {
-    if row.known(done) is some(cost) { cost + @delay_cost(row.time, done) >= best_cost }
+spec fn Search.cannot_gain(self, row: Row, best_cost: Int, from: Int) -> Bool {
+  every done in from..=row.window().last {
+    if row.known(done) is some(cost) { cost + @delays(row, done) >= best_cost }
   }
 }
 
 proof fn delay_is_lateness(search: Search, time: Int, note: Int, delay: Int) {
-  require delay
-    == if search.piece.times.get(note) is some(played) { max(time - played, 0) } else { 0 }
-  claim search.weights.error.units * delay.abs() == search.delay_cost(time, note)
+  require 0 <= note < search.piece.times.size, delay == max(time - search.piece.times[note], 0)
+  claim search.weights.error.units * delay.abs() == max(search.problem().lateness(time, note), 0)
+}
+
+proof fn delays_are_paid(search: Search, row: Row, starts: [Int], from: Int) {
+  require 0 <= from <= row.window().last <= starts.size
+  require every note in from..starts.size { starts[note] >= row.time }
+  decreases row.window().last - from
+  claim paid(search.problem(), starts, from) + search.delays(row, from)
+    <= paid(search.problem(), starts, row.window().last)
+
+  if from < row.window().last {
+    delays_are_paid(search, row, starts, from + 1)
+    prove search.problem().lateness(starts[from], from) >= search.problem().lateness(row.time, from)
+  }
 }
 
 // The notes from `done` on start after the row, so each pays at least its delay.
@@ -197,10 +213,12 @@ proof fn rest_pays_its_delay(search: Search, row: Row, starts: [Int], done: Int)
   require every note in done..starts.size { starts[note] >= row.time }
 
   claim paid(search.problem(), starts, starts.size) + (done - nearest) * search.skip_cost
-    >= paid(search.problem(), starts, done) + search.delay_cost(row.time, nearest)
+    >= paid(search.problem(), starts, done) + search.delays(row, nearest)
 
+  each_note_pays(search.problem(), starts, max(done, row.window().last), starts.size, 0)
   if done <= nearest {
     each_note_pays(search.problem(), starts, done, nearest, search.skip_cost)
+    delays_are_paid(search, row, starts, nearest)
   }
 }
 
@@ -213,7 +231,7 @@ proof fn longer_rival_loses(
   rival: [Bar],
 ) {
   require 0 <= count <= rival.size, is_allowed(rival, search.piece, search.limits)
-  require search.is_bar_line(count, grid, row), search.cannot_gain(row, cost, row.window().last + 1)
+  require search.is_bar_line(count, grid, row), search.cannot_gain(row, cost, row.first)
   claim cost <= total_cost(rival, search.piece, search.weights)
 
   early = reading.of_bars(rival[..count], search.start())
@@ -234,7 +252,7 @@ proof fn more_bars_gain_nothing(
   size: Int,
 ) {
   require 0 <= size <= count, search.is_best_up_to(count, cost, size)
-  require search.is_bar_line(count, grid, row), search.cannot_gain(row, cost, row.window().last + 1)
+  require search.is_bar_line(count, grid, row), search.cannot_gain(row, cost, row.first)
   claim none_beats(cost, size, search.piece, search.limits, search.weights)
 
   prove every rival: List<Bar> {
