@@ -87,6 +87,19 @@ pub proof fn one_before(
   claim limits.allows_from([item] + later, meter, depth, start)
 }
 
+// No bar of this meter has room for more notes than this.
+pub fn Limits.most_notes(self, meter: Meter) -> Int {
+  var most = meter.length() / @shortest
+  for _ in 0..@max_depth {
+    outside = most
+    for ratio in @ratios {
+      most = max(most, (outside * ratio.count).ceil_div(ratio.in_time_of))
+    }
+  }
+
+  most
+}
+
 // Lists what may end at tick `end` of a bar or tuplet that lies inside `depth` brackets. The
 // simplest come first: notes before tuplets, and long notes before short ones.
 pub fn Limits.symbols_ending_at(self, meter: Meter, depth: Int, end: Int) -> List<Symbol> {

@@ -184,20 +184,26 @@ fn Search.write_bars(self) -> List<Bar>? {
   }
 
   (lines, least_cost) = try @cheapest_bar_lines()
-  var bars = List<Bar>(), done = @piece.times.size
+  var bars = List<Bar>(), done = @piece.times.size, cost = least_cost, excerpt = copy @piece
   for index, line in reverse lines {
     invariant done + bars.sum(bar => onsets(bar.items)) == @piece.times.size
     invariant every bar in bars { @limits.allows(bar.items, bar.meter, 0) }
+    invariant excerpt.sections == @piece.sections
 
     invariant bars.size == lines.size - index
     invariant every back, bar in bars {
       has_meter(@piece.sections, lines.size - 1 - back, bar.meter)
     }
 
+    // A row may have cells for the whole piece, but the bar only has room for the last few notes.
     group = @bar(index, line.grid)
-    (items, done_before) = try @write_items(group, line.row, done)
+    first = (done - @limits.most_notes(group.meter)).clamp(line.row.first, line.row.last())
+    excerpt.times = copy @piece.times[first..done]
+    (items, done_before) =
+      try Search { ..self, piece: excerpt }.write_excerpt(group, line.row, first, cost)
     bars.push(Bar.new(group.meter, items))
-    done = done_before
+    done = first + done_before
+    cost = line.row.cost(done) else panic("every step starts from a cell")
   }
 
   if done != 0 { return none }  // These were skipped before the first bar.
@@ -470,19 +476,45 @@ fn Search.last_row(self, group: Group, entry: Row, goal: read Ceiling?) -> Row {
   rows.pop() else panic("the entry is a row")
 }
 
+// Writes the bar that finishes this search's notes at `cost`. They're an excerpt that begins at
+// note `first` of the piece, and `line` is the whole piece's row at the bar's start.
+fn Search.write_excerpt(self, bar: Group, line: Row, first: Int, cost: Cost) -> (List<Item>, Int)? {
+  proved require bar.meter.unit >= @limits.shortest and line.time == bar.time(0)
+  claim if result is some((items, done_before)) {
+    @is_written(bar, items, @piece.times.size - done_before)
+  }
+
+  var entry = @new_row(line.time)
+  for done in entry.first..entry.last() + 1 {
+    invariant @is_row_at(entry, line.time)
+
+    if line.cost(first + done) is some(known) { entry.offer(done, known, :begin) }
+  }
+
+  // The cheapest way may start before the excerpt, but then it skips what the bar has no room for.
+  rows = @fill(bar, entry, none)
+  if rows[rows.size - 1].cost(@piece.times.size) != cost { return none }
+
+  @write_items(bar, rows, @piece.times.size)
+}
+
+spec fn Search.is_written(self, group: Group, items: [Item], notes: Int) -> Bool {
+  total_length(items) == group.length()
+    and onsets(items) == notes
+    and @limits.allows(items, group.meter, group.depth)
+}
+
 // Follows the steps back from the group's end, where `done_after` notes are done. Returns the
 // group's items and how many notes were done before it, or none if a step is a skip.
 //
-// Filling the group again costs less than keeping the rows of every tuplet that was tried.
-fn Search.write_items(self, group: Group, entry: Row, done_after: Int) -> (List<Item>, Int)? {
-  proved require @may_fill(group, entry, none)
+// Filling a group again costs less than keeping the rows of every one that was tried.
+fn Search.write_items(self, group: Group, rows: [Row], done_after: Int) -> (List<Item>, Int)? {
+  proved require rows.size == group.length() / @limits.shortest + 1
+  proved require @are_filled(group, rows, none)
   claim if result is some((items, done_before)) {
-    total_length(items) == group.meter.count * group.meter.unit
-      and onsets(items) == done_after - done_before
-      and @limits.allows(items, group.meter, group.depth)
+    @is_written(group, items, done_after - done_before)
   }
 
-  rows = @fill(group, entry, none)
   var items = List<Item>(), end: Size = group.meter.length(), done = done_after
   while end > 0 {
     invariant end + total_length(items) == group.meter.count * group.meter.unit
@@ -506,8 +538,9 @@ fn Search.write_items(self, group: Group, entry: Row, done_after: Int) -> (List<
         end -= ratio.in_time_of * unit
         proof row_at_tick(self, group, rows, end)
         proof timeline.tuplet_keeps_time(group.timeline(), end, ratio, unit)
+        inside = group.inside(end, ratio, unit)
         (inner, done_before) =
-          try @write_items(group.inside(end, ratio, unit), rows[end / @limits.shortest], done)
+          try @write_items(inside, @fill(inside, rows[end / @limits.shortest], none), done)
         done = done_before
         items.push(:tuplet(Tuplet.new(ratio, unit, inner)))
       }

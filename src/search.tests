@@ -79,6 +79,19 @@ test "notes that crowd together spread into the bars on both sides" {
   expect written([4000; 7], [meter(2, 4)], quarters) == "r1/4 1/4 | 1/4 1/4 | 1/4 1/4 | 1/4 1/4 |"
 }
 
+test "a bar may be filled to the last note that it has room for" {
+  quintuplets = Limits {
+    ..usual_limits,
+    max_depth: 1,
+    shortest: 128,
+    ratios: usual_limits.ratios[1..],
+  }
+
+  times = List.filled_by(10, note => note * 400)
+  expect written(times, [meter(2, 4)], quintuplets, Weights { ..usual_weights, error: 10 })
+    == "5:4[1/8 1/8 1/8 1/8 1/8] | 5:4[1/8 1/8 1/8 1/8 1/8] |"
+}
+
 test "a note from long before the first bar starts it" {
   expect written([-90_000, 1000], [meter(2, 4)]) == "1/4 1/4 |"
 }
