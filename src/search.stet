@@ -15,9 +15,11 @@
 // The search therefore discounts them. If its answer has no ties, it's the cheapest at their full
 // price too. If it has some, the search starts over with less of a discount.
 //
+// Where notes do have to move a long way, the rows are wide, and sweep.stet fills most tuplets.
+//
 // relaxed.stet defines the easier problem. To follow the proof, read proofs/groups.stet first, and
 // proofs/bars.stet last.
-part proofs/bars, proofs/groups, proofs/notes, proofs/tuplets
+part sweep, proofs/bars, proofs/groups, proofs/notes, proofs/sweep, proofs/tuplets
 
 import ./ceiling { Ceiling, is_beaten }
 import ./costs { Cost, Weights }
@@ -31,6 +33,7 @@ import ./rhythm {
   Bar, Item, Length, Meter, Note, Plain, Ratio, Tuplet, length_of, onsets, total_length,
 }
 import ./row { Row }
+import ./strip { SmallCost, SmallSum, Strip, end_note }
 import ./timeline
 import ./timing { Micros }
 
@@ -470,6 +473,11 @@ fn Search.offer_tuplets(
 fn Search.last_row(self, group: Group, entry: Row, goal: read Ceiling?) -> Row {
   proved require @may_fill(group, entry, goal)
   claim @is_row_at(result, group.time(group.length())) and @beats_all(group, entry, goal, result)
+
+  if @is_worth_sweeping(group, entry) and @swept_row(group, entry) is some(row) {
+    proof no_goal_is_needed(self, group, entry, goal, row)
+    return row
+  }
 
   var rows = @fill(group, entry, goal)
   proof last_row_beats_all(self, group, rows, goal)

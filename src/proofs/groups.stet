@@ -260,7 +260,7 @@ proof fn tried_all(
     symbol = limits.symbol_of(item)
     earlier = Rival { way: rival.way, items: rival.items[..rival.items.size - 1] }
     start = total_length(earlier.items)
-    last_item_apart(search, group, rows[0], end, rival)
+    last_item_apart(search, group, end, rival)
     prove search.limits.allows_at(symbol, group.meter, group.depth, end)
       and start == search.start_of(rows, symbol)
     symbol_starts_at_a_row(search, group, rows, goal, symbol)
@@ -280,13 +280,15 @@ proof fn tried_all(
   }
 }
 
-proof fn last_item_apart(search: Search, group: Group, entry: Row, end: Int, rival: Rival) {
-  require rival.items.size > 0, search.is_rival(rival, group, entry, end)
+proof fn last_item_apart(search: Search, group: Group, end: Int, rival: Rival) {
+  require rival.items.size > 0, total_length(rival.items) == end
+  require search.limits.allows(rival.items, group.meter, group.depth)
 
   spec item = rival.items[rival.items.size - 1]
   spec earlier = Rival { way: rival.way, items: rival.items[..rival.items.size - 1] }
   spec start = total_length(earlier.items)
-  claim start + length_of(item) == end and search.is_rival(earlier, group, entry, start)
+  claim start + length_of(item) == end
+  claim search.limits.allows(earlier.items, group.meter, group.depth)
   claim search.limits.allows_item(item, group.meter, group.depth, start)
   claim search.outcome(rival, group)
     == search.after_item(search.outcome(earlier, group), item, group, start)

@@ -1,0 +1,302 @@
+// Why no way of filling a group is cheaper than what a sweep finds.
+//
+// This is the induction of groups.stet, with no goal. A way into the group, and any allowed items
+// after it, lead to a way whose next note has begun in the costs where those items end.
+part of search
+
+spec fn Search.may_sweep(self, group: Group, strip: Strip) -> Bool {
+  group.meter.unit >= @limits.shortest
+    and strip.problem() == @problem()
+    and strip.start <= group.time(0)
+    and group.time(group.length()) <= strip.end
+}
+
+spec fn is_no_dearer(now: [SmallCost], before: [SmallCost]) -> Bool {
+  now.size == before.size and every at, cost in now { cost <= before[at] }
+}
+
+spec fn Search.runs_in_strip(
+  self,
+  rival: Rival,
+  group: Group,
+  strip: Strip,
+  entry: [SmallSum],
+  end: Int,
+) -> Bool {
+  strip.has_begun(entry, group.time(0), rival.way)
+    and @limits.allows(rival.items, group.meter, group.depth)
+    and total_length(rival.items) == end
+}
+
+// Whether `best` covers every rival that ends at tick `end`, with `brackets` added.
+spec fn Search.sweeps_all(
+  self,
+  group: Group,
+  strip: Strip,
+  entry: [SmallSum],
+  end: Int,
+  brackets: Int,
+  best: [SmallCost],
+) -> Bool {
+  opaque
+
+  every rival: Rival {
+    if @runs_in_strip(rival, group, strip, entry, end) {
+      strip.covers(best, @outcome(rival, group).plus(brackets))
+    }
+  }
+}
+
+// Whether every rival that ends at tick `end` has begun its next note in `begun`.
+spec fn Search.begins_all(
+  self,
+  group: Group,
+  strip: Strip,
+  entry: [SmallSum],
+  end: Int,
+  begun: [SmallSum],
+) -> Bool {
+  opaque
+
+  every rival: Rival {
+    if @runs_in_strip(rival, group, strip, entry, end) {
+      strip.has_begun(begun, group.time(end), @outcome(rival, group))
+    }
+  }
+}
+
+spec fn Search.have_begun(
+  self,
+  group: Group,
+  strip: Strip,
+  entry: [SmallSum],
+  begun: [List<SmallSum>],
+) -> Bool {
+  begun.size > 0 and begun[0] == entry and every index, costs in begun {
+    costs.size == strip.size() and @begins_all(group, strip, entry, index * @limits.shortest, costs)
+  }
+}
+
+// Whether `best` covers every way that ends in this symbol, at the moment that follows `begun`.
+spec fn Search.has_swept(
+  self,
+  group: Group,
+  strip: Strip,
+  begun: [List<SmallSum>],
+  symbol: Symbol,
+  brackets: Int,
+  best: [SmallCost],
+) -> Bool {
+  opaque
+
+  start = begun.size * @limits.shortest - limits.room_for(symbol)
+  from = begun.get(start / @limits.shortest) else return false
+  start >= 0 and every way: Way, item: Item {
+    if strip.has_begun(from, group.time(start), way) and @is_item_for(symbol, item, group, start) {
+      strip.covers(best, @after_item(way, item, group, start).plus(brackets))
+    }
+  }
+}
+
+proof fn tick_is_in_strip(search: Search, group: Group, strip: Strip, tick: Int) {
+  require search.may_sweep(group, strip), 0 <= tick <= group.length()
+  claim strip.start <= group.time(tick) <= strip.end
+
+  timeline.time_goes_on(group.timeline(), 0, tick)
+  timeline.time_goes_on(group.timeline(), tick, group.length())
+}
+
+proof fn entry_has_begun(search: Search, group: Group, strip: Strip, entry: [SmallSum]) {
+  claim search.begins_all(group, strip, entry, 0, entry)
+}
+
+proof fn next_has_begun(
+  search: Search,
+  group: Group,
+  strip: Strip,
+  entry: [SmallSum],
+  end: Int,
+  costs: [SmallCost],
+  next: [SmallSum],
+) {
+  require search.sweeps_all(group, strip, entry, end, 0, costs)
+  require every way: Way {
+    if strip.covers(costs, way) { strip.has_begun(next, group.time(end), way) }
+  }
+
+  claim search.begins_all(group, strip, entry, end, next)
+}
+
+proof fn note_is_swept(
+  search: Search,
+  group: Group,
+  strip: Strip,
+  begun: [List<SmallSum>],
+  length: Length,
+  brackets: Int,
+  shape: Int,
+  best: [SmallCost],
+) {
+  spec start = begun.size * search.limits.shortest - length
+
+  require strip.problem() == search.problem(), start >= 0, best.size == strip.size()
+  require shape == brackets + search.note_cost(group, start, length)
+  require begun.get(start / search.limits.shortest) is some(from)
+    and from.size == best.size
+    and every at, cost in best { cost <= from[at] + shape }
+
+  claim search.has_swept(group, strip, begun, :note(length), brackets, best)
+
+  from = begun[start / search.limits.shortest]
+  prove every way: Way, item: Item {
+    if strip.has_begun(from, group.time(start), way)
+        and search.is_item_for(:note(length), item, group, start) {
+      strip.covers(best, search.after_item(way, item, group, start).plus(brackets))
+    }
+  } by {
+    if item is :note(note) { after_note(search, way, note, group, start) }
+  }
+}
+
+proof fn tuplet_is_swept(
+  search: Search,
+  group: Group,
+  strip: Strip,
+  begun: [List<SmallSum>],
+  ratio: Ratio,
+  unit: Plain,
+  inside: Group,
+  brackets: Int,
+  best: [SmallCost],
+) {
+  spec symbol = Symbol.tuplet(ratio, unit)
+  spec start = begun.size * search.limits.shortest - ratio.in_time_of * unit
+  spec paid = brackets + search.bracket_cost(group, start, ratio)
+
+  require is_inside(inside, group, start, ratio, unit), inside.time(0) == group.time(start)
+  require begun.get(start / search.limits.shortest) is some(from)
+    and search.sweeps_all(inside, strip, from, inside.length(), paid, best)
+
+  claim search.has_swept(group, strip, begun, symbol, brackets, best)
+
+  from = begun[start / search.limits.shortest]
+  prove every way: Way, item: Item {
+    if strip.has_begun(from, group.time(start), way)
+        and search.is_item_for(symbol, item, group, start) {
+      strip.covers(best, search.after_item(way, item, group, start).plus(brackets))
+    }
+  } by {
+    if item is :tuplet(tuplet) {
+      rival_is_swept(search, inside, strip, from, paid, best, Rival { way, items: tuplet.items })
+      after_tuplet(search, way, tuplet, group, start)
+    }
+  }
+}
+
+proof fn rival_is_swept(
+  search: Search,
+  group: Group,
+  strip: Strip,
+  entry: [SmallSum],
+  brackets: Int,
+  best: [SmallCost],
+  rival: Rival,
+) {
+  require search.sweeps_all(group, strip, entry, group.length(), brackets, best)
+  require search.runs_in_strip(rival, group, strip, entry, group.length())
+  claim strip.covers(best, search.outcome(rival, group).plus(brackets))
+}
+
+proof fn stay_swept(
+  search: Search,
+  group: Group,
+  strip: Strip,
+  begun: [List<SmallSum>],
+  brackets: Int,
+  before: [SmallCost],
+  best: [SmallCost],
+) {
+  require is_no_dearer(best, before)
+  claim every symbol: Symbol {
+    if search.has_swept(group, strip, begun, symbol, brackets, before) {
+      search.has_swept(group, strip, begun, symbol, brackets, best)
+    }
+  }
+}
+
+proof fn swept_all(
+  search: Search,
+  group: Group,
+  strip: Strip,
+  begun: [List<SmallSum>],
+  symbols: [Symbol],
+  brackets: Int,
+  best: [SmallCost],
+) {
+  spec end = begun.size * search.limits.shortest
+
+  require begun.size > 0, search.have_begun(group, strip, begun[0], begun)
+  require every symbol: Symbol {
+    if search.limits.allows_at(symbol, group.meter, group.depth, end) { symbols.has(symbol) }
+  }
+
+  require every symbol in symbols {
+    search.has_swept(group, strip, begun, symbol, brackets, best)
+  }
+
+  claim search.sweeps_all(group, strip, begun[0], end, brackets, best)
+
+  prove every rival: Rival {
+    if search.runs_in_strip(rival, group, strip, begun[0], end) {
+      strip.covers(best, search.outcome(rival, group).plus(brackets))
+    }
+  } by {
+    item = rival.items[rival.items.size - 1]
+    symbol = limits.symbol_of(item)
+    earlier = Rival { way: rival.way, items: rival.items[..rival.items.size - 1] }
+    start = total_length(earlier.items)
+    last_item_apart(search, group, end, rival)
+    prove search.limits.allows_at(symbol, group.meter, group.depth, end)
+      and start == end - limits.room_for(symbol)
+    symbol_is_whole(search.limits, symbol, group.depth, end)
+    from = begun[start / search.limits.shortest]
+    prove search.begins_all(group, strip, begun[0], start, from)
+    prove search.runs_in_strip(earlier, group, strip, begun[0], start)
+    prove strip.has_begun(from, group.time(start), search.outcome(earlier, group))
+    prove search.has_swept(group, strip, begun, symbol, brackets, best)
+  }
+}
+
+proof fn sweep_covers_all(
+  search: Search,
+  group: Group,
+  strip: Strip,
+  entry: Row,
+  begun: [SmallSum],
+  best: [SmallCost],
+  row: Row,
+) {
+  require search.sweeps_all(group, strip, begun, group.length(), 0, best)
+  require every way: Way {
+    if entry.covers(way) { strip.has_begun(begun, group.time(0), way) }
+  }
+
+  require every way: Way {
+    if strip.covers(best, way) { row.covers(way) }
+  }
+
+  claim search.beats_all(group, entry, none, row)
+
+  prove every rival: Rival {
+    if search.is_rival(rival, group, entry, group.length()) {
+      row.covers(search.outcome(rival, group))
+    }
+  } by {
+    rival_is_swept(search, group, strip, begun, 0, best, rival)
+  }
+}
+
+proof fn no_goal_is_needed(search: Search, group: Group, entry: Row, goal: Ceiling?, row: Row) {
+  require search.beats_all(group, entry, none, row)
+  claim search.beats_all(group, entry, goal, row)
+}
