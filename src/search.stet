@@ -9,7 +9,7 @@
 // for a fixed cost. Any real rhythm is an answer to that problem too, at no greater cost: skip the
 // notes that it moves out of reach, and write ties in their places. So if the cheapest answer skips
 // nothing, no real rhythm is cheaper. If it does skip, the search starts over with a higher price
-// and a longer reach.
+// and a longer reach, which reach.stet chooses.
 //
 // The reach has to be worth more than a tie, so very dear ties would bring the quadratic time back.
 // The search therefore discounts them. If its answer has no ties, it's the cheapest at their full
@@ -27,6 +27,7 @@ import ./ending { reaches_end }
 import ./grid { Grid }
 import ./limits { Limits, Symbol }
 import ./piece { Piece, has_meter, meter_of }
+import ./reach { leap }
 import ./reading { Reading, total_cost }
 import ./relaxed { Relaxed, Way }
 import ./rhythm {
@@ -123,6 +124,11 @@ pub fn quantize(piece: Piece, limits: Limits, weights: Weights) -> List<Bar> {
         proof last_bar_is_needed(bars, piece, limits, weights)
         proof ending.reaching_is_enough(bars, piece)
         return bars
+      }
+
+      if leap(reach, skip_cost, from_first_bar.times, limits, weights) is some(factor) {
+        (reach, tie_limit) = (factor * reach, factor * discounted.of_tie())
+        continue
       }
 
       tie_limit = 3 * discounted.of_tie()
