@@ -39,6 +39,44 @@ pub fn Weights.with_tie_at_most(self, most: Cost) -> Weights {
   if @of_tie() <= most { self } else { Weights { ..self, tie: Points.units(Int(most / 1000)) } }
 }
 
+// Returns the smallest weights that have the same proportions, and how many times as large these
+// are.
+pub fn Weights.in_lowest_terms(self) -> (Weights, Int) {
+  claim @is_multiple_of(result.0, result.1)
+
+  others = [@tie, @dot, @beam, @tuplet, @nesting, @subdivision]
+  var factor = @error.units
+  for at, weight in others {
+    invariant factor > 0 and @error.units % factor == 0
+    invariant every earlier in others[..at] { earlier.units % factor == 0 }
+
+    factor = factor.gcd(weight.units)
+  }
+
+  lowest = Weights {
+    error: Points.units(@error.units / factor),
+    tie: Points.units(@tie.units / factor),
+    dot: Points.units(@dot.units / factor),
+    beam: Points.units(@beam.units / factor),
+    tuplet: Points.units(@tuplet.units / factor),
+    nesting: Points.units(@nesting.units / factor),
+    subdivision: Points.units(@subdivision.units / factor),
+  }
+
+  (lowest, factor)
+}
+
+pub spec fn Weights.is_multiple_of(self, other: Weights, factor: Int) -> Bool {
+  factor > 0
+    and @error.units == factor * other.error.units
+    and @tie.units == factor * other.tie.units
+    and @dot.units == factor * other.dot.units
+    and @beam.units == factor * other.beam.units
+    and @tuplet.units == factor * other.tuplet.units
+    and @nesting.units == factor * other.nesting.units
+    and @subdivision.units == factor * other.subdivision.units
+}
+
 // The cost of a note's shape, whether or not it's tied.
 pub fn Weights.of_value(self, length: Length) -> Cost {
   price(@dot, dots(length)) + price(@beam, beams(length))

@@ -48,3 +48,10 @@ test "a note costs its dot and its beams" {
 
 expect weights.of_error(-4000) == 2 * point and weights.of_error(4000) == 2 * point
 expect weights.of_bracket(Ratio { count: 5, in_time_of: 4 }, 2) == (10 + 14) * point
+
+test "weights in lowest terms keep their proportions" {
+  (lowest, scale) = weights.in_lowest_terms()
+  expect scale == 500 and lowest.error == 0.001 and lowest.beam == 2 and lowest.tuplet == 0.004
+  expect Weights { ..weights, dot: 0 }.in_lowest_terms().1 == 500
+  expect Weights { ..weights, subdivision: 0.003 }.in_lowest_terms().1 == 1
+}

@@ -109,24 +109,28 @@ pub fn quantize(piece: Piece, limits: Limits, weights: Weights) -> List<Bar> {
     times: piece.times.map(time => max(time, piece.timing.start())),
   }
 
-  var reach = first_reach, tie_limit = weights.of_error(first_tie_worth)
+  // Only the weights' proportions matter, and smaller costs are likelier to fit in a strip.
+  (lowest, scale) = weights.in_lowest_terms()
+
+  var reach = first_reach, tie_limit = lowest.of_error(first_tie_worth)
   loop {
-    discounted = weights.with_tie_at_most(tie_limit)
+    discounted = lowest.with_tie_at_most(tie_limit)
 
     // A skip and the tie in its place together cost no more than a note that's out of reach.
     skip_cost = discounted.of_error(reach) - discounted.of_tie()
     if skip_cost > 0 {
       search = Search { piece: from_first_bar, limits, weights: discounted, reach, skip_cost }
       if search.write_bars() is some(bars)
-          and discounted.of_rhythm(bars, piece) == weights.of_rhythm(bars, piece) {
+          and discounted.of_rhythm(bars, piece) == lowest.of_rhythm(bars, piece) {
         proof early_notes_change_no_choice(bars, piece, from_first_bar, limits, discounted)
-        proof unused_discount_changes_no_choice(bars, piece, limits, discounted, weights)
+        proof unused_discount_changes_no_choice(bars, piece, limits, discounted, lowest)
+        proof scale_changes_no_choice(bars, piece, limits, lowest, weights, scale)
         proof last_bar_is_needed(bars, piece, limits, weights)
         proof ending.reaching_is_enough(bars, piece)
         return bars
       }
 
-      if leap(reach, skip_cost, from_first_bar.times, limits, weights) is some(factor) {
+      if leap(reach, skip_cost, from_first_bar.times, limits, lowest) is some(factor) {
         (reach, tie_limit) = (factor * reach, factor * discounted.of_tie())
         continue
       }

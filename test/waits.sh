@@ -20,6 +20,7 @@ seq 0 0.25 249.75 > eighths
 
 runs=
 expect_run 3510336.59 96 --beats taps --bars eighths & runs="$runs $!"
+expect_run 3490714303672 96 --beats taps --error-cost 1000000 eighths & runs="$runs $!"
 expect_run 11157.5 253 -t 120 -m 2/4 --error-cost 0.01 stray & runs="$runs $!"
 expect_run 2066429.714 185 -t 120 --tie-cost 1000000 pause & runs="$runs $!"
 expect_run 4064001 185 -t 120 --tie-cost 1000000 --end 370 eighths & runs="$runs $!"

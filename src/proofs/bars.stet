@@ -341,6 +341,36 @@ proof fn unused_discount_changes_no_choice(
   }
 }
 
+proof fn cost_scales(bars: [Bar], played: Piece, small: Weights, large: Weights, scale: Int) {
+  require large.is_multiple_of(small, scale)
+  claim total_cost(bars, played, large) == scale * total_cost(bars, played, small)
+
+  whole = reading.of_bars(bars, timeline.of(played.timing, played.sections))
+  prove reading.notation_cost(whole, large) == scale * reading.notation_cost(whole, small)
+}
+
+proof fn scale_changes_no_choice(
+  bars: [Bar],
+  played: Piece,
+  allowed: Limits,
+  small: Weights,
+  large: Weights,
+  scale: Int,
+) {
+  require large.is_multiple_of(small, scale)
+  require none_beats(total_cost(bars, played, small), bars.size, played, allowed, small)
+  claim none_beats(total_cost(bars, played, large), bars.size, played, allowed, large)
+
+  cost_scales(bars, played, small, large, scale)
+  prove every rival: List<Bar> {
+    if is_allowed(rival, played, allowed) {
+      is_no_better(rival, total_cost(bars, played, large), bars.size, played, large)
+    }
+  } by {
+    cost_scales(rival, played, small, large, scale)
+  }
+}
+
 // If the last bar started no note, and the end was reached without it, the rhythm without it would
 // be shorter and no dearer.
 proof fn last_bar_is_needed(bars: [Bar], played: Piece, allowed: Limits, weights: Weights) {
