@@ -145,8 +145,10 @@ The proofs start from the times, taps and options as they were read, and stop be
 into text. They say nothing of a run that panics or never ends. So these are only tested:
 - That the search finishes, and passes its check. It's compared with a model that tries every rhythm
   on 2,800 small pieces, most of them with a start, tempos or taps and a quarter with an end, and
-  with a plain search at the default limits and wider ones. Those also test the definitions that the
-  proofs rest on.
+  with a plain search at the default limits and wider ones, and on 120 longer pieces whose notes move
+  a long way. Those also test the definitions that the proofs rest on.
+- How long it takes. test/waits.sh runs a thousand notes with a hole in the taps, a stray note, and
+  dear ties and beams. slow/waits.sh, which is run by hand, draws 35 more such pieces.
 - That an end which the piece reaches anyway leaves the very same rhythm.
 - That the arithmetic fits, on pieces at the ends of the ranges in NOTES.md. An overflow would be a
   panic, and not a wrong answer. The longest pieces are in slow/far.sh, which is run by hand.
@@ -156,18 +158,31 @@ into text. They say nothing of a run that panics or never ends. So these are onl
   and works out each line of the bill and of `--notes` again.
 
 ## Speed
-With the defaults, a thousand notes take a second or two, with one tempo or a thousand taps, and the
+With the defaults, a thousand notes take about a second, with one tempo or a thousand taps, and the
 time grows in step with the piece. The search never settles for less than the cheapest rhythm, so
-these take longer:
+the runs below take longer. They have a thousand notes at 120 unless they say otherwise, and were
+timed on one core of a server with AVX2.
 
-| What | For example, at 120 |
+In these, notes have to move a long way, and the time grows faster than the piece does:
+
+| What | For example |
 |-|-|
-| A very high `--tie-cost` or `--beam-cost` | A thousand notes take 5 to 30 s |
-| A very low `--error-cost` | At 0.001, a hundred notes take 10 s |
+| A hole in the taps | A minute's hole takes up to 17 s, or 200 s with ten thousand notes |
+| A very high `--tie-cost` | 1 to 2 s, or up to 19 s with a two-minute pause or held note |
+| A very high `--beam-cost` | 1 to 3 s in 2/4 and 4/4, and up to 18 s in 3/4, 3/8, 5/8, 6/8 and 7/8 |
+| A very low `--error-cost` | At 0.001, 5 s. At 0.01 or 0.001, up to 12 s with a stray note two minutes late |
+| More notes than the limits have room for | A hundred of the notes at one moment take 4 s |
+| A very long silence or last note, with dear ties | At `--tie-cost 5000`, an hour of it takes 5 s after a few notes, and 35 s after a thousand |
+| Any of those, with deeper nesting | At `-d 3`, a minute's hole in the taps takes 180 s |
+| Any of those, with a huge `--error-cost` | That hole takes 20 s at 1000000. If the costs have no large common factor, as at 999999.999, it takes 145 s |
+
+In these, there's more to try or to write:
+
+| What | For example |
+|-|-|
+| Very long bars | Uneven playing takes 7 s in 16/4, 17 s in 32/4, 100 s in 128/4 and over five minutes in 998/4. Even eighths take 180 s in 500/4, but 0.3 s in 501/4, whose beats of three leave fewer places for a tuplet |
 | A shorter `--shortest` | Each halving doubles the time |
-| Deeper nesting | At `-d 8`, a thousand notes take 15 s |
-| Deep nesting that costs next to nothing | With free tuplets or `--error-cost 1000000`, each level takes about six times as long. At `-d 8`, four notes take over five minutes |
-| More notes than the limits have room for | 250 notes that are 20 ms apart take 8 s. A hundred at one moment, or before bar 1, make the whole piece over ten times as slow |
-| A very long silence or last note, with dear ties | At `--tie-cost 5000`, an hour of it takes up to 15 s |
-| A very late `--end` | A million added bars take 25 s and 300 MB |
-| A very long list of meters, with as many tempos or far more taps | 20,000 meters add 10 s with 20,000 tempos, and 30 s with two million taps |
+| Deeper nesting | At `-d 8`, 4 s |
+| Deep nesting that costs next to nothing | With free tuplets or `--error-cost 1000000`, each level takes up to six times as long. At `-d 8`, four notes take 95 s |
+| A very late `--end` | A million added bars take 40 s and 260 MB |
+| A very long list of meters, with as many tempos or far more taps | 20,000 meters add 12 s with 20,000 tempos, and 50 s with two million taps |
