@@ -46,12 +46,7 @@ pub fn Weights.in_lowest_terms(self) -> (Weights, Int) {
 
   others = [@tie, @dot, @beam, @tuplet, @nesting, @subdivision]
   var factor = @error.units
-  for at, weight in others {
-    invariant factor > 0 and @error.units % factor == 0
-    invariant every earlier in others[..at] { earlier.units % factor == 0 }
-
-    factor = factor.gcd(weight.units)
-  }
+  for weight in others { factor = factor.gcd(weight.units) }
 
   lowest = Weights {
     error: Points.units(@error.units / factor),

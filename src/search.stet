@@ -201,7 +201,6 @@ fn Search.write_bars(self) -> List<Bar>? {
   for index, line in reverse lines {
     invariant done + bars.sum(bar => onsets(bar.items)) == @piece.times.size
     invariant every bar in bars { @limits.allows(bar.items, bar.meter, 0) }
-    invariant excerpt.sections == @piece.sections
 
     invariant bars.size == lines.size - index
     invariant every back, bar in bars {
@@ -484,10 +483,7 @@ fn Search.last_row(self, group: Group, entry: Row, goal: read Ceiling?) -> Row {
   proved require @may_fill(group, entry, goal)
   claim @is_row_at(result, group.time(group.length())) and @beats_all(group, entry, goal, result)
 
-  if @is_worth_sweeping(group, entry) and @swept_row(group, entry) is some(row) {
-    proof no_goal_is_needed(self, group, entry, goal, row)
-    return row
-  }
+  if @is_worth_sweeping(group, entry) and @swept_row(group, entry) is some(row) { return row }
 
   var rows = @fill(group, entry, goal)
   proof last_row_beats_all(self, group, rows, goal)
@@ -504,8 +500,6 @@ fn Search.write_excerpt(self, bar: Group, line: Row, first: Int, cost: Cost) -> 
 
   var entry = @new_row(line.time)
   for done in entry.first..entry.last() + 1 {
-    invariant @is_row_at(entry, line.time)
-
     if line.cost(first + done) is some(known) { entry.offer(done, known, :begin) }
   }
 

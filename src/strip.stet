@@ -137,11 +137,6 @@ pub fn Strip.offer_to(self, costs: [SmallCost], edit row: Row) -> Bool {
   }
 
   for at, cost in costs {
-    invariant row.improves(old row)
-    invariant every earlier in 0..at {
-      row.covers(Way { done: @first + earlier, cost: costs[earlier] })
-    }
-
     if cost == too_dear { return false }
     row.offer(@first + at, cost, :begin)
   }

@@ -39,7 +39,6 @@ fn Search.swept_row(self, group: Group, entry: Row) -> Row? {
   @sweep(group, strip, begun, 0, edit best)
   if not strip.offer_to(best, edit row) { return none }
 
-  proof sweep_covers_all(self, group, strip, entry, begun, best, row)
   row
 }
 
@@ -97,7 +96,6 @@ fn Search.sweep_to_next(
   end = begun.size * spacing
   symbols = @limits.symbols_ending_at(group.meter, group.depth, end)
   for at, symbol in symbols {
-    invariant is_no_dearer(best, old best)
     invariant every tried in symbols[..at] {
       @has_swept(group, strip, begun, tried, brackets, best)
     }
@@ -111,7 +109,6 @@ fn Search.sweep_to_next(
       :note(length) => {
         shape = SmallCost(paid + @weights.of_value(length))
         end_note(from, shape, edit best)
-        proof value_of_note(self, group, start, length, shape - brackets)
         proof note_is_swept(self, group, strip, begun, length, brackets, shape, best)
       }
       :tuplet(ratio, unit) => {

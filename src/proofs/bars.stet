@@ -197,10 +197,7 @@ proof fn delays_are_paid(search: Search, row: Row, starts: [Int], from: Int) {
   claim paid(search.problem(), starts, from) + search.delays(row, from)
     <= paid(search.problem(), starts, row.window().last)
 
-  if from < row.window().last {
-    delays_are_paid(search, row, starts, from + 1)
-    prove search.problem().lateness(starts[from], from) >= search.problem().lateness(row.time, from)
-  }
+  if from < row.window().last { delays_are_paid(search, row, starts, from + 1) }
 }
 
 // The notes from `done` on start after the row, so each pays at least its delay.
@@ -317,6 +314,7 @@ proof fn early_notes_change_no_choice(
       is_no_better(rival, total_cost(bars, played, weights), bars.size, played, weights)
     }
   } by {
+    // No rival starts a note before the first bar either.
     every_rhythm_pays_for_early_notes(rival, played, moved, allowed, weights)
   }
 }
@@ -344,9 +342,6 @@ proof fn unused_discount_changes_no_choice(
 proof fn cost_scales(bars: [Bar], played: Piece, small: Weights, large: Weights, scale: Int) {
   require large.is_multiple_of(small, scale)
   claim total_cost(bars, played, large) == scale * total_cost(bars, played, small)
-
-  whole = reading.of_bars(bars, timeline.of(played.timing, played.sections))
-  prove reading.notation_cost(whole, large) == scale * reading.notation_cost(whole, small)
 }
 
 proof fn scale_changes_no_choice(
@@ -362,10 +357,10 @@ proof fn scale_changes_no_choice(
   claim none_beats(total_cost(bars, played, large), bars.size, played, allowed, large)
 
   cost_scales(bars, played, small, large, scale)
+
+  // Each rival's cost grows by the same factor, so they keep their order.
   prove every rival: List<Bar> {
-    if is_allowed(rival, played, allowed) {
-      is_no_better(rival, total_cost(bars, played, large), bars.size, played, large)
-    }
+    total_cost(rival, played, large) == scale * total_cost(rival, played, small)
   } by {
     cost_scales(rival, played, small, large, scale)
   }

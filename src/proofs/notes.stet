@@ -126,8 +126,10 @@ proof fn offered_is_tried(search: Search, group: Group, rows: [Row], symbol: Sym
         value = search.note_cost(group, start, note.length)
         after_note(search, way, note, group, start)
 
-        // The written note is either a tie or the next played note.
+        // The written note is either a tie,
         tie_is_covered(search, from, value, row, way)
+
+        // or the next played note.
         onset_is_covered(search, from, value, row, way)
       }
     }

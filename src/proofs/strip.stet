@@ -62,21 +62,5 @@ proof fn note_has_begun(strip: Strip, before: [SmallCost], time: Int, after: [Sm
 
   claim every way: Way {
     if strip.covers(before, way) { strip.has_begun(after, time, way) }
-  } by {
-    cost_of_move(strip, time, way.done)
   }
-}
-
-proof fn cost_of_move(strip: Strip, time: Int, note: Int) {
-  spec most = strip.skip_cost + strip.problem().tie()
-  spec to_origin = strip.weights.error.units * (time - strip.origin)
-
-  require strip.start <= time <= strip.end
-
-  claim strip.problem().move_cost(time, note)
-    == if strip.first <= note < strip.last() {
-      min((to_origin - strip.moves[note - strip.first]).abs(), most)
-    } else {
-      most
-    }
 }

@@ -260,43 +260,7 @@ proof fn swept_all(
       and start == end - limits.room_for(symbol)
     symbol_is_whole(search.limits, symbol, group.depth, end)
     from = begun[start / search.limits.shortest]
-    prove search.begins_all(group, strip, begun[0], start, from)
-    prove search.runs_in_strip(earlier, group, strip, begun[0], start)
     prove strip.has_begun(from, group.time(start), search.outcome(earlier, group))
     prove search.has_swept(group, strip, begun, symbol, brackets, best)
   }
-}
-
-proof fn sweep_covers_all(
-  search: Search,
-  group: Group,
-  strip: Strip,
-  entry: Row,
-  begun: [SmallSum],
-  best: [SmallCost],
-  row: Row,
-) {
-  require search.sweeps_all(group, strip, begun, group.length(), 0, best)
-  require every way: Way {
-    if entry.covers(way) { strip.has_begun(begun, group.time(0), way) }
-  }
-
-  require every way: Way {
-    if strip.covers(best, way) { row.covers(way) }
-  }
-
-  claim search.beats_all(group, entry, none, row)
-
-  prove every rival: Rival {
-    if search.is_rival(rival, group, entry, group.length()) {
-      row.covers(search.outcome(rival, group))
-    }
-  } by {
-    rival_is_swept(search, group, strip, begun, 0, best, rival)
-  }
-}
-
-proof fn no_goal_is_needed(search: Search, group: Group, entry: Row, goal: Ceiling?, row: Row) {
-  require search.beats_all(group, entry, none, row)
-  claim search.beats_all(group, entry, goal, row)
 }
