@@ -90,9 +90,20 @@ the times that `--bars` shows, or the later of two that are equally near.
 - The added bars follow your meters and timing, even past the last tap, and are billed like any
   others. The end's distance from its bar line costs nothing.
 - You get the cheapest rhythm that reaches that line. So a last note that's a little early may move
-  into an added bar to save a tie, and very dear ties spread the last few notes over those bars.
+  into an added bar to save a tie, and very dear ties spread the last few notes over those bars,
+  even ones that you played exactly.
 - If the piece gets that far anyway, or has no notes, `--end` changes nothing.
 - An end that's earlier than the last note was played is refused.
+
+## Slips that aren't refused
+These three are valid input, so you get a rhythm and no warning.
+- A comma separates the tempos of a list. So `-t 92,5` means one bar at 92, and the rest at 5. Write
+  `-t 92.5` for ninety-two and a half.
+- Every number in the file starts a note. So a file with a start and an end on each line, such as a
+  label file from Audacity, gives two notes for each. Keep just the starts.
+- Limits that are too tight stretch the whole piece, since no note is ever left out. With
+  `--shortest 1/4 -d 0`, a run of eighths becomes quarters, and each is later than the one before.
+  Only the timing error in the bill and the list from `--notes` show that this has happened.
 
 ## Notation
 Each line is a bar, with its number and its meter. Lengths are fractions of a whole note.

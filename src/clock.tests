@@ -1,5 +1,5 @@
-// A slow, plain model of when a written place sounds, by the rules in NOTES.md. It calls nothing of
-// the program's.
+// A slow, plain model of when a written place sounds, by the rules in README.md. It calls nothing
+// of the program's.
 import ./piece { Piece }
 import ./rhythm { Meter }
 import ./timing { Passage, Tapped, Tempo }
