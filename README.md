@@ -155,7 +155,7 @@ Proved, of any rhythm that the search returns:
 The proofs start from the times, taps and options as they were read, and stop before anything is turned
 into text. They say nothing of a run that panics or never ends. So these are only tested:
 - That the search finishes, and passes its check. It's compared with a model that tries every rhythm
-  on 2,800 small pieces, most of them with a start, tempos or taps and a quarter with an end, and
+  on 3,150 small pieces, most of them with a start, tempos or taps and a third with an end, and
   with a plain search at the default limits and wider ones, and on 120 longer pieces whose notes move
   a long way. Those also test the definitions that the proofs rest on.
 - How long it takes. test/waits.sh runs a thousand notes with a hole in the taps, a stray note, and

@@ -9,9 +9,12 @@ import ./notation
 import ./piece { Piece, Section }
 import ./plain_search
 import ./rhythm { Meter, Ratio }
-import ./samples { meter, steady }
+import ./samples { default_limits, default_weights, meter, steady }
 import ./search
 import ./timing { Passage, Rate, Tapped, Timing }
+
+const default_ratios: List<(Int, Int)> =
+  default_limits.ratios.map(ratio => (ratio.count, ratio.in_time_of))
 
 type World { meters: List<Meter>, limits: Limits }
 
@@ -69,39 +72,13 @@ fn any_weights(edit rng: random.Rng) -> Weights {
   }
 }
 
-fn any_piece(edit rng: random.Rng, meters: [Meter]) -> Piece {
+fn any_steady_piece(edit rng: random.Rng, meters: [Meter]) -> Piece {
   sections = List.filled_by(3, _ => {
     Section { meter: meters[rng.below(meters.size)], bars: 1 + rng.below(2) }
   })
 
   tempo = Rate.units(pick(edit rng, [60_000, 97_500, 144_000]))
   Piece { times: any_times(edit rng), timing: steady(tempo), sections }
-}
-
-// Returns the cost of the rhythm that's found, and how many bars it has.
-fn found(piece: Piece, limits: Limits, weights: Weights) -> (costs.Cost, Int) {
-  bars = search.quantize(piece, limits, weights)
-  (weights.of_rhythm(bars, piece), bars.size)
-}
-
-fn expect_both_models_agree(piece: Piece, limits: Limits, weights: Weights) {
-  (cost, bar_count) = found(piece, limits, weights)
-  least = i128(model.least_cost(piece, limits, weights, bar_count + 4))
-  expect (piece, cost) == (piece, least)
-
-  // The other tests rely on the plain search, so it's checked here too.
-  expect (piece, plain_search.cheapest(piece, limits, weights, bar_count + 4))
-    == (piece, (least, bar_count))
-}
-
-test "no allowed rhythm is cheaper than the one that's found" {
-  set_time_limit(120s)
-  chosen = worlds()[each(0..7)]
-  for seed in 0..150 {
-    var rng = random.new(u64(seed))
-    piece = any_piece(edit rng, chosen.meters)
-    expect_both_models_agree(piece, chosen.limits, any_weights(edit rng))
-  }
 }
 
 // The first bar may begin before the first note, or after several. Taps may run out before the
@@ -131,30 +108,53 @@ fn any_timing(edit rng: random.Rng) -> Timing {
   :tempos(start, passages)
 }
 
-test "none is cheaper by the timing that the player gave" {
-  set_time_limit(120s)
-  chosen = worlds()[each(0..7)]
-  for seed in 0..150 {
-    var rng = random.new(u64(seed))
-    piece = Piece { ..any_piece(edit rng, chosen.meters), timing: any_timing(edit rng) }
-    expect_both_models_agree(piece, chosen.limits, any_weights(edit rng))
+// A steady piece has one tempo. A timed one has a start, tempos or taps, and a held one also has an
+// end.
+type Playing = steady | timed | held
+
+fn any_piece(edit rng: random.Rng, playing: Playing, meters: [Meter]) -> Piece {
+  var piece = any_steady_piece(edit rng, meters)
+  if playing is :timed | :held { piece.timing = any_timing(edit rng) }
+
+  // The player lets go at once, soon after the last note, or some bars later.
+  if playing is :held {
+    held = rng.below(pick(edit rng, [1, 1_000_000, 3_000_000, 6_000_000]))
+    piece.end = (piece.times.last() else 0) + held
   }
+
+  piece
 }
 
-// The player lets go at once, soon after the last note, or some bars later.
-fn any_held_piece(edit rng: random.Rng, meters: [Meter]) -> Piece {
-  piece = Piece { ..any_piece(edit rng, meters), timing: any_timing(edit rng) }
-  held = rng.below(pick(edit rng, [1, 1_000_000, 3_000_000, 6_000_000]))
-  Piece { ..piece, end: (piece.times.last() else 0) + held }
+// Draws `count` pieces, and some weights for each. They're the same on every run.
+fn draw(count: Size, playing: Playing, meters: [Meter]) -> List<(Piece, Weights)> {
+  List.filled_by(count, seed => {
+    var rng = random.new(u64(seed))
+    piece = any_piece(edit rng, playing, meters)
+    (piece, any_weights(edit rng))
+  })
 }
 
-test "none that reaches the end is cheaper" {
+// Returns the cost of the rhythm that's found, and how many bars it has.
+fn found(piece: Piece, limits: Limits, weights: Weights) -> (costs.Cost, Int) {
+  bars = search.quantize(piece, limits, weights)
+  (weights.of_rhythm(bars, piece), bars.size)
+}
+
+fn expect_both_models_agree(piece: Piece, limits: Limits, weights: Weights) {
+  (cost, bar_count) = found(piece, limits, weights)
+  least = i128(model.least_cost(piece, limits, weights, bar_count + 4))
+  expect (piece, cost) == (piece, least)
+
+  // The other tests rely on the plain search, so it's checked here too.
+  expect (piece, plain_search.cheapest(piece, limits, weights, bar_count + 4))
+    == (piece, (least, bar_count))
+}
+
+test "no allowed rhythm is cheaper than the one that's found" {
   set_time_limit(120s)
   chosen = worlds()[each(0..7)]
-  for seed in 0..100 {
-    var rng = random.new(u64(seed))
-    piece = any_held_piece(edit rng, chosen.meters)
-    expect_both_models_agree(piece, chosen.limits, any_weights(edit rng))
+  for (piece, weights) in draw(150, each(Playing.all), chosen.meters) {
+    expect_both_models_agree(piece, chosen.limits, weights)
   }
 }
 
@@ -163,10 +163,7 @@ test "an end changes nothing if the piece gets that far anyway, and otherwise ad
   set_time_limit(120s)
   chosen = worlds()[each(0..7)]
   var unchanged = 0, lengthened = 0
-  for seed in 0..200 {
-    var rng = random.new(u64(seed))
-    piece = any_held_piece(edit rng, chosen.meters)
-    weights = any_weights(edit rng)
+  for (piece, weights) in draw(200, :held, chosen.meters) {
     held = search.quantize(piece, chosen.limits, weights)
     plain = search.quantize(Piece { ..piece, end: none }, chosen.limits, weights)
     if plain.size >= clock.bars_to_end(piece) {
@@ -188,51 +185,25 @@ fn expect_cheapest(piece: Piece, limits: Limits, weights: Weights) {
     == (piece, plain_search.cheapest(piece, limits, weights, bar_count + 2))
 }
 
-const default_ratios: List<(Int, Int)> = [(3, 2), (5, 4), (7, 4)]
-
-const exact_weights = Weights {
-  error: 5,
-  tie: 15,
-  dot: 5,
-  beam: 10,
-  tuplet: 12,
-  nesting: 20,
-  subdivision: 25,
-}
+// Timing is dear enough here that tuplets often win.
+const exact_weights = Weights { ..default_weights, error: 5 }
 
 test "none is cheaper at the default limits, or at wider ones" {
   set_time_limit(120s)
-  chosen = each(
-    world([(4, 4), (3, 4), (6, 8), (7, 8)], 32, 2, default_ratios),
-    world([(2, 4), (3, 8), (5, 16)], 32, 2, default_ratios),
-    world([(1, 4), (3, 8)], 32, 3, default_ratios),
-    world([(1, 4), (6, 16)], 64, 2, [(2, 3), (6, 4), (9, 8), (11, 8)]),
+  ordinary = world([(4, 4), (3, 4), (6, 8), (7, 8), (2, 2)], 32, 2, default_ratios)
+  (count, playing, chosen) = each(
+    (12, Playing.steady, world([(4, 4), (3, 4), (6, 8), (7, 8)], 32, 2, default_ratios)),
+    (12, Playing.steady, world([(2, 4), (3, 8), (5, 16)], 32, 2, default_ratios)),
+    (12, Playing.steady, world([(1, 4), (3, 8)], 32, 3, default_ratios)),
+    (12, Playing.steady, world([(1, 4), (6, 16)], 64, 2, [(2, 3), (6, 4), (9, 8), (11, 8)])),
+    (24, Playing.timed, ordinary),
+    (12, Playing.held, ordinary),
   )
 
-  for seed in 0..12 {
-    var rng = random.new(u64(seed))
-    piece = any_piece(edit rng, chosen.meters)
-    expect_cheapest(
-      piece,
-      chosen.limits,
-      if seed % 2 == 0 { exact_weights } else { any_weights(edit rng) },
-    )
+  for (piece, weights) in draw(count, playing, chosen.meters) {
+    expect_cheapest(piece, chosen.limits, exact_weights)
+    expect_cheapest(piece, chosen.limits, weights)
   }
-}
-
-test "none is cheaper by the timing that the player gave, at the default limits" {
-  set_time_limit(120s)
-  chosen = world([(4, 4), (3, 4), (6, 8), (7, 8), (2, 2)], 32, 2, default_ratios)
-  var rng = random.new(u64(each(0..24)))
-  piece = Piece { ..any_piece(edit rng, chosen.meters), timing: any_timing(edit rng) }
-  expect_cheapest(piece, chosen.limits, exact_weights)
-}
-
-test "none that reaches the end is cheaper, at the default limits" {
-  set_time_limit(120s)
-  chosen = world([(4, 4), (3, 4), (6, 8), (7, 8), (2, 2)], 32, 2, default_ratios)
-  var rng = random.new(u64(each(0..12)))
-  expect_cheapest(any_held_piece(edit rng, chosen.meters), chosen.limits, exact_weights)
 }
 
 // The search first tries these at a discount, at which a tie is cheaper than moving ten notes.
@@ -258,7 +229,7 @@ fn any_long_piece(edit rng: random.Rng, meters: [Meter]) -> Piece {
   taps = List.filled_by(6, tap => tap * 500_000 + if tap > 2 { 5_000_000 } else { 0 })
   timing: Timing = if rng.below(3) == 0 { :taps(:beats, taps) } else { steady(120) }
   end = if rng.below(3) == 0 { some(time + rng.below(8_000_000)) } else { none }
-  Piece { ..any_piece(edit rng, meters), times, timing, end }
+  Piece { ..any_steady_piece(edit rng, meters), times, timing, end }
 }
 
 // Here many notes are within the search's reach at once, and it takes several tries to find a reach
@@ -307,11 +278,8 @@ test "each default tuplet is found in each other one, down to a pulse of 1/32" {
 
   section = Section { meter: Meter { count: outer_time, unit: pulse }, bars: 1 }
   tempo = Rate.units(15_000 * outer_time * pulse / 256)
-  limits = world([], 32, 2, default_ratios).limits
-  expect_cheapest(Piece { times, timing: steady(tempo), sections: [section] }, limits, Weights {
-    ..exact_weights,
-    error: 50,
-  })
+  piece = Piece { times, timing: steady(tempo), sections: [section] }
+  expect_cheapest(piece, default_limits, Weights { ..default_weights, error: 50 })
 }
 
 test "short and nested tuplets are used where they're the cheapest" {
@@ -322,7 +290,6 @@ test "short and nested tuplets are used where they're the cheapest" {
 
   sections: List<Section> = [Section { meter: meter(2, 4), bars: 1 }]
   piece = Piece { times: milliseconds.map(ms => ms * 1000), timing: steady(60), sections }
-  limits = world([], 32, 2, default_ratios).limits
-  expect found(piece, limits, exact_weights) == (i128(thousandths) * 1000, 1)
-  expect_cheapest(piece, limits, exact_weights)
+  expect found(piece, default_limits, exact_weights) == (i128(thousandths) * 1000, 1)
+  expect_cheapest(piece, default_limits, exact_weights)
 }

@@ -1,10 +1,9 @@
 import ./input
+import ./samples { tempos }
 
 fn nearest(timing: Timing, meters: Str, ends: [Micros]) -> List<Int> {
   ends.map(end => Int(nearest_bar_line(timing, input.sections(meters, 1), end)))
 }
-
-fn tempos(list: Str, start: Micros = 0) -> Timing { :tempos(start, input.passages(list)) }
 
 test "the nearest bar line may be on either side, and of two it's the later" {
   expect nearest(tempos("60"), "2/4", [2_000_000, 2_999_999, 3_000_000, 4_000_000, 4_000_001])

@@ -56,6 +56,11 @@ Options is cli.Cli {
   shortest as "--shortest NOTE"
 }
 
+fn Options.limits(self) -> Limits {
+  shortest = input.shortest(@shortest)
+  Limits { max_depth: @max_depth, shortest, ratios: input.ratios(@tuplets) }
+}
+
 fn Options.weights(self) -> Weights {
   Weights {
     error: @error_cost,
@@ -82,9 +87,8 @@ fn read_taps(file: Path, tapped: Tapped, sections: Sections) -> Timing {
 
 // Returns all that the command prints. The options are checked before any input is waited for.
 fn transcribe(options: Options) -> Text {
-  shortest = input.shortest(options.shortest)
-  limits = Limits { max_depth: options.max_depth, shortest, ratios: input.ratios(options.tuplets) }
-  sections = input.sections(options.meters, shortest)
+  limits = options.limits()
+  sections = input.sections(options.meters, limits.shortest)
   weights = options.weights()
   timing = options.timing(sections)
   end = options.end.map(text => input.end(text))

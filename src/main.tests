@@ -1,5 +1,6 @@
 // These tests run the real main on a simulated machine.
 import server/scenarios { CommandResult, run_command, start_command, write_file }
+import ./samples { default_limits, default_weights }
 
 const melody = "0.01 0.51 0.66 0.84 1.0 1.73 2.97\n"
 
@@ -204,6 +205,21 @@ test "the default meter and limits are those in README.md" with scenarios {
       expect (changed, bars(exact, times)) != (changed, bars("{exact} {changed}", times))
     }
   })
+}
+
+test "the defaults that the other tests use are the program's" {
+  options = Options {
+    file: none,
+    tempo: "60",
+    start: none,
+    beats: none,
+    downbeats: none,
+    end: none,
+    bars: false,
+    notes: false,
+  }
+
+  expect options.limits() == default_limits and options.weights() == default_weights
 }
 
 test "a repeated meter lasts for that many bars, and the last one goes on" with scenarios {

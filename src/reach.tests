@@ -1,27 +1,11 @@
-import ./rhythm { Ratio }
-
-const usual_weights = Weights {
-  error: 1,
-  tie: 15,
-  dot: 5,
-  beam: 10,
-  tuplet: 12,
-  nesting: 20,
-  subdivision: 25,
-}
-
-const usual_limits = Limits {
-  max_depth: 2,
-  shortest: 32,
-  ratios: [Ratio { count: 3, in_time_of: 2 }],
-}
+import ./samples { default_limits, default_weights }
 
 // The leap after a try at `ms`, for eighths at a tempo of 120.
 fn leap_after(
   ms: Int,
   notes: Size = 1000,
-  allowed: Limits = usual_limits,
-  prices: Weights = usual_weights,
+  allowed: Limits = default_limits,
+  prices: Weights = default_weights,
 ) -> Int? {
   times = List.filled_by(notes, note => note * 250_000)
   leap(ms * 1000, prices.of_error(ms * 1000) - prices.of_tie(), times, allowed, prices)
@@ -36,7 +20,7 @@ test "a far longer or shorter piece isn't taken in at once" {
 }
 
 test "it grows gently for as long as the ceilings matter" {
-  expect leap_after(28_800, allowed: Limits { ..usual_limits, max_depth: 3 }) is none
-  expect leap_after(28_800, prices: Weights { ..usual_weights, tuplet: 1_000_000 }) is none
-  expect leap_after(3600, prices: Weights { ..usual_weights, error: 0.01 }) is none
+  expect leap_after(28_800, allowed: Limits { ..default_limits, max_depth: 3 }) is none
+  expect leap_after(28_800, prices: Weights { ..default_weights, tuplet: 1_000_000 }) is none
+  expect leap_after(3600, prices: Weights { ..default_weights, error: 0.01 }) is none
 }

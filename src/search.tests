@@ -1,30 +1,14 @@
 import random
 import ./notation
 import ./piece { Section }
-import ./samples { meter, steady }
-
-const usual_weights = Weights {
-  error: 1,
-  tie: 15,
-  dot: 5,
-  beam: 10,
-  tuplet: 12,
-  nesting: 20,
-  subdivision: 25,
-}
-
-const usual_limits = Limits {
-  max_depth: 2,
-  shortest: 32,
-  ratios: [Ratio { count: 3, in_time_of: 2 }, Ratio { count: 5, in_time_of: 4 }],
-}
+import ./samples { default_limits, default_weights, meter, steady }
 
 // Writes down notes that were played at these milliseconds, with a quarter to each second.
 fn written(
   times: [Int],
   meters: [Meter],
-  limits: Limits = usual_limits,
-  weights: Weights = usual_weights,
+  limits: Limits = default_limits,
+  weights: Weights = default_weights,
   end: Int? = none,
 ) -> Text {
   sections = meters.map(each_meter => Section { meter: each_meter, bars: 1 })
@@ -50,7 +34,7 @@ test "a slightly early note moves into the next bar" {
 }
 
 test "it stays in its bar if timing costs more" {
-  exact = Weights { ..usual_weights, error: 10 }
+  exact = Weights { ..default_weights, error: 10 }
   expect written([0, 1000, 1880], [meter(2, 4)], weights: exact) == "1/4 1/8 ~3/32 1/32 |"
 }
 
@@ -61,9 +45,9 @@ test "a note is tied across a change of meter, and starts once" {
 test "tuplets nest as deeply as they may" {
   times = [0, 667, 1333, 1556, 1778]
   expect written(times, [meter(2, 4)]) == "3:2[1/4 1/4 3:2[1/8 1/8 1/8]] |"
-  expect written(times, [meter(2, 4)], Limits { ..usual_limits, max_depth: 1 })
+  expect written(times, [meter(2, 4)], Limits { ..default_limits, max_depth: 1 })
     == "3:2[1/4 1/4 1/16 1/8 1/16] |"
-  expect not written(times, [meter(2, 4)], Limits { ..usual_limits, max_depth: 0 }).contains("[")
+  expect not written(times, [meter(2, 4)], Limits { ..default_limits, max_depth: 0 }).contains("[")
 }
 
 test "each beat of triplets gets its own bracket" {
@@ -80,15 +64,9 @@ test "notes that crowd together spread into the bars on both sides" {
 }
 
 test "a bar may be filled to the last note that it has room for" {
-  quintuplets = Limits {
-    ..usual_limits,
-    max_depth: 1,
-    shortest: 128,
-    ratios: usual_limits.ratios[1..],
-  }
-
+  quintuplets = Limits { max_depth: 1, shortest: 128, ratios: [Ratio { count: 5, in_time_of: 4 }] }
   times = List.filled_by(10, note => note * 400)
-  expect written(times, [meter(2, 4)], quintuplets, Weights { ..usual_weights, error: 10 })
+  expect written(times, [meter(2, 4)], quintuplets, Weights { ..default_weights, error: 10 })
     == "5:4[1/8 1/8 1/8 1/8 1/8] | 5:4[1/8 1/8 1/8 1/8 1/8] |"
 }
 
@@ -97,18 +75,18 @@ test "a note from long before the first bar starts it" {
 }
 
 test "the piece ends with the bar of its last note, even if ties are free" {
-  free_ties = Weights { ..usual_weights, tie: 0 }
+  free_ties = Weights { ..default_weights, tie: 0 }
   expect written([0, 1800], [meter(2, 4)], weights: free_ties).count("|") == 1
 }
 
 test "the search stops soon after the last note, even if ties are free and the reach is days" {
-  lopsided = Weights { ..usual_weights, error: 0.001, tie: 0, beam: 1_000_000 }
+  lopsided = Weights { ..default_weights, error: 0.001, tie: 0, beam: 1_000_000 }
   expect written([0, 2500], [meter(1, 8), meter(4, 4)], weights: lopsided) == "1/8 | ~1/2 1/2 |"
 }
 
 test "a long piece is written promptly when ties are priced out" {
   set_time_limit(60s)
-  no_ties = Weights { ..usual_weights, tie: 1_000_000 }
+  no_ties = Weights { ..default_weights, tie: 1_000_000 }
   quarters = List.filled_by(2000, beat => beat * 1000)
   expect written(quarters, [meter(2, 4)], weights: no_ties) == " 1/4 1/4 |".repeat(1000).trim()
 }
@@ -118,12 +96,12 @@ test "no price for what a long piece doesn't need changes its rhythm, or stalls 
   set_time_limit(60s)
   price: costs.Weight = 1_000_000
   weights = each(
-    Weights { ..usual_weights, tie: price },
-    Weights { ..usual_weights, dot: price },
-    Weights { ..usual_weights, beam: price },
-    Weights { ..usual_weights, tuplet: price },
-    Weights { ..usual_weights, nesting: price },
-    Weights { ..usual_weights, subdivision: price },
+    Weights { ..default_weights, tie: price },
+    Weights { ..default_weights, dot: price },
+    Weights { ..default_weights, beam: price },
+    Weights { ..default_weights, tuplet: price },
+    Weights { ..default_weights, nesting: price },
+    Weights { ..default_weights, subdivision: price },
   )
 
   // Halves and quarters, each played up to 10 ms early or late.
@@ -157,7 +135,7 @@ test "the end is reached even if ties are free, or priced out" {
   expect written(
     [0],
     [meter(2, 4)],
-    weights: Weights { ..usual_weights, tie: each(0, 1_000_000) },
+    weights: Weights { ..default_weights, tie: each(0, 1_000_000) },
     end: 6000,
   ) == "1/2 | ~1/2 | ~1/2 |"
 }

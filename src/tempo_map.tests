@@ -1,12 +1,11 @@
 import ./input
+import ./samples { tempos }
 
 // Returns when each of these quarters sounds, counting from 0.
 fn quarters(timing: Timing, meters: Str, places: [Int]) -> List<Micros> {
   map = TempoMap.new(timing, input.sections(meters, 1))
   places.map(quarter => map.time_at(quarter * 256, 1))
 }
-
-fn tempos(list: Str, start: Micros = 0) -> Timing { :tempos(start, input.passages(list)) }
 
 test "tempos and meters count their bars separately" {
   expect quarters(tempos("60x2,120x2,30"), "1/4,2/4x2,3/4", [1, 3, 5, 8, 9])
