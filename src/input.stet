@@ -1,10 +1,12 @@
-// Reads the times, taps, tempos, meters, tuplets and note lengths that the user wrote.
+// Reads what the user wrote: the times of the notes and the taps, the start and the end, the lists
+// of tempos, meters and tuplets, and the shortest note.
 //
 // The largest numbers are far beyond any music, and keep the exact times of grid.stet in 128 bits.
 import decimal
 import ./piece { Section, Sections }
 import ./rhythm { Meter, Plain, Ratio, ticks_per_whole }
 import ./taps
+import ./time_file { TimeFile }
 import ./timing { Micros, Passage, Passages, Rate, Tapped, Taps, Tempo, is_a_tempo, max_tempo }
 
 pub type Invalid { pub readonly message: Text }
@@ -15,45 +17,14 @@ const max_tuplet_number = 32
 
 type Seconds = Decimal(6)
 
-// Unicode's line breaks, apart from LF. CR LF comes before CR, so that it counts as one.
-const other_line_breaks: List<Text> = [
-  "\r\n",
-  "\r",
-  "\u{b}",
-  "\u{c}",
-  "\u{85}",
-  "\u{2028}",
-  "\u{2029}",
-]
-
-// `Str.lines` only ends a line at LF, so a comment would run past any other break and hide notes.
-fn with_line_feeds(text: Str) -> Text {
-  var plain: Text = text
-  for line_break in other_line_breaks { plain = plain.replace(line_break, "\n") }
-  plain
-}
-
-// A word of a file of times, with the number of its line.
-type Word { text: Str, line: Int }
-
-// Spaces or line feeds stand between the words. A # starts a comment.
-fn words(text: Str) -> List<Word> {
-  var found = List<Word>()
-  for index, line in text.lines() {
-    for word in line.cut('#').0.words() { found.push(Word { text: word, line: index + 1 }) }
-  }
-
-  found
-}
-
 // Reads the times of the notes, in seconds.
 pub fn times(text: Str) -> List<Micros> {
   // The notes are in the order that they were played.
   claim if succeeds { result.is_sorted() }
 
-  plain = with_line_feeds(text)
+  file = TimeFile.new(text)
   var found = List<Micros>()
-  for word in words(plain) {
+  for word in file.words() {
     time = micros(word.text)
       else fail Invalid { message: "line {word.line}: {not_a_time(word.text)}" }
     if found.last() is some(previous) and time < previous {
@@ -68,8 +39,8 @@ pub fn times(text: Str) -> List<Micros> {
 
 // Reads the times of the taps, which are laid out as those of the notes are.
 pub fn tap_times(text: Str, tapped: Tapped, sections: Sections) -> Taps {
-  plain = with_line_feeds(text)
-  listed = words(plain)
+  file = TimeFile.new(text)
+  listed = file.words()
   ticks = taps.ticks(sections, tapped, listed.size)
   var found = List<Micros>()
   for tap, word in listed {
@@ -100,14 +71,9 @@ pub fn bad_taps(tapped: Tapped, problem: Str) -> Invalid {
   Invalid { message: "--{tapped.name}: {problem}" }
 }
 
-// Reads the moment when the first bar begins.
-pub fn start(text: Str) -> Micros {
-  micros(text) else fail Invalid { message: "--start: {not_a_time(text)}" }
-}
-
-// Reads the moment when the last note ended.
-pub fn end(text: Str) -> Micros {
-  micros(text) else fail Invalid { message: "--end: {not_a_time(text)}" }
+// Reads the time that an option such as --start or --end gives.
+pub fn moment(option: Str, text: Str) -> Micros {
+  micros(text) else fail Invalid { message: "{option}: {not_a_time(text)}" }
 }
 
 // Refuses an end that's earlier than the last note.
@@ -133,17 +99,27 @@ fn micros(word: Str) -> Micros? {
   if -max_seconds <= seconds <= max_seconds { seconds.units } else { none }
 }
 
-// Reads a list such as "90x16,72", where x16 means sixteen bars.
-pub fn passages(text: Str) -> Passages {
-  var found = List<Passage>()
+// Reads the entries between the commas of an option's list, and refuses the first for which `parse`
+// returns none. `expected` says what it should have been.
+fn entries<T>(
+  option: Str,
+  text: Str,
+  expected: Str,
+  parse: fn(Str) -> T? fails Invalid,
+) -> List<T> {
+  var found = List<T>()
   for part in text.split(',') {
     word = part.trim()
-    found.push(passage(word) else fail Invalid {
-      message: "--tempo: '{word}' isn't a tempo such as 72, or 90x16 for sixteen bars. A tempo is from 1 to {max_tempo}, with at most 3 decimal places",
-    })
+    found.push(parse(word) else fail Invalid { message: "{option}: '{word}' isn't {expected}" })
   }
 
   found
+}
+
+// Reads a list such as "90x16,72", where x16 means sixteen bars.
+pub fn passages(text: Str) -> Passages {
+  expected = "a tempo such as 72, or 90x16 for sixteen bars. A tempo is from 1 to {max_tempo}, with at most 3 decimal places"
+  entries("--tempo", text, expected, passage)
 }
 
 fn passage(word: Str) -> Passage? {
@@ -155,23 +131,17 @@ fn bar_count(repeats: Str?) -> Int? { number(repeats else "1", Int.max_value()) 
 
 // Reads a list such as "4/4x8,6/8,3/4", where x8 means eight bars.
 pub fn sections(text: Str, shortest: Plain) -> Sections {
-  var found = List<Section>()
-  for part in text.split(',') {
-    word = part.trim()
-    next = section(word) else fail Invalid {
-      message: "--meters: '{word}' isn't a meter such as 3/4, or 6/8x4 for four bars. The upper number is from 1 to {max_pulses}, and the lower is 1, 2, 4, 8 and so on to {ticks_per_whole}",
-    }
-
+  expected = "a meter such as 3/4, or 6/8x4 for four bars. The upper number is from 1 to {max_pulses}, and the lower is 1, 2, 4, 8 and so on to {ticks_per_whole}"
+  entries("--meters", text, expected, word => {
+    next = try section(word)
     if next.meter.unit < shortest {
       fail Invalid {
         message: "--meters: {word} needs --shortest {rhythm.fraction(next.meter.unit)}",
       }
     }
 
-    found.push(next)
-  }
-
-  found
+    some(next)
+  })
 }
 
 fn section(word: Str) -> Section? {
@@ -185,15 +155,10 @@ fn section(word: Str) -> Section? {
 
 // Reads a list such as "3:2,5:4".
 pub fn ratios(text: Str) -> List<Ratio> {
-  var found = List<Ratio>()
-  for part in text.split(',') {
-    word = part.trim()
-    found.push_unique(ratio(word) else fail Invalid {
-      message: "--tuplets: '{word}' isn't a tuplet such as 3:2. Its numbers differ, go up to {max_tuplet_number}, and each is less than twice the other",
-    })
-  }
-
-  found
+  expected = "a tuplet such as 3:2. Its numbers differ, go up to {max_tuplet_number}, and each is less than twice the other"
+  var distinct = List<Ratio>()
+  for listed in entries("--tuplets", text, expected, ratio) { distinct.push_unique(listed) }
+  distinct
 }
 
 // 5:2 is 5:4 written in shorter notes, so every tuplet has a form whose numbers are this close.

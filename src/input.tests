@@ -128,6 +128,17 @@ test "a meter needs two numbers, and a note for its pulse" {
 
 expect sections("3/64", 32) fails Invalid { message: "--meters: 3/64 needs --shortest 1/64" }
 
+test "a list is refused for its first fault, whichever kind that is" {
+  expect sections("3/64, 4/3", 32) fails Invalid { message: "--meters: 3/64 needs --shortest 1/64" }
+  expect sections("4/4, 4/3 ,3/64", 32) fails Invalid {
+    message: "--meters: '4/3' isn't a meter such as 3/4, or 6/8x4 for four bars. The upper number is from 1 to 999, and the lower is 1, 2, 4, 8 and so on to 1024",
+  }
+
+  expect ratios("3:2,5:2,x") fails Invalid {
+    message: "--tuplets: '5:2' isn't a tuplet such as 3:2. Its numbers differ, go up to 32, and each is less than twice the other",
+  }
+}
+
 expect ratios("3:2, 2:3,3:2")
   == [Ratio { count: 3, in_time_of: 2 }, Ratio { count: 2, in_time_of: 3 }]
 
@@ -144,7 +155,7 @@ test "the shortest note is a plain one" {
 test "no text makes a reader panic" (text: Text) {
   _ = times(text) catch _ {}
   _ = beats(text) catch _ {}
-  _ = start(text) catch _ {}
+  _ = moment("--start", text) catch _ {}
   _ = passages(text) catch _ {}
   _ = sections(text, 32) catch _ {}
   _ = ratios(text) catch _ {}

@@ -77,7 +77,7 @@ fn Options.timing(self, sections: Sections) -> Timing {
   if @beats is some(file) { return read_taps(file.path(), :beats, sections) }
   if @downbeats is some(file) { return read_taps(file.path(), :downbeats, sections) }
   tempos = @tempo else panic("one of the three is given")
-  :tempos(input.start(@start else "0"), input.passages(tempos))
+  :tempos(input.moment("--start", @start else "0"), input.passages(tempos))
 }
 
 fn read_taps(file: Path, tapped: Tapped, sections: Sections) -> Timing {
@@ -91,7 +91,7 @@ fn transcribe(options: Options) -> Text {
   sections = input.sections(options.meters, limits.shortest)
   weights = options.weights()
   timing = options.timing(sections)
-  end = options.end.map(text => input.end(text))
+  end = options.end.map(text => input.moment("--end", text))
 
   reader = io.reader_or_stdin(options.file?.path())
   times = input.times(reader.read_all().utf8_lossy())
