@@ -23,7 +23,7 @@ spec fn Ceiling.at(self, done: Int) -> Int {
 }
 
 // Whether the way is too dear to matter.
-pub spec fn Ceiling.covers(self, way: Way) -> Bool { @at(way.done) <= way.cost }
+pub spec fn Ceiling.rules_out(self, way: Way) -> Bool { @at(way.done) <= way.cost }
 
 // Whether a way that has got to `time` will be too dear when it gets here, however it goes on.
 pub spec fn Ceiling.dooms(self, problem: Relaxed, time: Int, way: Way) -> Bool {
@@ -34,7 +34,7 @@ pub spec fn Ceiling.dooms(self, problem: Relaxed, time: Int, way: Way) -> Bool {
 
 // Whether it's safe to forget the way: the row has one that's as cheap, or it's too dear to matter.
 pub spec fn is_beaten(way: Way, row: Row, ceiling: Ceiling?) -> Bool {
-  row.covers(way) or (ceiling is some(limit) and limit.covers(way))
+  row.covers(way) or (ceiling is some(limit) and limit.rules_out(way))
 }
 
 // A new way has to beat what the row holds, and also stay under `outer` if there is one.
@@ -45,7 +45,7 @@ pub fn Ceiling.of(row: Row, outer: read Ceiling?) -> Ceiling {
 
   claim result.window() == row.window() and result.skip_cost == row.skip_cost
   claim every way: Way {
-    if result.covers(way) { is_beaten(way, row, outer) }
+    if result.rules_out(way) { is_beaten(way, row, outer) }
   }
 
   costs = List.filled_by(row.last() - row.first + 1, index => {
@@ -60,7 +60,7 @@ pub fn Ceiling.of(row: Row, outer: read Ceiling?) -> Ceiling {
 // Returns the ceiling for ways that have yet to pay `cost`.
 pub fn Ceiling.less(self, cost: Cost) -> Ceiling {
   claim result.window() == @window() and result.skip_cost == @skip_cost
-  claim every way: Way { result.covers(way) == @covers(way.plus(cost)) }
+  claim every way: Way { result.rules_out(way) == @rules_out(way.plus(cost)) }
 
   Ceiling {
     time: @time,
@@ -78,7 +78,7 @@ pub fn Ceiling.earlier(self, row: Row, times: [Micros], weights: Weights) -> Cei
   proved require problem.is_window(row.window()) and problem.is_window(@window())
   claim result.window() == row.window() and result.skip_cost == @skip_cost
   claim every way: Way {
-    if result.covers(way) { @dooms(problem, row.time, way) }
+    if result.rules_out(way) { @dooms(problem, row.time, way) }
   }
 
   proof relaxed.windows_move_on(problem, row.window(), @window())
@@ -107,7 +107,7 @@ pub fn Ceiling.earlier(self, row: Row, times: [Micros], weights: Weights) -> Cei
 pub fn Ceiling.admits(self, row: Row) -> Bool {
   proved require @window() == row.window() and @skip_cost == row.skip_cost
   claim result or every way: Way {
-    if row.covers(way) { @covers(way) }
+    if row.covers(way) { @rules_out(way) }
   }
 
   @costs.size.any_below(index => row.cost(@first + index) is some(cost) and cost < @costs[index])

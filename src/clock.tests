@@ -1,5 +1,5 @@
 // A slow, plain model of when a written place sounds, by the rules in README.md. It calls nothing
-// of the program's.
+// of the program's (see timing.stet).
 import ./piece { Piece }
 import ./rhythm { Meter }
 import ./timing { Passage, Tapped, Tempo }

@@ -1,4 +1,5 @@
-// When each written tick sounds.
+// The code for when each tick of a bar or a tuplet sounds. Its spec is timeline.stet (see
+// timing.stet).
 import ./piece { Sections }
 import ./rhythm { Ratio }
 import ./tempo_map { TempoMap }

@@ -1,5 +1,5 @@
 // Which rhythms the user's limits allow.
-import ./beats { leaves_beat_in_view, shows_the_beat }
+import ./placement { leaves_beat_in_view, shows_the_beat }
 import ./rhythm { Item, Length, Meter, Plain, Ratio, length_of, total_length }
 
 // Exact times have a factor for each level of nesting, and this keeps them within 128 bits.

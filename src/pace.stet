@@ -1,5 +1,5 @@
-// When each place in the piece sounds, as README.md defines it, in numbers of any size. Claims use
-// this, and the code uses a TempoMap.
+// The spec of when each place in the piece sounds, as README.md defines it, in numbers of any size.
+// Claims use this, and the code uses a TempoMap (see timing.stet).
 //
 // A place is `top / bottom` ticks after the start of the first bar.
 part proofs/pace

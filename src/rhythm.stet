@@ -22,6 +22,9 @@ pub data Meter { count: Length, unit: Plain }
 
 pub fn Meter.length(self) -> Length { @count * @unit }
 
+// Meters such as 6/8 and 12/8 are counted in beats of three pulses.
+pub fn is_compound(meter: Meter) -> Bool { meter.count > 3 and meter.count % 3 == 0 }
+
 // A tuplet's numbers: `count` notes in the time of `in_time_of`.
 pub data Ratio { count: Length, in_time_of: Length }
 

@@ -1,7 +1,6 @@
 // Which beat or bar line each tap marks.
-import ./beats { is_compound }
 import ./piece { Sections, bar_line, meter_at, meter_of }
-import ./rhythm { Length, Meter }
+import ./rhythm { Length, Meter, is_compound }
 import ./timing { Tapped }
 
 // A beat is a pulse, or three of them in meters of 6, 9, 12 and so on.

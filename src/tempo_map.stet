@@ -1,5 +1,6 @@
-// When each place in the piece sounds. A place is `top / bottom` ticks after the start of the first
-// bar.
+// The code for when each place in the piece sounds. Its spec is pace.stet (see timing.stet).
+//
+// A place is `top / bottom` ticks after the start of the first bar.
 import ./pace { Pace, are_joined }
 import ./piece { Sections, ticks_before }
 import ./taps

@@ -1,4 +1,5 @@
-// When each written tick sounds, in numbers of any size. Claims use this, and the code uses a Grid.
+// The spec of when each tick of a bar or a tuplet sounds, in numbers of any size. Claims use this,
+// and the code uses a Grid (see timing.stet).
 import ./pace { Pace, are_joined }
 import ./piece { Sections }
 import ./rhythm { Plain, Ratio }

@@ -1,4 +1,13 @@
-// When the bars and beats fell, as the player gave it.
+// When the bars and beats fell, as the player gave it. This is the input, and the others in this
+// table each work out from it when something that's written sounds:
+//
+//                          A place in the piece       A tick of a bar or a tuplet
+//     The code that runs   TempoMap (tempo_map.stet)  Grid (grid.stet)
+//     The spec, in claims  Pace (pace.stet)           Timeline (timeline.stet)
+//     The model, in tests  clock.tests
+//
+// The code is proved to agree with the spec. The model calls neither, so that the tests can catch a
+// mistake that's in both. They look alike, but have to stay apart.
 import ./rhythm { ticks_per_whole }
 
 // A time on the recording's clock, or a timing error, in microseconds.

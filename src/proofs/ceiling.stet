@@ -38,7 +38,7 @@ proof fn window_is_enough(goal: Ceiling, problem: Relaxed, earlier: Ceiling) {
   }
 
   claim every way: Way {
-    if earlier.covers(way) { goal.dooms(problem, earlier.time, way) }
+    if earlier.rules_out(way) { goal.dooms(problem, earlier.time, way) }
   }
 
   prove every way: Way {
@@ -89,9 +89,9 @@ pub proof fn stays_doomed(
   limit_falls_with_time(goal, problem, from, to, way.done + next.starts.size)
 }
 
-pub proof fn doomed_is_covered(goal: Ceiling, problem: Relaxed, time: Int, way: Way) {
+pub proof fn doomed_is_ruled_out(goal: Ceiling, problem: Relaxed, time: Int, way: Way) {
   require goal.dooms(problem, time, way)
-  claim goal.covers(way)
+  claim goal.rules_out(way)
 }
 
 proof fn notes_cost_their_least(

@@ -225,7 +225,7 @@ spec fn Search.is_outer(self, outer: Ceiling?, goal: Ceiling?, row: Row) -> Bool
   near = outer else return true
   far = goal else return false
   every way: Way {
-    if near.covers(way) { far.dooms(@problem(), row.time, way) }
+    if near.rules_out(way) { far.dooms(@problem(), row.time, way) }
   }
 }
 
@@ -352,7 +352,7 @@ proof fn last_row_beats_all(search: Search, group: Group, rows: [Row], goal: Cei
     }
   } by {
     if not row.covers(search.outcome(rival, group)) and goal is some(limit) {
-      ceiling.doomed_is_covered(limit, search.problem(), row.time, search.outcome(rival, group))
+      ceiling.doomed_is_ruled_out(limit, search.problem(), row.time, search.outcome(rival, group))
     }
   }
 }

@@ -40,7 +40,7 @@ proof fn after_tuplet(search: Search, way: Way, tuplet: Tuplet, group: Group, st
 // What's known of a tuplet's ceiling, before its inside is looked at.
 spec fn Search.is_to_beat(self, to_beat: Ceiling, bracket: Int, row: Row, outer: Ceiling?) -> Bool {
   to_beat.is_for(@problem()) and to_beat.window().time == row.time and every way: Way {
-    if to_beat.covers(way) { is_beaten(way.plus(bracket), row, outer) }
+    if to_beat.rules_out(way) { is_beaten(way.plus(bracket), row, outer) }
   }
 }
 
@@ -85,7 +85,7 @@ proof fn no_tuplet_can_win(
           group.depth + 1,
         )
         ceiling.stays_doomed(to_beat, search.problem(), from.time, row.time, way, inside)
-        ceiling.doomed_is_covered(
+        ceiling.doomed_is_ruled_out(
           to_beat,
           search.problem(),
           row.time,

@@ -1,7 +1,7 @@
-// Where a note or a bracket may stand in its meter.
-part proofs/beats
+// Where a note or a bracket may stand in its meter, by the usual rules of engraving.
+part proofs/placement
 
-import ./rhythm { Meter, Plain }
+import ./rhythm { Meter, Plain, is_compound }
 
 // The rule as README.md gives it, for a note or a bracket that runs from `start` to `end`.
 pub spec fn leaves_beat_in_view(meter: Meter, start: Int, end: Int) -> Bool {
@@ -36,9 +36,6 @@ spec fn are_on(step: Int, start: Int, end: Int) -> Bool {
 spec fn is_in_block(fourth: Plain, start: Int, end: Int) -> Bool {
   are_on(fourth, start, end) and start % (4 * fourth) + end - start <= 4 * fourth
 }
-
-// Meters such as 6/8 and 12/8 are counted in beats of three pulses.
-pub fn is_compound(meter: Meter) -> Bool { meter.count > 3 and meter.count % 3 == 0 }
 
 // Whether a reader can still see the beat if one note or bracket runs from `start` to `end`.
 pub fn shows_the_beat(meter: Meter, start: Int, end: Int) -> Bool {

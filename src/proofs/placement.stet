@@ -1,5 +1,5 @@
 // Why trying one grain is the same as trying every block.
-part of beats
+part of placement
 
 spec fn is_grain(grain: Int, start: Int, end: Int) -> Bool {
   every plain: Plain { are_on(plain, start, end) == (plain <= grain) }
