@@ -8,9 +8,9 @@ import ./model
 import ./notation
 import ./piece { Piece, Section }
 import ./plain_search
+import ./quantize { quantize }
 import ./rhythm { Meter, Ratio }
 import ./samples { default_limits, default_weights, meter, steady }
-import ./search
 import ./timing { Passage, Rate, Tapped, Timing }
 
 const default_ratios: List<(Int, Int)> =
@@ -136,7 +136,7 @@ fn draw(count: Size, playing: Playing, meters: [Meter]) -> List<(Piece, Weights)
 
 // Returns the cost of the rhythm that's found, and how many bars it has.
 fn found(piece: Piece, limits: Limits, weights: Weights) -> (costs.Cost, Int) {
-  bars = search.quantize(piece, limits, weights)
+  bars = quantize(piece, limits, weights)
   (weights.of_rhythm(bars, piece), bars.size)
 }
 
@@ -164,8 +164,8 @@ test "an end changes nothing if the piece gets that far anyway, and otherwise ad
   chosen = worlds()[each(0..7)]
   var unchanged = 0, lengthened = 0
   for (piece, weights) in draw(200, :held, chosen.meters) {
-    held = search.quantize(piece, chosen.limits, weights)
-    plain = search.quantize(Piece { ..piece, end: none }, chosen.limits, weights)
+    held = quantize(piece, chosen.limits, weights)
+    plain = quantize(Piece { ..piece, end: none }, chosen.limits, weights)
     if plain.size >= clock.bars_to_end(piece) {
       expect (piece, notation.write_bars(held)) == (piece, notation.write_bars(plain))
       unchanged += 1

@@ -34,9 +34,14 @@ pub fn Weights.of_tie(self) -> Cost { price(@tie, 1) }
 // Returns the same weights, but with a tie that costs no more than `most`.
 pub fn Weights.with_tie_at_most(self, most: Cost) -> Weights {
   require most >= 0
-  claim result == Weights { ..self, tie: result.tie } and result.tie <= @tie
+  claim result.is_discount_of(self)
 
   if @of_tie() <= most { self } else { Weights { ..self, tie: Points.units(Int(most / 1000)) } }
+}
+
+// Whether these are the weights `full`, but with a tie that may be cheaper.
+pub spec fn Weights.is_discount_of(self, full: Weights) -> Bool {
+  self == Weights { ..full, tie: @tie } and @tie <= full.tie
 }
 
 // Returns the smallest weights that have the same proportions, and how many times as large these

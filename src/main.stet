@@ -10,8 +10,8 @@ import ./input
 import ./limits { Depth, Limits }
 import ./notation
 import ./piece { Piece, Sections }
+import ./quantize { quantize }
 import ./report
-import ./search
 import ./tempo_map { TempoMap }
 import ./timing { Tapped, Timing }
 
@@ -98,7 +98,7 @@ fn transcribe(options: Options) -> Text {
   if end is some(time) { input.check_end(time, times) }
   piece = Piece { times, timing, sections, end }
 
-  bars = search.quantize(piece, limits, weights)
+  bars = quantize(piece, limits, weights)
   counts = costs.tally(bars, piece.times, Grid.new(piece.timing, piece.sections))
   var parts = List<Text>()
   if not bars.is_empty() { parts.push(notation.write_bars(bars)) }

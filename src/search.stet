@@ -8,12 +8,7 @@
 // problem, in which a note is either written within some reach of when it was played, or skipped
 // for a fixed cost. Any real rhythm is an answer to that problem too, at no greater cost: skip the
 // notes that it moves out of reach, and write ties in their places. So if the cheapest answer skips
-// nothing, no real rhythm is cheaper. If it does skip, the search starts over with a higher price
-// and a longer reach, which reach.stet chooses.
-//
-// The reach has to be worth more than a tie, so very dear ties would bring the quadratic time back.
-// The search therefore discounts them. If its answer has no ties, it's the cheapest at their full
-// price too. If it has some, the search starts over with less of a discount.
+// nothing, no real rhythm is cheaper. If it does skip, it fails, and quantize.stet tries again.
 //
 // Where notes do have to move a long way, the rows are wide, and sweep.stet fills most tuplets.
 //
@@ -21,13 +16,16 @@
 // proofs/bars.stet last.
 part sweep, proofs/bars, proofs/groups, proofs/notes, proofs/sweep, proofs/tuplets
 
+import ./allowed {
+  allows_every_pulse, is_allowed, is_cheapest, is_no_better, keeps_limits, none_beats,
+}
 import ./ceiling { Ceiling, is_beaten }
 import ./costs { Cost, Weights }
 import ./ending { reaches_end }
 import ./grid { Grid }
 import ./limits { Limits, Symbol }
 import ./piece { Piece, has_meter, meter_of }
-import ./reach { leap }
+import ./reach { Attempt }
 import ./reading { Reading, total_cost }
 import ./relaxed { Relaxed, Way }
 import ./rhythm {
@@ -38,108 +36,13 @@ import ./strip { SmallCost, SmallSum, Strip, end_note }
 import ./timeline
 import ./timing { Micros }
 
-// Any first reach gives a cheapest rhythm. This one is long enough for most playing.
-const first_reach = 200_000
+// Returns the cheapest rhythm at the attempt's weights, or none if its reach is too short to tell.
+pub fn cheapest_in_reach(piece: Piece, limits: Limits, attempt: Attempt) -> List<Bar>? {
+  proved require allows_every_pulse(piece, limits)
+  claim if result is some(bars) { is_cheapest(bars, piece, limits, attempt.weights) }
 
-// At first, a tie costs no more than moving a note this far. That's enough to do without most ties.
-const first_tie_worth = 2_000_000
-
-// Whether each bar has the meter that was given for it, and keeps every limit.
-pub spec fn keeps_limits(bars: [Bar], piece: Piece, limits: Limits) -> Bool {
-  every index, bar in bars {
-    has_meter(piece.sections, index, bar.meter) and limits.allows(bar.items, bar.meter, 0)
-  }
-}
-
-// An allowed rhythm also starts every played note once, and nothing else, and it reaches any end
-// that was given. That its bars and tuplets add up is a claim of their types.
-pub spec fn is_allowed(bars: [Bar], piece: Piece, limits: Limits) -> Bool {
-  keeps_limits(bars, piece, limits)
-    and bars.sum(bar => onsets(bar.items)) == piece.times.size
-    and reaches_end(bars.size, piece)
-}
-
-// Whether no allowed rhythm costs less than `cost`, or as little with fewer than `size` bars.
-pub spec fn none_beats(
-  cost: Int,
-  size: Int,
-  piece: Piece,
-  limits: Limits,
-  weights: Weights,
-) -> Bool {
-  every rival: List<Bar> {
-    if is_allowed(rival, piece, limits) { is_no_better(rival, cost, size, piece, weights) }
-  }
-}
-
-pub spec fn is_no_better(
-  rival: [Bar],
-  cost: Int,
-  size: Int,
-  piece: Piece,
-  weights: Weights,
-) -> Bool {
-  rival_cost = total_cost(rival, piece, weights)
-  rival_cost > cost or (rival_cost == cost and rival.size >= size)
-}
-
-// Every meter's pulse has to be as long as the shortest note, or longer.
-pub fn quantize(piece: Piece, limits: Limits, weights: Weights) -> List<Bar> {
-  require piece.sections.all(section => section.meter.unit >= limits.shortest)
-  claim is_allowed(result, piece, limits)
-
-  // No allowed rhythm is cheaper, however many bars it has and however far it moves a note.
-  // - The search's figure is proved to be that low. That the rhythm costs no more than the figure
-  //   is checked on every call, in `write_bars`.
-  claim none_beats(total_cost(result, piece, weights), result.size, piece, limits, weights)
-
-  // The piece ends with the bar in which its last note starts, unless it takes more to reach the
-  // end.
-  claim if result.last() is some(bar) {
-    onsets(bar.items) > 0 or not reaches_end(result.size - 1, piece)
-  }
-
-  // The last note never loses as much as half a bar of the time for which it was held.
-  claim not ending.is_cut_short(result, piece)
-
-  // A note from before the first bar has to move as far as the bar in any rhythm, so only the rest
-  // of its move is searched. Otherwise it would lengthen the reach for the whole piece.
-  from_first_bar = Piece {
-    ..piece,
-    times: piece.times.map(time => max(time, piece.timing.start())),
-  }
-
-  // Only the weights' proportions matter, and smaller costs are likelier to fit in a strip.
-  (lowest, scale) = weights.in_lowest_terms()
-
-  var reach = first_reach, tie_limit = lowest.of_error(first_tie_worth)
-  loop {
-    discounted = lowest.with_tie_at_most(tie_limit)
-
-    // A skip and the tie in its place together cost no more than a note that's out of reach.
-    skip_cost = discounted.of_error(reach) - discounted.of_tie()
-    if skip_cost > 0 {
-      search = Search { piece: from_first_bar, limits, weights: discounted, reach, skip_cost }
-      if search.write_bars() is some(bars)
-          and discounted.of_rhythm(bars, piece) == lowest.of_rhythm(bars, piece) {
-        proof early_notes_change_no_choice(bars, piece, from_first_bar, limits, discounted)
-        proof unused_discount_changes_no_choice(bars, piece, limits, discounted, lowest)
-        proof scale_changes_no_choice(bars, piece, limits, lowest, weights, scale)
-        proof last_bar_is_needed(bars, piece, limits, weights)
-        proof ending.reaching_is_enough(bars, piece)
-        return bars
-      }
-
-      if leap(reach, skip_cost, from_first_bar.times, limits, lowest) is some(factor) {
-        (reach, tie_limit) = (factor * reach, factor * discounted.of_tie())
-        continue
-      }
-
-      tie_limit = 3 * discounted.of_tie()
-    }
-
-    reach += reach / 2
-  }
+  (weights, reach, skip_cost) = (attempt.weights, attempt.reach, attempt.skip_cost)
+  Search { piece, limits, weights, reach, skip_cost }.write_bars()
 }
 
 type Search {

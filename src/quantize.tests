@@ -1,6 +1,7 @@
 import random
 import ./notation
 import ./piece { Section }
+import ./rhythm { Meter, Ratio }
 import ./samples { default_limits, default_weights, meter, steady }
 
 // Writes down notes that were played at these milliseconds, with a quarter to each second.
@@ -65,6 +66,7 @@ test "notes that crowd together spread into the bars on both sides" {
 
 test "a bar may be filled to the last note that it has room for" {
   quintuplets = Limits { max_depth: 1, shortest: 128, ratios: [Ratio { count: 5, in_time_of: 4 }] }
+
   times = List.filled_by(10, note => note * 400)
   expect written(times, [meter(2, 4)], quintuplets, Weights { ..default_weights, error: 10 })
     == "5:4[1/8 1/8 1/8 1/8 1/8] | 5:4[1/8 1/8 1/8 1/8 1/8] |"
