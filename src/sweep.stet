@@ -11,12 +11,12 @@ const widest_strip_in_rows = 16
 
 // Each level of tuplets multiplies a sweep's work. So it takes on one level at most, and only if a
 // bracket there costs less than skipping the notes in reach, or else ceilings rule them all out.
-fn Search.is_worth_sweeping(self, group: Group, entry: Row) -> Bool {
+fn Filler.is_worth_sweeping(self, group: Group, entry: Row) -> Bool {
   notes = entry.last() - entry.first
   if notes < fewest_notes_to_sweep { return false }
 
   end = group.grid.time(group.meter.length())
-  strip_notes = @piece.times.partition_point(played => played <= end + @reach) - entry.first
+  strip_notes = @times.partition_point(played => played <= end + @reach) - entry.first
   if strip_notes > widest_strip_in_rows * notes { return false }
   if group.depth == @limits.max_depth { return true }
 
@@ -25,7 +25,7 @@ fn Search.is_worth_sweeping(self, group: Group, entry: Row) -> Bool {
 }
 
 // Returns the group's last row, or none if its costs are too high for a strip.
-fn Search.swept_row(self, group: Group, entry: Row) -> Row? {
+fn Filler.swept_row(self, group: Group, entry: Row) -> Row? {
   proved require @may_fill(group, entry, none)
   claim if result is some(row) {
     @is_row_at(row, group.time(group.length())) and @beats_all(group, entry, none, row)
@@ -33,7 +33,7 @@ fn Search.swept_row(self, group: Group, entry: Row) -> Row? {
 
   var row = @new_row(group.grid.time(group.meter.length()))
   proof timeline.time_goes_on(group.timeline(), 0, group.length())
-  strip = try Strip.between(entry, row, @piece.times, @weights, @reach)
+  strip = try Strip.between(entry, row, @times, @weights, @reach)
   begun = strip.begin_note(strip.costs_of(entry), entry.time)
   var best = strip.unreached_costs()
   @sweep(group, strip, begun, 0, edit best)
@@ -44,7 +44,7 @@ fn Search.swept_row(self, group: Group, entry: Row) -> Row? {
 
 // Lowers `best` by every way through the group, with `brackets` added. Whatever fills a group, a
 // note begins at its start, and `entry` has the costs once that has.
-fn Search.sweep(
+fn Filler.sweep(
   self,
   group: Group,
   strip: Strip,
@@ -78,7 +78,7 @@ fn Search.sweep(
 }
 
 // Lowers `best` by every way to the moment that follows those in `begun`, with `brackets` added.
-fn Search.sweep_to_next(
+fn Filler.sweep_to_next(
   self,
   group: Group,
   strip: Strip,

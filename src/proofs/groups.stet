@@ -4,8 +4,8 @@
 // row where they end covers the way that goes on through them, unless the group's goal dooms it.
 part of search
 
-spec fn Search.problem(self) -> Relaxed {
-  Relaxed { times: @piece.times, weights: @weights, skip: @skip_cost }
+spec fn Filler.problem(self) -> Relaxed {
+  Relaxed { times: @times, weights: @weights, skip: @skip_cost }
 }
 
 spec fn Group.length(self) -> Int { @meter.count * @meter.unit }
@@ -21,11 +21,11 @@ spec fn is_inside(inner: Group, group: Group, tick: Int, ratio: Ratio, unit: Pla
     and inner.depth == group.depth + 1
 }
 
-spec fn Search.is_row_at(self, row: Row, time: Int) -> Bool {
+spec fn Filler.is_row_at(self, row: Row, time: Int) -> Bool {
   row.time == time and row.skip_cost == @skip_cost and @problem().is_window(row.window())
 }
 
-spec fn Search.may_fill(self, group: Group, entry: Row, goal: Ceiling?) -> Bool {
+spec fn Filler.may_fill(self, group: Group, entry: Row, goal: Ceiling?) -> Bool {
   group.meter.unit >= @limits.shortest
     and @is_row_at(entry, group.time(0))
     and if goal is some(limit) {
@@ -38,25 +38,25 @@ spec fn Search.may_fill(self, group: Group, entry: Row, goal: Ceiling?) -> Bool 
 // A way into a group, and some items that go on from it.
 spec data Rival { way: Way, items: List<Item> }
 
-spec fn Search.is_rival(self, rival: Rival, group: Group, entry: Row, end: Int) -> Bool {
+spec fn Filler.is_rival(self, rival: Rival, group: Group, entry: Row, end: Int) -> Bool {
   entry.covers(rival.way)
     and @limits.allows(rival.items, group.meter, group.depth)
     and total_length(rival.items) == end
 }
 
-spec fn Search.outcome(self, rival: Rival, group: Group) -> Way {
+spec fn Filler.outcome(self, rival: Rival, group: Group) -> Way {
   @problem().after(
     rival.way,
     reading.of_items(rival.items, group.meter.unit, group.timeline(), group.depth),
   )
 }
 
-spec fn Search.is_settled(self, way: Way, row: Row, goal: Ceiling?) -> Bool {
+spec fn Filler.is_settled(self, way: Way, row: Row, goal: Ceiling?) -> Bool {
   row.covers(way) or (goal is some(limit) and limit.dooms(@problem(), row.time, way))
 }
 
 // Whether the row at tick `end` has settled every rival that ends there.
-spec fn Search.settles_all(
+spec fn Filler.settles_all(
   self,
   group: Group,
   entry: Row,
@@ -72,7 +72,7 @@ spec fn Search.settles_all(
 }
 
 // Whether the group's last row, or else its goal, beats every rival that fills the group.
-spec fn Search.beats_all(self, group: Group, entry: Row, goal: Ceiling?, row: Row) -> Bool {
+spec fn Filler.beats_all(self, group: Group, entry: Row, goal: Ceiling?, row: Row) -> Bool {
   opaque
 
   every rival: Rival {
@@ -82,7 +82,7 @@ spec fn Search.beats_all(self, group: Group, entry: Row, goal: Ceiling?, row: Ro
   }
 }
 
-spec fn Search.is_filled(
+spec fn Filler.is_filled(
   self,
   group: Group,
   entry: Row,
@@ -96,26 +96,26 @@ spec fn Search.is_filled(
     and @settles_all(group, entry, goal, end, row)
 }
 
-spec fn Search.are_filled(self, group: Group, rows: [Row], goal: Ceiling?) -> Bool {
+spec fn Filler.are_filled(self, group: Group, rows: [Row], goal: Ceiling?) -> Bool {
   every index, row in rows { @is_filled(group, rows[0], goal, index, row) }
 }
 
 // The tick where a symbol starts, if it ends at the row that follows `rows`.
-spec fn Search.start_of(self, rows: [Row], symbol: Symbol) -> Int {
+spec fn Filler.start_of(self, rows: [Row], symbol: Symbol) -> Int {
   rows.size * @limits.shortest - limits.room_for(symbol)
 }
 
-spec fn Search.row_before(self, rows: [Row], symbol: Symbol) -> Row? {
+spec fn Filler.row_before(self, rows: [Row], symbol: Symbol) -> Row? {
   rows.get(@start_of(rows, symbol) / @limits.shortest)
 }
 
-spec fn Search.starts_at_a_row(self, group: Group, rows: [Row], symbol: Symbol) -> Bool {
+spec fn Filler.starts_at_a_row(self, group: Group, rows: [Row], symbol: Symbol) -> Bool {
   start = @start_of(rows, symbol)
   start >= 0 and @row_before(rows, symbol) is some(from) and @is_row_at(from, group.time(start))
 }
 
 // Whether every way that ends in this symbol is beaten, in the row that follows `rows`.
-spec fn Search.has_tried(
+spec fn Filler.has_tried(
   self,
   group: Group,
   rows: [Row],
@@ -134,11 +134,11 @@ spec fn Search.has_tried(
   }
 }
 
-spec fn Search.is_item_for(self, symbol: Symbol, item: Item, group: Group, start: Int) -> Bool {
+spec fn Filler.is_item_for(self, symbol: Symbol, item: Item, group: Group, start: Int) -> Bool {
   limits.symbol_of(item) == symbol and @limits.allows_item(item, group.meter, group.depth, start)
 }
 
-spec fn Search.after_item(self, way: Way, item: Item, group: Group, start: Int) -> Way {
+spec fn Filler.after_item(self, way: Way, item: Item, group: Group, start: Int) -> Way {
   require start >= 0
 
   @problem()
@@ -166,40 +166,40 @@ proof fn symbol_is_whole(allowed: Limits, symbol: Symbol, depth: Int, end: Int) 
   if symbol is :tuplet(ratio, unit) { rhythm.plain_divides(allowed.shortest, unit) }
 }
 
-proof fn row_at_tick(search: Search, group: Group, rows: [Row], tick: Int) {
-  spec spacing = search.limits.shortest
+proof fn row_at_tick(filler: Filler, group: Group, rows: [Row], tick: Int) {
+  spec spacing = filler.limits.shortest
 
-  require search.are_filled(group, rows, none), rows.size == group.length() / spacing + 1
+  require filler.are_filled(group, rows, none), rows.size == group.length() / spacing + 1
   require 0 <= tick <= group.length(), tick % spacing == 0
 
-  claim tick / spacing < rows.size and search.is_row_at(rows[tick / spacing], group.time(tick))
-  claim tick == 0 or rows[tick / spacing].keeps(search.limits, group.meter, group.depth, tick)
+  claim tick / spacing < rows.size and filler.is_row_at(rows[tick / spacing], group.time(tick))
+  claim tick == 0 or rows[tick / spacing].keeps(filler.limits, group.meter, group.depth, tick)
 }
 
 proof fn symbol_starts_at_a_row(
-  search: Search,
+  filler: Filler,
   group: Group,
   rows: [Row],
   goal: Ceiling?,
   symbol: Symbol,
 ) {
-  spec spacing = search.limits.shortest
-  spec start = search.start_of(rows, symbol)
+  spec spacing = filler.limits.shortest
+  spec start = filler.start_of(rows, symbol)
 
-  require search.are_filled(group, rows, goal)
-  require search.limits.allows_at(symbol, group.meter, group.depth, rows.size * spacing)
+  require filler.are_filled(group, rows, goal)
+  require filler.limits.allows_at(symbol, group.meter, group.depth, rows.size * spacing)
 
-  claim search.starts_at_a_row(group, rows, symbol)
-  claim search.row_before(rows, symbol) is some(from)
-    and search.settles_all(group, rows[0], goal, start, from)
+  claim filler.starts_at_a_row(group, rows, symbol)
+  claim filler.row_before(rows, symbol) is some(from)
+    and filler.settles_all(group, rows[0], goal, start, from)
 
-  symbol_is_whole(search.limits, symbol, group.depth, rows.size * spacing)
+  symbol_is_whole(filler.limits, symbol, group.depth, rows.size * spacing)
 }
 
 // Whole rows
 
 proof fn stay_tried(
-  search: Search,
+  filler: Filler,
   group: Group,
   rows: [Row],
   before: Row,
@@ -208,20 +208,20 @@ proof fn stay_tried(
 ) {
   require row.improves(before)
   claim every symbol: Symbol {
-    if search.has_tried(group, rows, symbol, before, outer)
-        or search.has_tried(group, rows, symbol, before, none) {
-      search.has_tried(group, rows, symbol, row, outer)
+    if filler.has_tried(group, rows, symbol, before, outer)
+        or filler.has_tried(group, rows, symbol, before, none) {
+      filler.has_tried(group, rows, symbol, row, outer)
     }
   }
 }
 
-proof fn entry_is_filled(search: Search, group: Group, entry: Row, goal: Ceiling?) {
-  require search.may_fill(group, entry, goal)
-  claim search.is_filled(group, entry, goal, 0, entry)
+proof fn entry_is_filled(filler: Filler, group: Group, entry: Row, goal: Ceiling?) {
+  require filler.may_fill(group, entry, goal)
+  claim filler.is_filled(group, entry, goal, 0, entry)
 }
 
 // Whether `outer` is the ceiling that `goal` puts on the row.
-spec fn Search.is_outer(self, outer: Ceiling?, goal: Ceiling?, row: Row) -> Bool {
+spec fn Filler.is_outer(self, outer: Ceiling?, goal: Ceiling?, row: Row) -> Bool {
   near = outer else return true
   far = goal else return false
   every way: Way {
@@ -230,7 +230,7 @@ spec fn Search.is_outer(self, outer: Ceiling?, goal: Ceiling?, row: Row) -> Bool
 }
 
 proof fn tried_all(
-  search: Search,
+  filler: Filler,
   group: Group,
   rows: [Row],
   goal: Ceiling?,
@@ -238,40 +238,40 @@ proof fn tried_all(
   row: Row,
   outer: Ceiling?,
 ) {
-  spec end = rows.size * search.limits.shortest
+  spec end = rows.size * filler.limits.shortest
 
   require rows.size > 0, end <= group.length(), row.time == group.time(end)
-  require search.may_fill(group, rows[0], goal), search.are_filled(group, rows, goal)
-  require search.is_outer(outer, goal, row)
+  require filler.may_fill(group, rows[0], goal), filler.are_filled(group, rows, goal)
+  require filler.is_outer(outer, goal, row)
   require every symbol: Symbol {
-    if search.limits.allows_at(symbol, group.meter, group.depth, end) { symbols.has(symbol) }
+    if filler.limits.allows_at(symbol, group.meter, group.depth, end) { symbols.has(symbol) }
   }
 
-  require every symbol in symbols { search.has_tried(group, rows, symbol, row, outer) }
+  require every symbol in symbols { filler.has_tried(group, rows, symbol, row, outer) }
 
-  claim search.settles_all(group, rows[0], goal, end, row)
+  claim filler.settles_all(group, rows[0], goal, end, row)
 
   prove every rival: Rival {
-    if search.is_rival(rival, group, rows[0], end) {
-      search.is_settled(search.outcome(rival, group), row, goal)
+    if filler.is_rival(rival, group, rows[0], end) {
+      filler.is_settled(filler.outcome(rival, group), row, goal)
     }
   } by {
     item = rival.items[rival.items.size - 1]
     symbol = limits.symbol_of(item)
     earlier = Rival { way: rival.way, items: rival.items[..rival.items.size - 1] }
     start = total_length(earlier.items)
-    last_item_apart(search, group, end, rival)
-    prove search.limits.allows_at(symbol, group.meter, group.depth, end)
-      and start == search.start_of(rows, symbol)
-    symbol_starts_at_a_row(search, group, rows, goal, symbol)
-    if search.row_before(rows, symbol) is some(from) {
+    last_item_apart(filler, group, end, rival)
+    prove filler.limits.allows_at(symbol, group.meter, group.depth, end)
+      and start == filler.start_of(rows, symbol)
+    symbol_starts_at_a_row(filler, group, rows, goal, symbol)
+    if filler.row_before(rows, symbol) is some(from) {
       item_keeps_settled(
-        search,
+        filler,
         group,
         rows,
         goal,
         from,
-        search.outcome(earlier, group),
+        filler.outcome(earlier, group),
         item,
         row,
         outer,
@@ -280,21 +280,21 @@ proof fn tried_all(
   }
 }
 
-proof fn last_item_apart(search: Search, group: Group, end: Int, rival: Rival) {
+proof fn last_item_apart(filler: Filler, group: Group, end: Int, rival: Rival) {
   require rival.items.size > 0, total_length(rival.items) == end
-  require search.limits.allows(rival.items, group.meter, group.depth)
+  require filler.limits.allows(rival.items, group.meter, group.depth)
 
   spec item = rival.items[rival.items.size - 1]
   spec earlier = Rival { way: rival.way, items: rival.items[..rival.items.size - 1] }
   spec start = total_length(earlier.items)
   claim start + length_of(item) == end
-  claim search.limits.allows(earlier.items, group.meter, group.depth)
-  claim search.limits.allows_item(item, group.meter, group.depth, start)
-  claim search.outcome(rival, group)
-    == search.after_item(search.outcome(earlier, group), item, group, start)
+  claim filler.limits.allows(earlier.items, group.meter, group.depth)
+  claim filler.limits.allows_item(item, group.meter, group.depth, start)
+  claim filler.outcome(rival, group)
+    == filler.after_item(filler.outcome(earlier, group), item, group, start)
 
   relaxed.one_after_another(
-    search.problem(),
+    filler.problem(),
     rival.way,
     reading.of_items(earlier.items, group.meter.unit, group.timeline(), group.depth),
     reading.of_item(item, start, group.meter.unit, group.timeline(), group.depth),
@@ -302,7 +302,7 @@ proof fn last_item_apart(search: Search, group: Group, end: Int, rival: Rival) {
 }
 
 proof fn item_keeps_settled(
-  search: Search,
+  filler: Filler,
   group: Group,
   rows: [Row],
   goal: Ceiling?,
@@ -313,46 +313,46 @@ proof fn item_keeps_settled(
   outer: Ceiling?,
 ) {
   spec symbol = limits.symbol_of(item)
-  spec start = search.start_of(rows, symbol)
-  spec end = rows.size * search.limits.shortest
+  spec start = filler.start_of(rows, symbol)
+  spec end = rows.size * filler.limits.shortest
 
-  require rows.size > 0, 0 <= start, end <= group.length(), search.may_fill(group, rows[0], goal)
-  require search.row_before(rows, symbol) == from,
+  require rows.size > 0, 0 <= start, end <= group.length(), filler.may_fill(group, rows[0], goal)
+  require filler.row_before(rows, symbol) == from,
     from.time == group.time(start),
     row.time == group.time(end)
-  require search.is_outer(outer, goal, row), search.has_tried(group, rows, symbol, row, outer)
-  require search.is_settled(way, from, goal), search.is_item_for(symbol, item, group, start)
+  require filler.is_outer(outer, goal, row), filler.has_tried(group, rows, symbol, row, outer)
+  require filler.is_settled(way, from, goal), filler.is_item_for(symbol, item, group, start)
 
-  claim search.is_settled(search.after_item(way, item, group, start), row, goal)
+  claim filler.is_settled(filler.after_item(way, item, group, start), row, goal)
 
   if not from.covers(way) and goal is some(limit) {
     next = reading.of_item(item, start, group.meter.unit, group.timeline(), group.depth)
     reading.starts_lie_within_item(item, start, group.meter.unit, group.timeline(), group.depth)
     timeline.time_goes_on(group.timeline(), start, end)
     timeline.time_goes_on(group.timeline(), end, group.length())
-    ceiling.stays_doomed(limit, search.problem(), from.time, row.time, way, next)
+    ceiling.stays_doomed(limit, filler.problem(), from.time, row.time, way, next)
   }
 }
 
-proof fn last_row_beats_all(search: Search, group: Group, rows: [Row], goal: Ceiling?) {
-  spec spacing = search.limits.shortest
+proof fn last_row_beats_all(filler: Filler, group: Group, rows: [Row], goal: Ceiling?) {
+  spec spacing = filler.limits.shortest
 
   require rows.size == group.length() / spacing + 1, group.meter.unit >= spacing
-  require search.are_filled(group, rows, goal)
+  require filler.are_filled(group, rows, goal)
 
   spec row = rows[rows.size - 1]
-  claim search.is_row_at(row, group.time(group.length()))
-    and search.beats_all(group, rows[0], goal, row)
+  claim filler.is_row_at(row, group.time(group.length()))
+    and filler.beats_all(group, rows[0], goal, row)
 
   rhythm.plain_divides(spacing, group.meter.unit)
   prove (rows.size - 1) * spacing == group.length()
   prove every rival: Rival {
-    if search.is_rival(rival, group, rows[0], group.length()) {
-      is_beaten(search.outcome(rival, group), row, goal)
+    if filler.is_rival(rival, group, rows[0], group.length()) {
+      is_beaten(filler.outcome(rival, group), row, goal)
     }
   } by {
-    if not row.covers(search.outcome(rival, group)) and goal is some(limit) {
-      ceiling.doomed_is_ruled_out(limit, search.problem(), row.time, search.outcome(rival, group))
+    if not row.covers(filler.outcome(rival, group)) and goal is some(limit) {
+      ceiling.doomed_is_ruled_out(limit, filler.problem(), row.time, filler.outcome(rival, group))
     }
   }
 }

@@ -1,7 +1,7 @@
 // Why offering a note, and then the skips, covers every way that ends in that note.
 part of search
 
-spec fn Search.place_cost(self, group: Group, tick: Int) -> Int {
+spec fn Filler.place_cost(self, group: Group, tick: Int) -> Int {
   if group.depth > 0 and tick % group.meter.unit != 0 {
     1000 * @weights.subdivision.units
   } else {
@@ -9,7 +9,7 @@ spec fn Search.place_cost(self, group: Group, tick: Int) -> Int {
   }
 }
 
-spec fn Search.note_cost(self, group: Group, tick: Int, length: Length) -> Int {
+spec fn Filler.note_cost(self, group: Group, tick: Int, length: Length) -> Int {
   opaque
 
   dot = if length.is_power_of_two() { 0 } else { 1000 * @weights.dot.units }
@@ -17,7 +17,7 @@ spec fn Search.note_cost(self, group: Group, tick: Int, length: Length) -> Int {
 }
 
 // Whether the cells of `from` before `up_to` have each been offered to `to`, with one more note.
-spec fn Search.offers_reach(self, from: Row, value: Int, to: Row, up_to: Int) -> Bool {
+spec fn Filler.offers_reach(self, from: Row, value: Int, to: Row, up_to: Int) -> Bool {
   every done in from.first..up_to {
     if from.known(done) is some(cost) {
       error = @problem().lateness(from.time, done).abs()
@@ -28,7 +28,7 @@ spec fn Search.offers_reach(self, from: Row, value: Int, to: Row, up_to: Int) ->
   }
 }
 
-spec fn Search.has_offered(self, group: Group, rows: [Row], symbol: Symbol, row: Row) -> Bool {
+spec fn Filler.has_offered(self, group: Group, rows: [Row], symbol: Symbol, row: Row) -> Bool {
   :note(length) = symbol else return true
   from = @row_before(rows, symbol) else return false
   @offers_reach(
@@ -39,15 +39,15 @@ spec fn Search.has_offered(self, group: Group, rows: [Row], symbol: Symbol, row:
   )
 }
 
-proof fn value_of_note(search: Search, group: Group, tick: Int, length: Length, value: Int) {
-  require value == search.place_cost(group, tick) + search.weights.of_value(length)
-  claim value == search.note_cost(group, tick, length)
+proof fn value_of_note(filler: Filler, group: Group, tick: Int, length: Length, value: Int) {
+  require value == filler.place_cost(group, tick) + filler.weights.of_value(length)
+  claim value == filler.note_cost(group, tick, length)
 }
 
-proof fn error_is_lateness(search: Search, time: Int, note: Int, error: Int) {
-  require 0 <= note < search.piece.times.size
-  require error == search.weights.error.units * (time - search.piece.times[note]).abs()
-  claim error == search.problem().lateness(time, note).abs()
+proof fn error_is_lateness(filler: Filler, time: Int, note: Int, error: Int) {
+  require 0 <= note < filler.times.size
+  require error == filler.weights.error.units * (time - filler.times[note]).abs()
+  claim error == filler.problem().lateness(time, note).abs()
 }
 
 proof fn all_still_covered(before: Row, now: Row) {
@@ -57,80 +57,80 @@ proof fn all_still_covered(before: Row, now: Row) {
   }
 }
 
-proof fn tie_is_covered(search: Search, from: Row, value: Int, to: Row, way: Way) {
-  require search.is_row_at(from, from.time), search.is_row_at(to, to.time), from.time <= to.time
-  require search.offers_reach(from, value, to, from.window().last + 1),
+proof fn tie_is_covered(filler: Filler, from: Row, value: Int, to: Row, way: Way) {
+  require filler.is_row_at(from, from.time), filler.is_row_at(to, to.time), from.time <= to.time
+  require filler.offers_reach(from, value, to, from.window().last + 1),
     to.has_skips(to.window().last)
   require from.covers(way)
-  claim to.covers(way.plus(value + search.problem().tie()))
+  claim to.covers(way.plus(value + filler.problem().tie()))
 
-  relaxed.windows_move_on(search.problem(), from.window(), to.window())
+  relaxed.windows_move_on(filler.problem(), from.window(), to.window())
   nearest = max(from.first, min(way.done, from.window().last))
   if from.known(nearest) is some(cost) {
-    tied = Way { done: nearest, cost: cost + value + search.problem().tie() }
+    tied = Way { done: nearest, cost: cost + value + filler.problem().tie() }
     if way.done > nearest { row.covers_skips(to, tied, way.done - nearest) }
   }
 }
 
 // A note that's out of reach is covered by a tie and a skip.
-proof fn onset_is_covered(search: Search, from: Row, value: Int, to: Row, way: Way) {
-  require search.is_row_at(from, from.time), search.is_row_at(to, to.time), from.time <= to.time
-  require search.offers_reach(from, value, to, from.window().last + 1),
+proof fn onset_is_covered(filler: Filler, from: Row, value: Int, to: Row, way: Way) {
+  require filler.is_row_at(from, from.time), filler.is_row_at(to, to.time), from.time <= to.time
+  require filler.offers_reach(from, value, to, from.window().last + 1),
     to.has_skips(to.window().last)
   require from.covers(way)
 
-  spec error = search.problem().move_cost(from.time, way.done)
+  spec error = filler.problem().move_cost(from.time, way.done)
   claim to.covers(Way { done: way.done + 1, cost: way.cost + value + error })
 
   if not (from.first <= way.done < from.window().last) {
-    tie_is_covered(search, from, value, to, way)
+    tie_is_covered(filler, from, value, to, way)
   }
 }
 
-proof fn after_note(search: Search, way: Way, note: Note, group: Group, start: Int) {
+proof fn after_note(filler: Filler, way: Way, note: Note, group: Group, start: Int) {
   require start >= 0
 
-  spec value = search.note_cost(group, start, note.length)
-  spec error = search.problem().move_cost(group.time(start), way.done)
-  claim search.after_item(way, :note(note), group, start)
+  spec value = filler.note_cost(group, start, note.length)
+  spec error = filler.problem().move_cost(group.time(start), way.done)
+  claim filler.after_item(way, :note(note), group, start)
     == if note.is_onset {
       Way { done: way.done + 1, cost: way.cost + value + error }
     } else {
-      way.plus(value + search.problem().tie())
+      way.plus(value + filler.problem().tie())
     }
 
   next = reading.of_item(:note(note), start, group.meter.unit, group.timeline(), group.depth)
-  unfold search.problem().after(way, next)
-  unfold reading.notation_cost(next, search.weights)
-  unfold search.note_cost(group, start, note.length)
+  unfold filler.problem().after(way, next)
+  unfold reading.notation_cost(next, filler.weights)
+  unfold filler.note_cost(group, start, note.length)
 }
 
-proof fn offered_is_tried(search: Search, group: Group, rows: [Row], symbol: Symbol, row: Row) {
-  spec end = rows.size * search.limits.shortest
+proof fn offered_is_tried(filler: Filler, group: Group, rows: [Row], symbol: Symbol, row: Row) {
+  spec end = rows.size * filler.limits.shortest
 
-  require symbol is :note(_), search.starts_at_a_row(group, rows, symbol)
-  require search.is_row_at(row, group.time(end)), row.has_skips(row.window().last)
-  require search.has_offered(group, rows, symbol, row)
+  require symbol is :note(_), filler.starts_at_a_row(group, rows, symbol)
+  require filler.is_row_at(row, group.time(end)), row.has_skips(row.window().last)
+  require filler.has_offered(group, rows, symbol, row)
 
-  claim search.has_tried(group, rows, symbol, row, none)
+  claim filler.has_tried(group, rows, symbol, row, none)
 
-  start = search.start_of(rows, symbol)
+  start = filler.start_of(rows, symbol)
   timeline.time_goes_on(group.timeline(), start, end)
-  if search.row_before(rows, symbol) is some(from) {
+  if filler.row_before(rows, symbol) is some(from) {
     prove every way: Way, item: Item {
-      if from.covers(way) and search.is_item_for(symbol, item, group, start) {
-        row.covers(search.after_item(way, item, group, start))
+      if from.covers(way) and filler.is_item_for(symbol, item, group, start) {
+        row.covers(filler.after_item(way, item, group, start))
       }
     } by {
       if item is :note(note) {
-        value = search.note_cost(group, start, note.length)
-        after_note(search, way, note, group, start)
+        value = filler.note_cost(group, start, note.length)
+        after_note(filler, way, note, group, start)
 
         // The written note is either a tie,
-        tie_is_covered(search, from, value, row, way)
+        tie_is_covered(filler, from, value, row, way)
 
         // or the next played note.
-        onset_is_covered(search, from, value, row, way)
+        onset_is_covered(filler, from, value, row, way)
       }
     }
   }

@@ -4,7 +4,7 @@
 // after it, lead to a way whose next note has begun in the costs where those items end.
 part of search
 
-spec fn Search.may_sweep(self, group: Group, strip: Strip) -> Bool {
+spec fn Filler.may_sweep(self, group: Group, strip: Strip) -> Bool {
   group.meter.unit >= @limits.shortest
     and strip.problem() == @problem()
     and strip.start <= group.time(0)
@@ -15,7 +15,7 @@ spec fn is_no_dearer(now: [SmallCost], before: [SmallCost]) -> Bool {
   now.size == before.size and every at, cost in now { cost <= before[at] }
 }
 
-spec fn Search.runs_in_strip(
+spec fn Filler.runs_in_strip(
   self,
   rival: Rival,
   group: Group,
@@ -29,7 +29,7 @@ spec fn Search.runs_in_strip(
 }
 
 // Whether `best` covers every rival that ends at tick `end`, with `brackets` added.
-spec fn Search.sweeps_all(
+spec fn Filler.sweeps_all(
   self,
   group: Group,
   strip: Strip,
@@ -48,7 +48,7 @@ spec fn Search.sweeps_all(
 }
 
 // Whether every rival that ends at tick `end` has begun its next note in `begun`.
-spec fn Search.begins_all(
+spec fn Filler.begins_all(
   self,
   group: Group,
   strip: Strip,
@@ -65,7 +65,7 @@ spec fn Search.begins_all(
   }
 }
 
-spec fn Search.have_begun(
+spec fn Filler.have_begun(
   self,
   group: Group,
   strip: Strip,
@@ -78,7 +78,7 @@ spec fn Search.have_begun(
 }
 
 // Whether `best` covers every way that ends in this symbol, at the moment that follows `begun`.
-spec fn Search.has_swept(
+spec fn Filler.has_swept(
   self,
   group: Group,
   strip: Strip,
@@ -98,20 +98,20 @@ spec fn Search.has_swept(
   }
 }
 
-proof fn tick_is_in_strip(search: Search, group: Group, strip: Strip, tick: Int) {
-  require search.may_sweep(group, strip), 0 <= tick <= group.length()
+proof fn tick_is_in_strip(filler: Filler, group: Group, strip: Strip, tick: Int) {
+  require filler.may_sweep(group, strip), 0 <= tick <= group.length()
   claim strip.start <= group.time(tick) <= strip.end
 
   timeline.time_goes_on(group.timeline(), 0, tick)
   timeline.time_goes_on(group.timeline(), tick, group.length())
 }
 
-proof fn entry_has_begun(search: Search, group: Group, strip: Strip, entry: [SmallSum]) {
-  claim search.begins_all(group, strip, entry, 0, entry)
+proof fn entry_has_begun(filler: Filler, group: Group, strip: Strip, entry: [SmallSum]) {
+  claim filler.begins_all(group, strip, entry, 0, entry)
 }
 
 proof fn next_has_begun(
-  search: Search,
+  filler: Filler,
   group: Group,
   strip: Strip,
   entry: [SmallSum],
@@ -119,16 +119,16 @@ proof fn next_has_begun(
   costs: [SmallCost],
   next: [SmallSum],
 ) {
-  require search.sweeps_all(group, strip, entry, end, 0, costs)
+  require filler.sweeps_all(group, strip, entry, end, 0, costs)
   require every way: Way {
     if strip.covers(costs, way) { strip.has_begun(next, group.time(end), way) }
   }
 
-  claim search.begins_all(group, strip, entry, end, next)
+  claim filler.begins_all(group, strip, entry, end, next)
 }
 
 proof fn note_is_swept(
-  search: Search,
+  filler: Filler,
   group: Group,
   strip: Strip,
   begun: [List<SmallSum>],
@@ -137,29 +137,29 @@ proof fn note_is_swept(
   shape: Int,
   best: [SmallCost],
 ) {
-  spec start = begun.size * search.limits.shortest - length
+  spec start = begun.size * filler.limits.shortest - length
 
-  require strip.problem() == search.problem(), start >= 0, best.size == strip.size()
-  require shape == brackets + search.note_cost(group, start, length)
-  require begun.get(start / search.limits.shortest) is some(from)
+  require strip.problem() == filler.problem(), start >= 0, best.size == strip.size()
+  require shape == brackets + filler.note_cost(group, start, length)
+  require begun.get(start / filler.limits.shortest) is some(from)
     and from.size == best.size
     and every at, cost in best { cost <= from[at] + shape }
 
-  claim search.has_swept(group, strip, begun, :note(length), brackets, best)
+  claim filler.has_swept(group, strip, begun, :note(length), brackets, best)
 
-  from = begun[start / search.limits.shortest]
+  from = begun[start / filler.limits.shortest]
   prove every way: Way, item: Item {
     if strip.has_begun(from, group.time(start), way)
-        and search.is_item_for(:note(length), item, group, start) {
-      strip.covers(best, search.after_item(way, item, group, start).plus(brackets))
+        and filler.is_item_for(:note(length), item, group, start) {
+      strip.covers(best, filler.after_item(way, item, group, start).plus(brackets))
     }
   } by {
-    if item is :note(note) { after_note(search, way, note, group, start) }
+    if item is :note(note) { after_note(filler, way, note, group, start) }
   }
 }
 
 proof fn tuplet_is_swept(
-  search: Search,
+  filler: Filler,
   group: Group,
   strip: Strip,
   begun: [List<SmallSum>],
@@ -170,31 +170,31 @@ proof fn tuplet_is_swept(
   best: [SmallCost],
 ) {
   spec symbol = Symbol.tuplet(ratio, unit)
-  spec start = begun.size * search.limits.shortest - ratio.in_time_of * unit
-  spec paid = brackets + search.bracket_cost(group, start, ratio)
+  spec start = begun.size * filler.limits.shortest - ratio.in_time_of * unit
+  spec paid = brackets + filler.bracket_cost(group, start, ratio)
 
   require is_inside(inside, group, start, ratio, unit), inside.time(0) == group.time(start)
-  require begun.get(start / search.limits.shortest) is some(from)
-    and search.sweeps_all(inside, strip, from, inside.length(), paid, best)
+  require begun.get(start / filler.limits.shortest) is some(from)
+    and filler.sweeps_all(inside, strip, from, inside.length(), paid, best)
 
-  claim search.has_swept(group, strip, begun, symbol, brackets, best)
+  claim filler.has_swept(group, strip, begun, symbol, brackets, best)
 
-  from = begun[start / search.limits.shortest]
+  from = begun[start / filler.limits.shortest]
   prove every way: Way, item: Item {
     if strip.has_begun(from, group.time(start), way)
-        and search.is_item_for(symbol, item, group, start) {
-      strip.covers(best, search.after_item(way, item, group, start).plus(brackets))
+        and filler.is_item_for(symbol, item, group, start) {
+      strip.covers(best, filler.after_item(way, item, group, start).plus(brackets))
     }
   } by {
     if item is :tuplet(tuplet) {
-      rival_is_swept(search, inside, strip, from, paid, best, Rival { way, items: tuplet.items })
-      after_tuplet(search, way, tuplet, group, start)
+      rival_is_swept(filler, inside, strip, from, paid, best, Rival { way, items: tuplet.items })
+      after_tuplet(filler, way, tuplet, group, start)
     }
   }
 }
 
 proof fn rival_is_swept(
-  search: Search,
+  filler: Filler,
   group: Group,
   strip: Strip,
   entry: [SmallSum],
@@ -202,13 +202,13 @@ proof fn rival_is_swept(
   best: [SmallCost],
   rival: Rival,
 ) {
-  require search.sweeps_all(group, strip, entry, group.length(), brackets, best)
-  require search.runs_in_strip(rival, group, strip, entry, group.length())
-  claim strip.covers(best, search.outcome(rival, group).plus(brackets))
+  require filler.sweeps_all(group, strip, entry, group.length(), brackets, best)
+  require filler.runs_in_strip(rival, group, strip, entry, group.length())
+  claim strip.covers(best, filler.outcome(rival, group).plus(brackets))
 }
 
 proof fn stay_swept(
-  search: Search,
+  filler: Filler,
   group: Group,
   strip: Strip,
   begun: [List<SmallSum>],
@@ -218,14 +218,14 @@ proof fn stay_swept(
 ) {
   require is_no_dearer(best, before)
   claim every symbol: Symbol {
-    if search.has_swept(group, strip, begun, symbol, brackets, before) {
-      search.has_swept(group, strip, begun, symbol, brackets, best)
+    if filler.has_swept(group, strip, begun, symbol, brackets, before) {
+      filler.has_swept(group, strip, begun, symbol, brackets, best)
     }
   }
 }
 
 proof fn swept_all(
-  search: Search,
+  filler: Filler,
   group: Group,
   strip: Strip,
   begun: [List<SmallSum>],
@@ -233,34 +233,34 @@ proof fn swept_all(
   brackets: Int,
   best: [SmallCost],
 ) {
-  spec end = begun.size * search.limits.shortest
+  spec end = begun.size * filler.limits.shortest
 
-  require begun.size > 0, search.have_begun(group, strip, begun[0], begun)
+  require begun.size > 0, filler.have_begun(group, strip, begun[0], begun)
   require every symbol: Symbol {
-    if search.limits.allows_at(symbol, group.meter, group.depth, end) { symbols.has(symbol) }
+    if filler.limits.allows_at(symbol, group.meter, group.depth, end) { symbols.has(symbol) }
   }
 
   require every symbol in symbols {
-    search.has_swept(group, strip, begun, symbol, brackets, best)
+    filler.has_swept(group, strip, begun, symbol, brackets, best)
   }
 
-  claim search.sweeps_all(group, strip, begun[0], end, brackets, best)
+  claim filler.sweeps_all(group, strip, begun[0], end, brackets, best)
 
   prove every rival: Rival {
-    if search.runs_in_strip(rival, group, strip, begun[0], end) {
-      strip.covers(best, search.outcome(rival, group).plus(brackets))
+    if filler.runs_in_strip(rival, group, strip, begun[0], end) {
+      strip.covers(best, filler.outcome(rival, group).plus(brackets))
     }
   } by {
     item = rival.items[rival.items.size - 1]
     symbol = limits.symbol_of(item)
     earlier = Rival { way: rival.way, items: rival.items[..rival.items.size - 1] }
     start = total_length(earlier.items)
-    last_item_apart(search, group, end, rival)
-    prove search.limits.allows_at(symbol, group.meter, group.depth, end)
+    last_item_apart(filler, group, end, rival)
+    prove filler.limits.allows_at(symbol, group.meter, group.depth, end)
       and start == end - limits.room_for(symbol)
-    symbol_is_whole(search.limits, symbol, group.depth, end)
-    from = begun[start / search.limits.shortest]
-    prove strip.has_begun(from, group.time(start), search.outcome(earlier, group))
-    prove search.has_swept(group, strip, begun, symbol, brackets, best)
+    symbol_is_whole(filler.limits, symbol, group.depth, end)
+    from = begun[start / filler.limits.shortest]
+    prove strip.has_begun(from, group.time(start), filler.outcome(earlier, group))
+    prove filler.has_swept(group, strip, begun, symbol, brackets, best)
   }
 }

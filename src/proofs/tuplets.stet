@@ -1,7 +1,7 @@
 // Why every way that ends in a tuplet is beaten, whether the tuplet is filled or passed over.
 part of search
 
-spec fn Search.bracket_cost(self, group: Group, tick: Int, ratio: Ratio) -> Int {
+spec fn Filler.bracket_cost(self, group: Group, tick: Int, ratio: Ratio) -> Int {
   @place_cost(group, tick)
     + 1000 * (@weights.tuplet.units * ratio.count + @weights.nesting.units * group.depth)
 }
@@ -24,28 +24,28 @@ spec fn read_inside(tuplet: Tuplet, group: Group, start: Int) -> Reading {
   )
 }
 
-proof fn after_tuplet(search: Search, way: Way, tuplet: Tuplet, group: Group, start: Int) {
+proof fn after_tuplet(filler: Filler, way: Way, tuplet: Tuplet, group: Group, start: Int) {
   require start >= 0
 
   spec inside = read_inside(tuplet, group, start)
-  claim search.after_item(way, :tuplet(tuplet), group, start)
-    == search.problem().after(way, inside).plus(search.bracket_cost(group, start, tuplet.ratio))
+  claim filler.after_item(way, :tuplet(tuplet), group, start)
+    == filler.problem().after(way, inside).plus(filler.bracket_cost(group, start, tuplet.ratio))
 
   subdivisions = if group.depth > 0 and start % group.meter.unit != 0 { 1 } else { 0 }
   bracket = Reading { tuplets: tuplet.ratio.count, nesting: group.depth, subdivisions }
-  relaxed.one_after_another(search.problem(), way, inside, bracket)
-  unfold search.problem().after(search.problem().after(way, inside), bracket)
+  relaxed.one_after_another(filler.problem(), way, inside, bracket)
+  unfold filler.problem().after(filler.problem().after(way, inside), bracket)
 }
 
 // What's known of a tuplet's ceiling, before its inside is looked at.
-spec fn Search.is_to_beat(self, to_beat: Ceiling, bracket: Int, row: Row, outer: Ceiling?) -> Bool {
+spec fn Filler.is_to_beat(self, to_beat: Ceiling, bracket: Int, row: Row, outer: Ceiling?) -> Bool {
   to_beat.is_for(@problem()) and to_beat.window().time == row.time and every way: Way {
     if to_beat.rules_out(way) { is_beaten(way.plus(bracket), row, outer) }
   }
 }
 
 proof fn no_tuplet_can_win(
-  search: Search,
+  filler: Filler,
   group: Group,
   rows: [Row],
   ratio: Ratio,
@@ -56,24 +56,24 @@ proof fn no_tuplet_can_win(
   outer: Ceiling?,
 ) {
   spec symbol = Symbol.tuplet(ratio, unit)
-  spec start = search.start_of(rows, symbol)
-  spec end = rows.size * search.limits.shortest
+  spec start = filler.start_of(rows, symbol)
+  spec end = rows.size * filler.limits.shortest
 
-  require search.starts_at_a_row(group, rows, symbol), row.time == group.time(end)
-  require bracket == search.bracket_cost(group, start, ratio),
-    search.is_to_beat(to_beat, bracket, row, outer)
-  require search.row_before(rows, symbol) is some(from) and every way: Way {
-    if from.covers(way) { to_beat.dooms(search.problem(), from.time, way) }
+  require filler.starts_at_a_row(group, rows, symbol), row.time == group.time(end)
+  require bracket == filler.bracket_cost(group, start, ratio),
+    filler.is_to_beat(to_beat, bracket, row, outer)
+  require filler.row_before(rows, symbol) is some(from) and every way: Way {
+    if from.covers(way) { to_beat.dooms(filler.problem(), from.time, way) }
   }
 
-  claim search.has_tried(group, rows, symbol, row, outer)
+  claim filler.has_tried(group, rows, symbol, row, outer)
 
   timeline.time_goes_on(group.timeline(), start, end)
   timeline.tuplet_keeps_time(group.timeline(), start, ratio, unit)
-  if search.row_before(rows, symbol) is some(from) {
+  if filler.row_before(rows, symbol) is some(from) {
     prove every way: Way, item: Item {
-      if from.covers(way) and search.is_item_for(symbol, item, group, start) {
-        is_beaten(search.after_item(way, item, group, start), row, outer)
+      if from.covers(way) and filler.is_item_for(symbol, item, group, start) {
+        is_beaten(filler.after_item(way, item, group, start), row, outer)
       }
     } by {
       if item is :tuplet(tuplet) {
@@ -84,21 +84,21 @@ proof fn no_tuplet_can_win(
           group.timeline().inside(start, ratio),
           group.depth + 1,
         )
-        ceiling.stays_doomed(to_beat, search.problem(), from.time, row.time, way, inside)
+        ceiling.stays_doomed(to_beat, filler.problem(), from.time, row.time, way, inside)
         ceiling.doomed_is_ruled_out(
           to_beat,
-          search.problem(),
+          filler.problem(),
           row.time,
-          search.problem().after(way, inside),
+          filler.problem().after(way, inside),
         )
-        after_tuplet(search, way, tuplet, group, start)
+        after_tuplet(filler, way, tuplet, group, start)
       }
     }
   }
 }
 
 proof fn tuplets_are_tried(
-  search: Search,
+  filler: Filler,
   group: Group,
   rows: [Row],
   ratio: Ratio,
@@ -112,47 +112,47 @@ proof fn tuplets_are_tried(
   outer: Ceiling?,
 ) {
   spec symbol = Symbol.tuplet(ratio, unit)
-  spec start = search.start_of(rows, symbol)
+  spec start = filler.start_of(rows, symbol)
 
   require is_inside(inside, group, start, ratio, unit)
-  require search.is_row_at(before, before.time),
-    search.is_row_at(inner, before.time),
+  require filler.is_row_at(before, before.time),
+    filler.is_row_at(inner, before.time),
     row.improves(before)
-  require bracket == search.bracket_cost(group, start, ratio),
-    search.is_to_beat(to_beat, bracket, before, outer)
-  require search.row_before(rows, symbol) is some(from)
-    and search.beats_all(inside, from, to_beat, inner)
+  require bracket == filler.bracket_cost(group, start, ratio),
+    filler.is_to_beat(to_beat, bracket, before, outer)
+  require filler.row_before(rows, symbol) is some(from)
+    and filler.beats_all(inside, from, to_beat, inner)
   require has_all_of(inner, bracket, row, inner.window().last + 1)
 
-  claim search.has_tried(group, rows, symbol, row, outer)
+  claim filler.has_tried(group, rows, symbol, row, outer)
 
-  relaxed.windows_move_on(search.problem(), inner.window(), row.window())
-  relaxed.windows_move_on(search.problem(), row.window(), inner.window())
+  relaxed.windows_move_on(filler.problem(), inner.window(), row.window())
+  relaxed.windows_move_on(filler.problem(), row.window(), inner.window())
   all_still_covered(before, row)
-  if search.row_before(rows, symbol) is some(from) {
+  if filler.row_before(rows, symbol) is some(from) {
     prove every way: Way, item: Item {
-      if from.covers(way) and search.is_item_for(symbol, item, group, start) {
-        is_beaten(search.after_item(way, item, group, start), row, outer)
+      if from.covers(way) and filler.is_item_for(symbol, item, group, start) {
+        is_beaten(filler.after_item(way, item, group, start), row, outer)
       }
     } by {
       if item is :tuplet(tuplet) {
         rival = Rival { way, items: tuplet.items }
-        rival_is_beaten(search, inside, from, to_beat, inner, rival)
-        after_tuplet(search, way, tuplet, group, start)
+        rival_is_beaten(filler, inside, from, to_beat, inner, rival)
+        after_tuplet(filler, way, tuplet, group, start)
       }
     }
   }
 }
 
 proof fn rival_is_beaten(
-  search: Search,
+  filler: Filler,
   group: Group,
   entry: Row,
   goal: Ceiling?,
   row: Row,
   rival: Rival,
 ) {
-  require search.beats_all(group, entry, goal, row),
-    search.is_rival(rival, group, entry, group.length())
-  claim is_beaten(search.outcome(rival, group), row, goal)
+  require filler.beats_all(group, entry, goal, row),
+    filler.is_rival(rival, group, entry, group.length())
+  claim is_beaten(filler.outcome(rival, group), row, goal)
 }
