@@ -116,15 +116,15 @@ pub fn Ceiling.admits(self, row: Row) -> Bool {
 test "an earlier ceiling leaves room for the cheapest way on" {
   times = [0, 100, 200, 300]
   var end = Row.new(250, times, 100, 1000), start = Row.new(50, times, 100, 1000)
-  for done, cost in [50, 40, 120] { end.offer(2 + done, cost, :begin) }
+  for done, cost in [50, 40, 120] { end.offer(2 + done, cost, :given) }
 
   // The first and the last note have to move by 50, which costs 50 for each.
   weights = Weights { error: 0.001, tie: 0, dot: 0, beam: 0, tuplet: 0, nesting: 0, subdivision: 0 }
   ceiling = Ceiling.of(end, none).less(5).earlier(start, times, weights)
   expect ceiling.costs == [15, 65, 65]
 
-  start.offer(1, 65, :begin)
+  start.offer(1, 65, :given)
   expect not ceiling.admits(start)
-  start.offer(1, 64, :begin)
+  start.offer(1, 64, :given)
   expect ceiling.admits(start)
 }

@@ -7,9 +7,14 @@ import ./rhythm { Meter, Note, Plain, Ratio }
 import ./timing { Micros }
 
 // The last step of such a way.
+//
+// A cost is `given` when it was put in the row with no step: at the piece's start, in an excerpt's
+// first row, or from a strip. Such a row is only ever a group's entry, or has its costs copied into
+// another row under a tuplet's step. Tracing stops at the entry and fills each tuplet again, so it
+// never follows that step.
 pub type Step =
-  | begin  // Nothing has been written yet.
-  | skip   // A played note was left out (see search.stet).
+  | given
+  | skip  // A played note was left out (see search.stet).
   | note(Note)
   | tuplet(ratio: Ratio, unit: Plain)
 
@@ -80,13 +85,15 @@ pub fn Row.new(time: Micros, times: [Micros], reach: Micros, skip_cost: Cost) ->
   Row { time, first, skip_cost, cells: List<Cell?>.filled(last - first + 1, none) }
 }
 
-// Whether the last step of every way to this row keeps the limits, if the row is at tick `end`.
+// Whether every way to this row has its last step, and that keeps the limits if the row is at tick
+// `end`.
 pub spec fn Row.keeps(self, limits: Limits, meter: Meter, depth: Int, end: Int) -> Bool {
   every cell in @cells {
     match cell?.step {
       some(:note(note)) => limits.allows_at(:note(note.length), meter, depth, end)
       some(:tuplet(ratio, unit)) => limits.allows_at(:tuplet(ratio, unit), meter, depth, end)
-      some(:begin | :skip) | none => true
+      some(:given) => false
+      some(:skip) | none => true
     }
   }
 }
@@ -101,7 +108,8 @@ pub spec fn Row.has_only_new(self, before: Row, symbol: Symbol?) -> Bool {
     cell == before.cells[index] or match cell?.step {
       some(:note(note)) => symbol == Symbol.note(note.length)
       some(:tuplet(ratio, unit)) => symbol == Symbol.tuplet(ratio, unit)
-      some(:begin | :skip) | none => true
+      some(:given) => false
+      some(:skip) | none => true
     }
   }
 }
@@ -153,11 +161,11 @@ test "a row keeps the first of the cheapest ways, and pays for the notes that th
   var row = Row.new(1000, [0, 899, 900, 1100, 1101], 100, 7)
   expect row.first == 2 and row.last() == 4
 
-  row.offer(0, 1, :begin)
-  row.offer(3, 20, :begin)
+  row.offer(0, 1, :given)
+  row.offer(3, 20, :given)
   row.offer(3, 20, :skip)
   row.offer_skips()
   expect row.cell(2) == Cell { cost: 15, step: :skip }
-  expect row.cell(3) == Cell { cost: 20, step: :begin }
+  expect row.cell(3) == Cell { cost: 20, step: :given }
   expect row.cell(4) == Cell { cost: 27, step: :skip }
 }

@@ -91,7 +91,7 @@ fn Search.cheapest_bar_lines(self) -> (List<BarLine>, Cost)? {
   }
 
   var grid = Grid.new(@piece.timing, @piece.sections), row = @filler.new_row(grid.time(0))
-  row.offer(0, 0, :begin)
+  row.offer(0, 0, :given)
   row.offer_skips()
   proof first_bar_line(self, grid, row)
 

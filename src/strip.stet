@@ -126,7 +126,8 @@ pub simd fn end_note(begun: [SmallSum], shape: SmallCost, edit best: [SmallCost]
   for at in 0..best.size { best[at] = min(best[at], begun[at] + shape) }
 }
 
-// Offers the costs to the row that the strip ends at. Returns false if one was too high to keep.
+// Offers the costs, which have no steps, to the row that the strip ends at. Returns false if one
+// was too high to keep.
 pub fn Strip.offer_to(self, costs: [SmallCost], edit row: Row) -> Bool {
   proved require costs.size == @size() and @runs_to(row)
   claim row.improves(old row)
@@ -138,7 +139,7 @@ pub fn Strip.offer_to(self, costs: [SmallCost], edit row: Row) -> Bool {
 
   for at, cost in costs {
     if cost == too_dear { return false }
-    row.offer(@first + at, cost, :begin)
+    row.offer(@first + at, cost, :given)
   }
 
   true

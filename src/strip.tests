@@ -16,7 +16,7 @@ fn row_at(time: Micros) -> Row { Row.new(time, times, 100_000, 70_000) }
 
 fn entry(cost: Cost) -> Row {
   var row = row_at(60_000)
-  row.offer(0, cost, :begin)
+  row.offer(0, cost, :given)
   row.offer_skips()
   row
 }

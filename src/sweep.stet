@@ -1,5 +1,6 @@
 // Fills a group whose rows are wide. Among so many cells, almost any tuplet wins in some, so
-// ceilings save little. This tries every tuplet instead, in a strip, and keeps no steps.
+// ceilings save little. This tries every tuplet instead, in a strip, and keeps no steps. Tracing
+// needs those, so it fills the bars of the answer again with `fill`.
 part of search
 
 // With fewer notes than this in reach, ceilings save more than a strip does.

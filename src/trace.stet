@@ -49,7 +49,7 @@ fn Filler.excerpt(self, bar: Group, line: Row, done: Int) -> Excerpt {
   filler = Filler { ..self, times: @times[first..done] }
   var entry = filler.new_row(line.time)
   for within in entry.first..entry.last() + 1 {
-    if line.cost(first + within) is some(known) { entry.offer(within, known, :begin) }
+    if line.cost(first + within) is some(known) { entry.offer(within, known, :given) }
   }
 
   Excerpt { filler, entry }
@@ -91,8 +91,11 @@ fn Filler.trace_items(self, group: Group, rows: [Row], done_after: Int) -> (List
     spec later = items.reversed()
     cell = rows[end / @limits.shortest].cell(done) else panic("every step starts from a cell")
     proof row_at_tick(self, group, rows, end)
+
+    // Only the entry can have given costs, and the loop ends before it gets there.
+    prove cell.step is not :given
     match cell.step {
-      :begin => panic("only the piece's first row begins")
+      :given => panic("every row after the entry keeps its steps")
       :skip => return none
       :note(note) => {
         end -= note.length
