@@ -20,7 +20,10 @@ type Group { meter: Meter, grid: Grid, depth: Size }
 fn Group.inside(self, tick: Int, ratio: Ratio, unit: Plain) -> Group {
   require tick >= 0
   claim is_inside(result, self, tick, ratio, unit)
+  claim result.time(0) == @time(tick)
+    and result.time(result.length()) == @time(tick + ratio.in_time_of * unit)
 
+  proof timeline.tuplet_keeps_time(@timeline(), tick, ratio, unit)
   Group {
     meter: Meter { count: ratio.count, unit },
     grid: @grid.inside(tick, ratio),
@@ -38,6 +41,13 @@ fn Filler.new_row(self, time: Micros) -> Row {
   claim @is_row_at(result, time) and result.is_empty()
 
   Row.new(time, @times, @reach, @skip_cost)
+}
+
+// Returns the tick of the row that follows `rows`, if those begin at the group's start.
+fn Filler.tick_after<T>(self, rows: [T]) -> Int {
+  claim result == @next_tick(rows)
+
+  rows.size * @limits.shortest
 }
 
 // Returns the group's rows, which are a shortest note apart, starting with `entry`. Ways that can't
@@ -61,16 +71,13 @@ fn Filler.fill(self, group: Group, entry: Row, goal: read Ceiling?) -> List<Row>
 
 // Returns the row that follows `rows`.
 fn Filler.next_row(self, group: Group, rows: [Row], goal: read Ceiling?) -> Row {
-  proved require rows.size > 0 and rows.size * @limits.shortest <= group.length()
+  proved require rows.size > 0 and @next_tick(rows) <= group.length()
   proved require @may_fill(group, rows[0], goal) and @are_filled(group, rows, goal)
   claim @is_filled(group, rows[0], goal, rows.size, result)
 
-  spacing = @limits.shortest
-  end = rows.size * spacing
+  end = @tick_after(rows)
   symbols = @limits.symbols_ending_at(group.meter, group.depth, end)
-  prove every symbol in symbols { @starts_at_a_row(group, rows, symbol) } by {
-    symbol_starts_at_a_row(self, group, rows, goal, symbol)
-  }
+  proof symbols_start_at_rows(self, group, rows, goal, symbols)
 
   var row = @row_of_notes(group, rows, symbols)
 
@@ -96,7 +103,7 @@ fn Filler.next_row(self, group: Group, rows: [Row], goal: read Ceiling?) -> Row 
 
 // Returns the row that follows `rows`, with just the ways that end in a note or a skip.
 fn Filler.row_of_notes(self, group: Group, rows: [Row], symbols: [Symbol]) -> Row {
-  spec tick = rows.size * @limits.shortest
+  spec tick = @next_tick(rows)
   proved require every symbol in symbols {
     @limits.allows_at(symbol, group.meter, group.depth, tick)
       and @starts_at_a_row(group, rows, symbol)
@@ -108,8 +115,7 @@ fn Filler.row_of_notes(self, group: Group, rows: [Row], symbols: [Symbol]) -> Ro
     if symbol is :note(_) { @has_tried(group, rows, symbol, result, none) }
   }
 
-  spacing = @limits.shortest
-  end = rows.size * spacing
+  end = @tick_after(rows)
   var row = @new_row(group.grid.time(end))
   for at, symbol in symbols {
     invariant @is_row_at(row, group.time(end)) and row.keeps(@limits, group.meter, group.depth, end)
@@ -118,16 +124,11 @@ fn Filler.row_of_notes(self, group: Group, rows: [Row], symbols: [Symbol]) -> Ro
     :note(length) = symbol else continue
     value = @cost_of_place(group, end - length) + @weights.of_value(length)
     proof value_of_note(self, group, end - length, length, value)
-    @offer_notes(rows[(end - length) / spacing], length, value, edit row)
+    @offer_notes(rows[(end - length) / @limits.shortest], length, value, edit row)
   }
 
   row.offer_skips()
-  prove every symbol in symbols {
-    if symbol is :note(_) { @has_tried(group, rows, symbol, row, none) }
-  } by {
-    offered_is_tried(self, group, rows, symbol, row)
-  }
-
+  proof notes_are_tried(self, group, rows, symbols, row)
   row
 }
 
@@ -163,7 +164,7 @@ fn Filler.offer_tuplets(
 ) {
   spec symbol = Symbol.tuplet(ratio, unit)
   proved require unit >= @limits.shortest and @starts_at_a_row(group, rows, symbol)
-  proved require @is_row_at(row, group.time(rows.size * @limits.shortest))
+  proved require @is_row_at(row, group.time(@next_tick(rows)))
   proved require if outer is some(limit) {
     limit.window() == row.window() and limit.skip_cost == row.skip_cost
   }
@@ -171,18 +172,18 @@ fn Filler.offer_tuplets(
   claim row.improves(old row) and row.has_only_new(old row, symbol)
   claim @has_tried(group, rows, symbol, row, outer)
 
-  start = rows.size * @limits.shortest - ratio.in_time_of * unit
+  start = @tick_after(rows) - ratio.in_time_of * unit
   from = rows[start / @limits.shortest]
   bracket = @cost_of_place(group, start) + @weights.of_bracket(ratio, group.depth)
   to_beat = Ceiling.of(row, outer).less(bracket)
-  proof timeline.time_goes_on(group.timeline(), start, rows.size * @limits.shortest)
+  spec candidate = Candidate { group, rows, ratio, unit, to_beat, row, outer }
+  proof timeline.time_goes_on(group.timeline(), start, @next_tick(rows))
   if not to_beat.earlier(from, @times, @weights).admits(from) {
-    proof no_tuplet_can_win(self, group, rows, ratio, unit, bracket, to_beat, row, outer)
+    proof candidate.cannot_win(self)
     return
   }
 
   inside = group.inside(start, ratio, unit)
-  proof timeline.tuplet_keeps_time(group.timeline(), start, ratio, unit)
   inner = @last_row(inside, from, to_beat)
   for done in inner.first..inner.last() + 1 {
     invariant row.improves(old row) and row.has_only_new(old row, symbol)
@@ -193,22 +194,10 @@ fn Filler.offer_tuplets(
     if inner.cost(done) is some(cost) { row.offer(done, cost + bracket, :tuplet(ratio, unit)) }
   }
 
-  proof tuplets_are_tried(
-    self,
-    group,
-    rows,
-    ratio,
-    unit,
-    bracket,
-    to_beat,
-    inside,
-    inner,
-    old row,
-    row,
-    outer,
-  )
+  proof candidate.is_tried(self, inside, inner, row)
 }
 
+// Returns the row at the group's end, by a sweep if that's quicker. It may then have no steps.
 fn Filler.last_row(self, group: Group, entry: Row, goal: read Ceiling?) -> Row {
   proved require @may_fill(group, entry, goal)
   claim @is_row_at(result, group.time(group.length())) and @beats_all(group, entry, goal, result)

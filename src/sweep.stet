@@ -87,43 +87,40 @@ fn Filler.sweep_to_next(
   brackets: Cost,
   edit best: List<SmallCost>,
 ) {
-  proved require begun.size > 0 and begun.size * @limits.shortest <= group.length()
+  proved require begun.size > 0 and @next_tick(begun) <= group.length()
   proved require @may_sweep(group, strip) and @have_begun(group, strip, begun[0], begun)
   proved require best.size == strip.size()
   claim is_no_dearer(best, old best)
-  claim @sweeps_all(group, strip, begun[0], begun.size * @limits.shortest, brackets, best)
+  claim @sweeps_all(group, strip, begun[0], @next_tick(begun), brackets, best)
 
-  spacing = @limits.shortest
-  end = begun.size * spacing
+  spec sweeping = Sweeping { group, strip, begun, brackets }
+  end = @tick_after(begun)
   symbols = @limits.symbols_ending_at(group.meter, group.depth, end)
   for at, symbol in symbols {
-    invariant every tried in symbols[..at] {
-      @has_swept(group, strip, begun, tried, brackets, best)
-    }
+    invariant every tried in symbols[..at] { @has_swept(sweeping, tried, best) }
 
     spec before = best
     proof symbol_is_whole(@limits, symbol, group.depth, end)
     start = end - symbol.length()
-    from = begun[start / spacing]
+    from = begun[start / @limits.shortest]
     paid = brackets + @cost_of_place(group, start)
     match symbol {
       :note(length) => {
         shape = SmallCost(paid + @weights.of_value(length))
         end_note(from, shape, edit best)
-        proof note_is_swept(self, group, strip, begun, length, brackets, shape, best)
+        proof sweeping.note_is_swept(self, length, shape, best)
       }
       :tuplet(ratio, unit) => {
         inside = group.inside(start, ratio, unit)
-        proof timeline.tuplet_keeps_time(group.timeline(), start, ratio, unit)
         proof tick_is_in_strip(self, group, strip, start)
         proof tick_is_in_strip(self, group, strip, end)
         @sweep(inside, strip, from, paid + @weights.of_bracket(ratio, group.depth), edit best)
-        proof tuplet_is_swept(self, group, strip, begun, ratio, unit, inside, brackets, best)
+        proof sweeping.tuplet_is_swept(self, ratio, unit, inside, best)
       }
     }
 
-    proof stay_swept(self, group, strip, begun, brackets, before, best)
+    proof sweeping.stay_swept(self, before, best)
   }
 
-  proof swept_all(self, group, strip, begun, symbols, brackets, best)
+  proof sweeping.swept_all(self, symbols, best)
 }

@@ -106,7 +106,6 @@ fn Filler.trace_items(self, group: Group, rows: [Row], done_after: Int) -> (List
         proof symbol_is_whole(@limits, :tuplet(ratio, unit), group.depth, end)
         end -= ratio.in_time_of * unit
         proof row_at_tick(self, group, rows, end)
-        proof timeline.tuplet_keeps_time(group.timeline(), end, ratio, unit)
         inside = group.inside(end, ratio, unit)
         (inner, notes) =
           try @trace_items(inside, @fill(inside, rows[end / @limits.shortest], none), done)

@@ -100,9 +100,12 @@ spec fn Filler.are_filled(self, group: Group, rows: [Row], goal: Ceiling?) -> Bo
   every index, row in rows { @is_filled(group, rows[0], goal, index, row) }
 }
 
+// The tick of the row that follows `rows`. In a sweep, each of those is a list of costs.
+spec fn Filler.next_tick<T: Exact>(self, rows: [T]) -> Int { rows.size * @limits.shortest }
+
 // The tick where a symbol starts, if it ends at the row that follows `rows`.
-spec fn Filler.start_of(self, rows: [Row], symbol: Symbol) -> Int {
-  rows.size * @limits.shortest - limits.room_for(symbol)
+spec fn Filler.start_of<T: Exact>(self, rows: [T], symbol: Symbol) -> Int {
+  @next_tick(rows) - limits.room_for(symbol)
 }
 
 spec fn Filler.row_before(self, rows: [Row], symbol: Symbol) -> Row? {
@@ -183,17 +186,33 @@ proof fn symbol_starts_at_a_row(
   goal: Ceiling?,
   symbol: Symbol,
 ) {
-  spec spacing = filler.limits.shortest
   spec start = filler.start_of(rows, symbol)
 
   require filler.are_filled(group, rows, goal)
-  require filler.limits.allows_at(symbol, group.meter, group.depth, rows.size * spacing)
+  require filler.limits.allows_at(symbol, group.meter, group.depth, filler.next_tick(rows))
 
   claim filler.starts_at_a_row(group, rows, symbol)
   claim filler.row_before(rows, symbol) is some(from)
     and filler.settles_all(group, rows[0], goal, start, from)
 
-  symbol_is_whole(filler.limits, symbol, group.depth, rows.size * spacing)
+  symbol_is_whole(filler.limits, symbol, group.depth, filler.next_tick(rows))
+}
+
+proof fn symbols_start_at_rows(
+  filler: Filler,
+  group: Group,
+  rows: [Row],
+  goal: Ceiling?,
+  symbols: [Symbol],
+) {
+  require filler.are_filled(group, rows, goal)
+  require every symbol in symbols {
+    filler.limits.allows_at(symbol, group.meter, group.depth, filler.next_tick(rows))
+  }
+
+  claim every symbol in symbols { filler.starts_at_a_row(group, rows, symbol) } by {
+    symbol_starts_at_a_row(filler, group, rows, goal, symbol)
+  }
 }
 
 // Whole rows
@@ -238,7 +257,7 @@ proof fn tried_all(
   row: Row,
   outer: Ceiling?,
 ) {
-  spec end = rows.size * filler.limits.shortest
+  spec end = filler.next_tick(rows)
 
   require rows.size > 0, end <= group.length(), row.time == group.time(end)
   require filler.may_fill(group, rows[0], goal), filler.are_filled(group, rows, goal)
@@ -314,7 +333,7 @@ proof fn item_keeps_settled(
 ) {
   spec symbol = limits.symbol_of(item)
   spec start = filler.start_of(rows, symbol)
-  spec end = rows.size * filler.limits.shortest
+  spec end = filler.next_tick(rows)
 
   require rows.size > 0, 0 <= start, end <= group.length(), filler.may_fill(group, rows[0], goal)
   require filler.row_before(rows, symbol) == from,

@@ -106,7 +106,7 @@ proof fn after_note(filler: Filler, way: Way, note: Note, group: Group, start: I
 }
 
 proof fn offered_is_tried(filler: Filler, group: Group, rows: [Row], symbol: Symbol, row: Row) {
-  spec end = rows.size * filler.limits.shortest
+  spec end = filler.next_tick(rows)
 
   require symbol is :note(_), filler.starts_at_a_row(group, rows, symbol)
   require filler.is_row_at(row, group.time(end)), row.has_skips(row.window().last)
@@ -133,5 +133,19 @@ proof fn offered_is_tried(filler: Filler, group: Group, rows: [Row], symbol: Sym
         onset_is_covered(filler, from, value, row, way)
       }
     }
+  }
+}
+
+proof fn notes_are_tried(filler: Filler, group: Group, rows: [Row], symbols: [Symbol], row: Row) {
+  require filler.is_row_at(row, group.time(filler.next_tick(rows))),
+    row.has_skips(row.window().last)
+  require every symbol in symbols {
+    filler.starts_at_a_row(group, rows, symbol) and filler.has_offered(group, rows, symbol, row)
+  }
+
+  claim every symbol in symbols {
+    if symbol is :note(_) { filler.has_tried(group, rows, symbol, row, none) }
+  } by {
+    offered_is_tried(filler, group, rows, symbol, row)
   }
 }

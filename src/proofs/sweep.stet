@@ -77,19 +77,15 @@ spec fn Filler.have_begun(
   }
 }
 
-// Whether `best` covers every way that ends in this symbol, at the moment that follows `begun`.
-spec fn Filler.has_swept(
-  self,
-  group: Group,
-  strip: Strip,
-  begun: [List<SmallSum>],
-  symbol: Symbol,
-  brackets: Int,
-  best: [SmallCost],
-) -> Bool {
+// A sweep of a group, at the moment that follows those in `begun`, with `brackets` still to add.
+spec data Sweeping { group: Group, strip: Strip, begun: List<List<SmallSum>>, brackets: Int }
+
+// Whether `best` covers every way that ends in this symbol, at that moment.
+spec fn Filler.has_swept(self, sweeping: Sweeping, symbol: Symbol, best: [SmallCost]) -> Bool {
   opaque
 
-  start = begun.size * @limits.shortest - limits.room_for(symbol)
+  Sweeping { group, strip, begun, brackets } = sweeping
+  start = @start_of(begun, symbol)
   from = begun.get(start / @limits.shortest) else return false
   start >= 0 and every way: Way, item: Item {
     if strip.has_begun(from, group.time(start), way) and @is_item_for(symbol, item, group, start) {
@@ -127,68 +123,62 @@ proof fn next_has_begun(
   claim filler.begins_all(group, strip, entry, end, next)
 }
 
-proof fn note_is_swept(
+proof fn Sweeping.note_is_swept(
+  self,
   filler: Filler,
-  group: Group,
-  strip: Strip,
-  begun: [List<SmallSum>],
   length: Length,
-  brackets: Int,
   shape: Int,
   best: [SmallCost],
 ) {
-  spec start = begun.size * filler.limits.shortest - length
+  spec start = filler.next_tick(@begun) - length
 
-  require strip.problem() == filler.problem(), start >= 0, best.size == strip.size()
-  require shape == brackets + filler.note_cost(group, start, length)
-  require begun.get(start / filler.limits.shortest) is some(from)
+  require @strip.problem() == filler.problem(), start >= 0, best.size == @strip.size()
+  require shape == @brackets + filler.note_cost(@group, start, length)
+  require @begun.get(start / filler.limits.shortest) is some(from)
     and from.size == best.size
     and every at, cost in best { cost <= from[at] + shape }
 
-  claim filler.has_swept(group, strip, begun, :note(length), brackets, best)
+  claim filler.has_swept(self, :note(length), best)
 
-  from = begun[start / filler.limits.shortest]
+  from = @begun[start / filler.limits.shortest]
   prove every way: Way, item: Item {
-    if strip.has_begun(from, group.time(start), way)
-        and filler.is_item_for(:note(length), item, group, start) {
-      strip.covers(best, filler.after_item(way, item, group, start).plus(brackets))
+    if @strip.has_begun(from, @group.time(start), way)
+        and filler.is_item_for(:note(length), item, @group, start) {
+      @strip.covers(best, filler.after_item(way, item, @group, start).plus(@brackets))
     }
   } by {
-    if item is :note(note) { after_note(filler, way, note, group, start) }
+    if item is :note(note) { after_note(filler, way, note, @group, start) }
   }
 }
 
-proof fn tuplet_is_swept(
+proof fn Sweeping.tuplet_is_swept(
+  self,
   filler: Filler,
-  group: Group,
-  strip: Strip,
-  begun: [List<SmallSum>],
   ratio: Ratio,
   unit: Plain,
   inside: Group,
-  brackets: Int,
   best: [SmallCost],
 ) {
   spec symbol = Symbol.tuplet(ratio, unit)
-  spec start = begun.size * filler.limits.shortest - ratio.in_time_of * unit
-  spec paid = brackets + filler.bracket_cost(group, start, ratio)
+  spec start = filler.start_of(@begun, symbol)
+  spec paid = @brackets + filler.bracket_cost(@group, start, ratio)
 
-  require is_inside(inside, group, start, ratio, unit), inside.time(0) == group.time(start)
-  require begun.get(start / filler.limits.shortest) is some(from)
-    and filler.sweeps_all(inside, strip, from, inside.length(), paid, best)
+  require is_inside(inside, @group, start, ratio, unit), inside.time(0) == @group.time(start)
+  require @begun.get(start / filler.limits.shortest) is some(from)
+    and filler.sweeps_all(inside, @strip, from, inside.length(), paid, best)
 
-  claim filler.has_swept(group, strip, begun, symbol, brackets, best)
+  claim filler.has_swept(self, symbol, best)
 
-  from = begun[start / filler.limits.shortest]
+  from = @begun[start / filler.limits.shortest]
   prove every way: Way, item: Item {
-    if strip.has_begun(from, group.time(start), way)
-        and filler.is_item_for(symbol, item, group, start) {
-      strip.covers(best, filler.after_item(way, item, group, start).plus(brackets))
+    if @strip.has_begun(from, @group.time(start), way)
+        and filler.is_item_for(symbol, item, @group, start) {
+      @strip.covers(best, filler.after_item(way, item, @group, start).plus(@brackets))
     }
   } by {
     if item is :tuplet(tuplet) {
-      rival_is_swept(filler, inside, strip, from, paid, best, Rival { way, items: tuplet.items })
-      after_tuplet(filler, way, tuplet, group, start)
+      rival_is_swept(filler, inside, @strip, from, paid, best, Rival { way, items: tuplet.items })
+      after_tuplet(filler, way, tuplet, @group, start)
     }
   }
 }
@@ -207,60 +197,40 @@ proof fn rival_is_swept(
   claim strip.covers(best, filler.outcome(rival, group).plus(brackets))
 }
 
-proof fn stay_swept(
-  filler: Filler,
-  group: Group,
-  strip: Strip,
-  begun: [List<SmallSum>],
-  brackets: Int,
-  before: [SmallCost],
-  best: [SmallCost],
-) {
+proof fn Sweeping.stay_swept(self, filler: Filler, before: [SmallCost], best: [SmallCost]) {
   require is_no_dearer(best, before)
   claim every symbol: Symbol {
-    if filler.has_swept(group, strip, begun, symbol, brackets, before) {
-      filler.has_swept(group, strip, begun, symbol, brackets, best)
-    }
+    if filler.has_swept(self, symbol, before) { filler.has_swept(self, symbol, best) }
   }
 }
 
-proof fn swept_all(
-  filler: Filler,
-  group: Group,
-  strip: Strip,
-  begun: [List<SmallSum>],
-  symbols: [Symbol],
-  brackets: Int,
-  best: [SmallCost],
-) {
-  spec end = begun.size * filler.limits.shortest
+proof fn Sweeping.swept_all(self, filler: Filler, symbols: [Symbol], best: [SmallCost]) {
+  spec end = filler.next_tick(@begun)
 
-  require begun.size > 0, filler.have_begun(group, strip, begun[0], begun)
+  require @begun.size > 0, filler.have_begun(@group, @strip, @begun[0], @begun)
   require every symbol: Symbol {
-    if filler.limits.allows_at(symbol, group.meter, group.depth, end) { symbols.has(symbol) }
+    if filler.limits.allows_at(symbol, @group.meter, @group.depth, end) { symbols.has(symbol) }
   }
 
-  require every symbol in symbols {
-    filler.has_swept(group, strip, begun, symbol, brackets, best)
-  }
+  require every symbol in symbols { filler.has_swept(self, symbol, best) }
 
-  claim filler.sweeps_all(group, strip, begun[0], end, brackets, best)
+  claim filler.sweeps_all(@group, @strip, @begun[0], end, @brackets, best)
 
   prove every rival: Rival {
-    if filler.runs_in_strip(rival, group, strip, begun[0], end) {
-      strip.covers(best, filler.outcome(rival, group).plus(brackets))
+    if filler.runs_in_strip(rival, @group, @strip, @begun[0], end) {
+      @strip.covers(best, filler.outcome(rival, @group).plus(@brackets))
     }
   } by {
     item = rival.items[rival.items.size - 1]
     symbol = limits.symbol_of(item)
     earlier = Rival { way: rival.way, items: rival.items[..rival.items.size - 1] }
     start = total_length(earlier.items)
-    last_item_apart(filler, group, end, rival)
-    prove filler.limits.allows_at(symbol, group.meter, group.depth, end)
+    last_item_apart(filler, @group, end, rival)
+    prove filler.limits.allows_at(symbol, @group.meter, @group.depth, end)
       and start == end - limits.room_for(symbol)
-    symbol_is_whole(filler.limits, symbol, group.depth, end)
-    from = begun[start / filler.limits.shortest]
-    prove strip.has_begun(from, group.time(start), filler.outcome(earlier, group))
-    prove filler.has_swept(group, strip, begun, symbol, brackets, best)
+    symbol_is_whole(filler.limits, symbol, @group.depth, end)
+    from = @begun[start / filler.limits.shortest]
+    prove @strip.has_begun(from, @group.time(start), filler.outcome(earlier, @group))
+    prove filler.has_swept(self, symbol, best)
   }
 }

@@ -37,108 +37,104 @@ proof fn after_tuplet(filler: Filler, way: Way, tuplet: Tuplet, group: Group, st
   unfold filler.problem().after(filler.problem().after(way, inside), bracket)
 }
 
-// What's known of a tuplet's ceiling, before its inside is looked at.
-spec fn Filler.is_to_beat(self, to_beat: Ceiling, bracket: Int, row: Row, outer: Ceiling?) -> Bool {
-  to_beat.is_for(@problem()) and to_beat.window().time == row.time and every way: Way {
-    if to_beat.rules_out(way) { is_beaten(way.plus(bracket), row, outer) }
-  }
-}
-
-proof fn no_tuplet_can_win(
-  filler: Filler,
+// A tuplet that may end at `row`, which follows `rows`, as things stand before its inside is
+// filled.
+spec data Candidate {
   group: Group,
-  rows: [Row],
+  rows: List<Row>,
   ratio: Ratio,
   unit: Plain,
-  bracket: Int,
   to_beat: Ceiling,
   row: Row,
   outer: Ceiling?,
-) {
-  spec symbol = Symbol.tuplet(ratio, unit)
-  spec start = filler.start_of(rows, symbol)
-  spec end = rows.size * filler.limits.shortest
+}
 
-  require filler.starts_at_a_row(group, rows, symbol), row.time == group.time(end)
-  require bracket == filler.bracket_cost(group, start, ratio),
-    filler.is_to_beat(to_beat, bracket, row, outer)
-  require filler.row_before(rows, symbol) is some(from) and every way: Way {
-    if from.covers(way) { to_beat.dooms(filler.problem(), from.time, way) }
+spec fn Candidate.symbol(self) -> Symbol { :tuplet(@ratio, @unit) }
+
+spec fn Filler.bracket_of(self, candidate: Candidate) -> Int {
+  @bracket_cost(candidate.group, @start_of(candidate.rows, candidate.symbol()), candidate.ratio)
+}
+
+// Whether the tuplet runs from one row to another, and a way that `to_beat` rules out is beaten
+// once it has paid for the bracket.
+spec fn Filler.is_candidate(self, candidate: Candidate) -> Bool {
+  Candidate { group, rows, to_beat, row, outer, .. } = candidate
+  @starts_at_a_row(group, rows, candidate.symbol())
+    and @is_row_at(row, group.time(@next_tick(rows)))
+    and to_beat.is_for(@problem())
+    and to_beat.window().time == row.time
+    and every way: Way {
+      if to_beat.rules_out(way) { is_beaten(way.plus(@bracket_of(candidate)), row, outer) }
+    }
+}
+
+// A tuplet may be passed over if every way into it is doomed.
+proof fn Candidate.cannot_win(self, filler: Filler) {
+  spec symbol = @symbol()
+
+  require filler.is_candidate(self)
+  require filler.row_before(@rows, symbol) is some(from) and every way: Way {
+    if from.covers(way) { @to_beat.dooms(filler.problem(), from.time, way) }
   }
 
-  claim filler.has_tried(group, rows, symbol, row, outer)
+  claim filler.has_tried(@group, @rows, symbol, @row, @outer)
 
-  timeline.time_goes_on(group.timeline(), start, end)
-  timeline.tuplet_keeps_time(group.timeline(), start, ratio, unit)
-  if filler.row_before(rows, symbol) is some(from) {
+  start = filler.start_of(@rows, symbol)
+  timeline.time_goes_on(@group.timeline(), start, filler.next_tick(@rows))
+  timeline.tuplet_keeps_time(@group.timeline(), start, @ratio, @unit)
+  if filler.row_before(@rows, symbol) is some(from) {
     prove every way: Way, item: Item {
-      if from.covers(way) and filler.is_item_for(symbol, item, group, start) {
-        is_beaten(filler.after_item(way, item, group, start), row, outer)
+      if from.covers(way) and filler.is_item_for(symbol, item, @group, start) {
+        is_beaten(filler.after_item(way, item, @group, start), @row, @outer)
       }
     } by {
       if item is :tuplet(tuplet) {
-        inside = read_inside(tuplet, group, start)
+        inside = read_inside(tuplet, @group, start)
         reading.starts_lie_within(
           tuplet.items,
-          unit,
-          group.timeline().inside(start, ratio),
-          group.depth + 1,
+          @unit,
+          @group.timeline().inside(start, @ratio),
+          @group.depth + 1,
         )
-        ceiling.stays_doomed(to_beat, filler.problem(), from.time, row.time, way, inside)
+        ceiling.stays_doomed(@to_beat, filler.problem(), from.time, @row.time, way, inside)
         ceiling.doomed_is_ruled_out(
-          to_beat,
+          @to_beat,
           filler.problem(),
-          row.time,
+          @row.time,
           filler.problem().after(way, inside),
         )
-        after_tuplet(filler, way, tuplet, group, start)
+        after_tuplet(filler, way, tuplet, @group, start)
       }
     }
   }
 }
 
-proof fn tuplets_are_tried(
-  filler: Filler,
-  group: Group,
-  rows: [Row],
-  ratio: Ratio,
-  unit: Plain,
-  bracket: Int,
-  to_beat: Ceiling,
-  inside: Group,
-  inner: Row,
-  before: Row,
-  row: Row,
-  outer: Ceiling?,
-) {
-  spec symbol = Symbol.tuplet(ratio, unit)
-  spec start = filler.start_of(rows, symbol)
+// `inner` is the last row `inside` the tuplet, and `row` has now been offered all of its ways.
+proof fn Candidate.is_tried(self, filler: Filler, inside: Group, inner: Row, row: Row) {
+  spec symbol = @symbol()
+  spec start = filler.start_of(@rows, symbol)
 
-  require is_inside(inside, group, start, ratio, unit)
-  require filler.is_row_at(before, before.time),
-    filler.is_row_at(inner, before.time),
-    row.improves(before)
-  require bracket == filler.bracket_cost(group, start, ratio),
-    filler.is_to_beat(to_beat, bracket, before, outer)
-  require filler.row_before(rows, symbol) is some(from)
-    and filler.beats_all(inside, from, to_beat, inner)
-  require has_all_of(inner, bracket, row, inner.window().last + 1)
+  require filler.is_candidate(self), is_inside(inside, @group, start, @ratio, @unit)
+  require filler.is_row_at(inner, row.time), row.improves(@row)
+  require filler.row_before(@rows, symbol) is some(from)
+    and filler.beats_all(inside, from, @to_beat, inner)
+  require has_all_of(inner, filler.bracket_of(self), row, inner.window().last + 1)
 
-  claim filler.has_tried(group, rows, symbol, row, outer)
+  claim filler.has_tried(@group, @rows, symbol, row, @outer)
 
   relaxed.windows_move_on(filler.problem(), inner.window(), row.window())
   relaxed.windows_move_on(filler.problem(), row.window(), inner.window())
-  all_still_covered(before, row)
-  if filler.row_before(rows, symbol) is some(from) {
+  all_still_covered(@row, row)
+  if filler.row_before(@rows, symbol) is some(from) {
     prove every way: Way, item: Item {
-      if from.covers(way) and filler.is_item_for(symbol, item, group, start) {
-        is_beaten(filler.after_item(way, item, group, start), row, outer)
+      if from.covers(way) and filler.is_item_for(symbol, item, @group, start) {
+        is_beaten(filler.after_item(way, item, @group, start), row, @outer)
       }
     } by {
       if item is :tuplet(tuplet) {
         rival = Rival { way, items: tuplet.items }
-        rival_is_beaten(filler, inside, from, to_beat, inner, rival)
-        after_tuplet(filler, way, tuplet, group, start)
+        rival_is_beaten(filler, inside, from, @to_beat, inner, rival)
+        after_tuplet(filler, way, tuplet, @group, start)
       }
     }
   }
