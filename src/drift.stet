@@ -4,7 +4,7 @@
 // the timelines that reading.stet gives a rhythm's bars and tuplets, which the bill is proved to
 // use.
 import ./pace
-import ./piece { Sections, bar_line, has_meter, meter_at }
+import ./piece { Sections, has_meter, have_their_meters, meter_at }
 import ./reading { ticks_in }
 import ./rhythm { Bar, Meter }
 import ./taps { Mark, mark_of, pulses_per_tap }
@@ -37,10 +37,6 @@ pub spec fn Beat.was_tapped(self, tapped: Tapped, times: Taps, sections: Section
     and 0 <= @tap(tapped) < times.size
 }
 
-pub spec fn have_their_meters(bars: [Bar], sections: Sections) -> Bool {
-  every index, bar in bars { has_meter(sections, index, bar.meter) }
-}
-
 pub proof fn beat_is_at_its_tap(beat: Beat, tapped: Tapped, times: Taps, sections: Sections) {
   require beat.was_tapped(tapped, times, sections)
 
@@ -68,6 +64,7 @@ pub proof fn even_in_a_tuplet(
   claim tuplet.time(tick) == times[beat.tap(tapped)]
 
   bar_line_is_marked(beat.earlier, tapped, sections)
+  piece.bars_end_at_their_line(beat.earlier, sections)
   piece.one_meter(sections, beat.earlier.size, beat.meter, meter_at(sections, beat.earlier.size))
   beats_are_marked(tapped, sections, beat.earlier.size, beat.tap(tapped) - beat.index, beat.index)
   taps_fill_the_bar(beat.meter, tapped)
@@ -86,7 +83,6 @@ proof fn bar_line_is_marked(bars: [Bar], tapped: Tapped, sections: Sections) {
 
   spec tap = bars.sum(bar => taps_in(bar.meter, tapped))
   claim tap >= 0 and mark_of(sections, tapped, tap) == Mark { bar: bars.size, pulse: 0 }
-  claim ticks_in(bars) == bar_line(sections, bars.size)
 
   if bars.last() is some(last) {
     earlier = bars[..bars.size - 1]

@@ -1,5 +1,5 @@
 // How far a piece has to go, for its last note to be held until the player let go.
-import ./piece { Piece, Sections, bar_line, has_meter, meter_at, meter_of }
+import ./piece { Piece, Sections, bar_line, have_their_meters, meter_of }
 import ./reading { ticks_in }
 import ./rhythm { Bar }
 import ./tempo_map { TempoMap }
@@ -88,10 +88,10 @@ proof fn lines_go_on(timing: Timing, sections: Sections, earlier: Int, later: In
 
 pub proof fn reaching_is_enough(bars: [Bar], played: Piece) {
   require reaches_end(bars.size, played)
-  require every index, bar in bars { has_meter(played.sections, index, bar.meter) }
+  require have_their_meters(bars, played.sections)
   claim not is_cut_short(bars, played)
 
-  bars_end_at_their_line(bars, played.sections)
+  piece.bars_end_at_their_line(bars, played.sections)
   prove every line in 0..=bars.size {
     time_of_line(played.timing, played.sections, line)
       <= time_of_line(played.timing, played.sections, bars.size)
@@ -100,14 +100,4 @@ pub proof fn reaching_is_enough(bars: [Bar], played: Piece) {
   }
 
   lines_go_on(played.timing, played.sections, bars.size, bars.size + 1)
-}
-
-proof fn bars_end_at_their_line(bars: [Bar], sections: Sections) {
-  require every index, bar in bars { has_meter(sections, index, bar.meter) }
-  claim ticks_in(bars) == bar_line(sections, bars.size)
-
-  if bars.last() is some(last) {
-    bars_end_at_their_line(bars[..bars.size - 1], sections)
-    piece.one_meter(sections, bars.size - 1, last.meter, meter_at(sections, bars.size - 1))
-  }
 }

@@ -1,5 +1,6 @@
 // What's to be written down: a performance, with its timing and its meters.
-import ./rhythm { Meter }
+import ./reading { ticks_in }
+import ./rhythm { Bar, Meter }
 import ./timing { Micros, Timing }
 
 // Some bars in a row that have the same meter.
@@ -26,6 +27,11 @@ pub spec fn has_meter(sections: [Section], bar: Int, meter: Meter) -> Bool {
   any index, section in sections {
     is_in_section(sections, bar, index) and section.meter == meter
   }
+}
+
+// Whether each of a piece's first bars has the meter that was given for it.
+pub spec fn have_their_meters(bars: [Bar], sections: Sections) -> Bool {
+  every index, bar in bars { has_meter(sections, index, bar.meter) }
 }
 
 // A bar is in only one section.
@@ -76,6 +82,16 @@ pub proof fn bar_lines_rise(sections: [Section], earlier: Int, later: Int) {
   claim bar_line(sections, earlier) < bar_line(sections, later)
 
   if earlier < later - 1 { bar_lines_rise(sections, earlier, later - 1) }
+}
+
+pub proof fn bars_end_at_their_line(bars: [Bar], sections: Sections) {
+  require have_their_meters(bars, sections)
+  claim ticks_in(bars) == bar_line(sections, bars.size)
+
+  if bars.last() is some(last) {
+    bars_end_at_their_line(bars[..bars.size - 1], sections)
+    one_meter(sections, bars.size - 1, last.meter, meter_at(sections, bars.size - 1))
+  }
 }
 
 // The first `count` bars of a section are all as long as each other.
