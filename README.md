@@ -1,8 +1,14 @@
 # quantize
 
-Turns the moments when a melody's notes began into written rhythm, with ties and nested tuplets. It
-prints the rhythm that has the lowest total cost, where you set what timing errors and each
-complication cost. Build it with `stet release -o out/quantize`.
+quantize turns a melody that you played into written rhythm. You give it the moment when each note
+began, a tempo and the meters, and it prints bars of note lengths, with ties and nested tuplets.
+
+No one plays exactly in time, so a rhythm that's true to the playing can be hard to read. quantize
+puts a price on each millisecond that it moves a note, and on each complication, such as a tie or a
+tuplet. It prints the rhythm that costs the least in all, and you can set every price.
+
+## Getting started
+Build the program with `stet release -o out/quantize`, and then give it some times in seconds:
 
     $ echo 0.5 1.01 1.33 1.67 1.78 1.89 2.02 2.5 3.75 4.46 | out/quantize --tempo 60 --meters 3/4,3/8,2/4
     1  3/4  | r1/8 1/8 3:2[1/8 1/8 3:2[1/16 1/16 1/16]] 1/8 1/8 |
@@ -19,8 +25,10 @@ complication cost. Build it with `stet release -o out/quantize`.
     subdivisions            0    25        0
     total                            351.999
 
-The last note was played 40 ms before the third bar, and has moved into it. `--notes` lists how far
-each note moved.
+Each of the first three lines is a bar, in which `1/8` is an eighth note, `r` marks a rest, `~` a tie,
+and `3:2[…]` a triplet. The table below them is the bill, which shows what the rhythm costs. The last
+note was played 40 ms before the third bar, and has moved into it. Add `--notes` to see how far each
+note moved.
 
 ## Input
 A file, or standard input, has the times in seconds, in order, with spaces or line breaks between
@@ -127,73 +135,104 @@ Meters of 6, 9, 12 and so on have beats of three pulses. There it covers whole b
 in one beat, which is read as a bar of three.
 
 ## What's proved and what's tested
-Proved, of any rhythm that the search returns:
-- Every bar adds up to its meter exactly, and every tuplet to its bracket.
+The Stet compiler proves some things about this program for every possible input. Others are only
+tested, on some inputs.
+
+### What's proved
+These are true of any rhythm that the search returns:
+- Every bar adds up to its meter exactly, and every tuplet adds up to its bracket.
 - Each bar has the meter that you gave for it, with repeats counted and the last one going on.
 - As many notes start as were played. They're matched in order, so none starts twice or is lost.
 - No tuplet is nested too deeply or missing from your list. Every note is plain or has one dot, and
   no note, dot or tuplet's pulse is shorter than `--shortest`.
 - Every note and bracket leaves the beat in view, by the rules under Notation.
-- The bill's amounts and its total are right for the rhythm, at the tempos or taps that you gave
-  (src/reading.stet and src/pace.stet).
+- The bill's amounts and its total are right for the rhythm, at the tempos or taps that you gave.
 - Every beat or bar line that you tapped falls at exactly its tap's time, in any meter and inside any
-  tuplet (src/drift.stet). A note that you played on a tap may still be moved, if that's cheaper.
+  tuplet. A note that you played on a tap may still be moved, if that's cheaper.
 - If you played any notes and gave an end, the bars reach the bar line that's nearest to it, or the
-  later of two. So you always let go before the middle of the bar that would come next
-  (src/ending.stet).
+  later of two. So you always let go before the middle of the bar that would come next.
 
-**That the cost is the lowest** is proved, but for one step that's checked at run time:
-- Proved: the search works out a lowest cost, and no rhythm that keeps the rules above costs less,
-  however many bars it has and however far it moves a note, even across a tap or a change of tempo.
-  None with fewer bars costs as little. A rhythm that breaks the rules under Notation, as
-  `3/16 3/16 1/8` does in 4/4, is never tried, even if it would cost less.
-- Checked on every call: the rhythm that's written out has just that cost. If it didn't, the program
-  would panic and print no rhythm.
-- It follows that there are no spare bars. The piece ends with the bar in which its last note starts,
-  or at the bar line that's nearest to your end, if that's later.
+### That you get the cheapest rhythm
+This is proved, except for one step that's checked on every run.
 
-The proofs start from the times, taps and options as they were read, and stop before anything is turned
-into text. They say nothing of a run that panics or never ends. So these are only tested:
-- That the search finishes, and passes its check. It's compared with a model that tries every rhythm
-  on 3,150 small pieces, most of them with a start, tempos or taps and a third with an end, and
-  with a plain search at the default limits and wider ones, and on 120 longer pieces whose notes move
-  a long way. Those also test the definitions that the proofs rest on.
-- How long it takes. test/waits.sh runs a thousand notes with a hole in the taps, a stray note, and
-  dear ties and beams. slow/waits.sh, which is run by hand, draws 35 more such pieces.
-- That an end which the piece reaches anyway leaves the very same rhythm.
-- That the arithmetic fits, on pieces at the ends of the ranges in NOTES.md. An overflow would be a
-  panic, and not a wrong answer. The longest pieces are in slow/far.sh, which is run by hand.
-- Reading the times, taps and options, refusing bad ones, and passing them to the search.
-- The table of `--bars`, and working out a bar's tempo for it.
-- That the printed text and costs match the rhythm. A separate reader adds up the printed fractions
-  and works out each line of the bill and of `--notes` again.
+The search first works out a lowest cost. It's proved that no rhythm which keeps the rules above costs
+less, however many bars it has and however far it moves a note, even across a tap or a change of
+tempo. None with fewer bars costs as little. A rhythm that breaks the rules under Notation, as
+`3/16 3/16 1/8` does in 4/4, is never tried, even if it would cost less.
+
+The program then builds the rhythm, and checks that it has just that cost. If it didn't, the program
+would stop with a panic and print no rhythm.
+
+It follows that there are no spare bars. The piece ends with the bar in which its last note starts, or
+at the bar line that's nearest to your end, if that's later.
+
+### What's only tested
+The proofs start from the times, taps and options as they were read, and stop before anything is
+turned into text. They say nothing of a run that panics or never ends. So only tests show that:
+- The search finishes, and passes its own check. Its answers are compared with those of two slow,
+  plain searches, which also tests the definitions that the proofs rest on.
+- It finishes in reasonable time, even with a hole in the taps, a stray note, or dear ties or beams.
+- An end which the piece reaches anyway leaves the very same rhythm.
+- The arithmetic fits, at the ends of the ranges in NOTES.md. An overflow would be a panic, and not a
+  wrong answer.
+- Your times, taps and options are read correctly and passed to the search, and bad ones are refused.
+- The table of `--bars` is right, including each bar's tempo.
+- The printed text and costs match the rhythm. A separate reader adds up the printed fractions, and
+  works out each line of the bill and of `--notes` again.
 
 ## Speed
 With the defaults, a thousand notes take about a second, with one tempo or a thousand taps, and the
 time grows in step with the piece. The search never settles for less than the cheapest rhythm, so
-the runs below take longer. They have a thousand notes at 120 unless they say otherwise, and were
-timed on one core of a server with AVX2.
+the runs below take longer. They have a thousand notes at a tempo of 120 unless they say otherwise,
+and were timed on one core of a server with AVX2.
 
-In these, notes have to move a long way, and the time grows faster than the piece does:
+When notes have to move a long way, the time grows faster than the piece does:
+- **A hole in the taps** that lasts a minute takes up to 17 s, or 200 s with ten thousand notes.
+- **A very high `--tie-cost`** takes 1 to 2 s, or up to 19 s if the piece has a pause or a held note
+  of two minutes.
+- **A very high `--beam-cost`** takes 1 to 3 s in 2/4 and 4/4, and up to 18 s in 3/4, 3/8, 5/8, 6/8
+  and 7/8.
+- **A very low `--error-cost`** of 0.001 takes 5 s. With a stray note two minutes late, 0.01 or 0.001
+  takes up to 12 s.
+- **More notes than the limits have room for** have to spread out. If a hundred of the notes are at
+  one moment, the run takes 4 s.
+- **A very long silence or last note** is slow if ties are dear. At `--tie-cost 5000`, an hour of it
+  takes 5 s after a few notes, and 35 s after a thousand.
 
-| What | For example |
+Two settings make any of those slower still:
+- **With deeper nesting,** at `-d 3`, a minute's hole in the taps takes 180 s.
+- **With a huge `--error-cost`,** that hole takes 20 s at 1000000. If the costs have no large common
+  factor, as at 999999.999, it takes 145 s.
+
+Other runs are slow because there's more to try, or more to write:
+- **Very long bars** have many places for a tuplet. Uneven playing takes 7 s in 16/4, 17 s in 32/4,
+  100 s in 128/4 and over five minutes in 998/4. Even eighths take 180 s in 500/4, but only 0.3 s in
+  501/4, whose beats of three leave fewer places.
+- **A shorter `--shortest`** doubles the time with each halving.
+- **Deeper nesting** takes 4 s at `-d 8`.
+- **Deep nesting that costs next to nothing** is far slower. With free tuplets or
+  `--error-cost 1000000`, each level takes up to six times as long, and at `-d 8` four notes take 95 s.
+- **A very late `--end`** that adds a million bars takes 40 s and 260 MB.
+- **A very long list of meters** is slow if there are as many tempos, or far more taps. A list of
+  20,000 adds 12 s with 20,000 tempos, and 50 s with two million taps.
+
+## Working on the program
+`stet prove --thorough` checks the proofs, and `stet test --thorough --scripts` runs the tests.
+NOTES.md has the rules that a change has to keep. The code is in src/, and the longer proofs are in
+src/proofs/.
+
+| To learn | Read |
 |-|-|
-| A hole in the taps | A minute's hole takes up to 17 s, or 200 s with ten thousand notes |
-| A very high `--tie-cost` | 1 to 2 s, or up to 19 s with a two-minute pause or held note |
-| A very high `--beam-cost` | 1 to 3 s in 2/4 and 4/4, and up to 18 s in 3/4, 3/8, 5/8, 6/8 and 7/8 |
-| A very low `--error-cost` | At 0.001, 5 s. At 0.01 or 0.001, up to 12 s with a stray note two minutes late |
-| More notes than the limits have room for | A hundred of the notes at one moment take 4 s |
-| A very long silence or last note, with dear ties | At `--tie-cost 5000`, an hour of it takes 5 s after a few notes, and 35 s after a thousand |
-| Any of those, with deeper nesting | At `-d 3`, a minute's hole in the taps takes 180 s |
-| Any of those, with a huge `--error-cost` | That hole takes 20 s at 1000000. If the costs have no large common factor, as at 999999.999, it takes 145 s |
+| What's claimed of the rhythm | quantize.stet, whose terms are defined in allowed.stet |
+| How the search works, and why it's right | search.stet, whose heading is a guide to the rest |
+| What a rhythm is defined to cost | reading.stet and pace.stet |
+| Which file does what about time | The heading of timing.stet |
+| What's proved of taps, and of the end | drift.stet and ending.stet |
 
-In these, there's more to try or to write:
+src/cheapest.tests compares the search with a model that tries every rhythm, on 3,150 small pieces.
+Most of those have a start, tempos or taps, and a third have an end. It also compares it with a plain
+search, at the default limits and at wider ones, and on 120 longer pieces whose notes move a long way.
 
-| What | For example |
-|-|-|
-| Very long bars | Uneven playing takes 7 s in 16/4, 17 s in 32/4, 100 s in 128/4 and over five minutes in 998/4. Even eighths take 180 s in 500/4, but 0.3 s in 501/4, whose beats of three leave fewer places for a tuplet |
-| A shorter `--shortest` | Each halving doubles the time |
-| Deeper nesting | At `-d 8`, 4 s |
-| Deep nesting that costs next to nothing | With free tuplets or `--error-cost 1000000`, each level takes up to six times as long. At `-d 8`, four notes take 95 s |
-| A very late `--end` | A million added bars take 40 s and 260 MB |
-| A very long list of meters, with as many tempos or far more taps | 20,000 meters add 12 s with 20,000 tempos, and 50 s with two million taps |
+test/waits.sh times a thousand notes with a hole in the taps, a stray note, and dear ties and beams.
+Two scripts take minutes, and so are run by hand. slow/waits.sh draws 35 more pieces of that kind, and
+slow/far.sh runs the longest pieces that the ranges allow.
