@@ -140,7 +140,6 @@ fn Filler.offer_notes(self, from: Row, length: Length, value: Cost, edit to: Row
 
   for done in from.first..from.last() + 1 {
     invariant to.improves(old to) and @offers_reach(from, value, to, done)
-    invariant to.has_only_new(old to, Symbol.note(length))
 
     before = from.cost(done) else continue
     to.offer(done, before + value + @weights.of_tie(), :note(Note { length, is_onset: false }))

@@ -71,6 +71,7 @@ fn with_growing_reach(piece: Piece, limits: Limits, weights: Weights) -> List<Ba
 
   var attempt = Attempt.first(weights)
   loop {
+    // The tries differ from the real job only in the price of a tie, which they never raise.
     invariant attempt.weights.is_discount_of(weights)
 
     if at_a_discount(piece, limits, weights, attempt) is some(bars) { return bars }

@@ -97,6 +97,7 @@ fn Filler.sweep_to_next(
   end = @tick_after(begun)
   symbols = @limits.symbols_ending_at(group.meter, group.depth, end)
   for at, symbol in symbols {
+    // `best` covers every way that ends in one of the symbols so far.
     invariant every tried in symbols[..at] { @has_swept(sweeping, tried, best) }
 
     spec before = best

@@ -62,11 +62,6 @@ proof fn early_notes_change_no_choice(
 
 // Lowest terms
 
-proof fn cost_scales(bars: [Bar], played: Piece, small: Weights, large: Weights, scale: Int) {
-  require large.is_multiple_of(small, scale)
-  claim total_cost(bars, played, large) == scale * total_cost(bars, played, small)
-}
-
 proof fn scale_changes_no_choice(
   bars: [Bar],
   played: Piece,
@@ -79,13 +74,9 @@ proof fn scale_changes_no_choice(
   require none_beats(total_cost(bars, played, small), bars.size, played, limits, small)
   claim none_beats(total_cost(bars, played, large), bars.size, played, limits, large)
 
-  cost_scales(bars, played, small, large, scale)
-
   // Each rival's cost grows by the same factor, so they keep their order.
   prove every rival: List<Bar> {
     total_cost(rival, played, large) == scale * total_cost(rival, played, small)
-  } by {
-    cost_scales(rival, played, small, large, scale)
   }
 }
 

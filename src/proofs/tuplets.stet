@@ -97,6 +97,8 @@ proof fn Candidate.cannot_win(self, filler: Filler) {
           @group.depth + 1,
         )
         ceiling.stays_doomed(@to_beat, filler.problem(), from.time, @row.time, way, inside)
+
+        // The way is still doomed at the tuplet's end, where that means it's too dear.
         ceiling.doomed_is_ruled_out(
           @to_beat,
           filler.problem(),
